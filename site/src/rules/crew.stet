@@ -1,0 +1,53 @@
+// The headcount as the production sends it, and the parties that it comes apart into.
+import ./diets { Need }
+
+pub type Headcount = Int where 1 <= it <= 999, "Enter a whole number from 1 to 999."
+
+// Some of a group, who have more needs than the rest: "two of whom also avoid gluten".
+pub data Subgroup { count: Headcount, also: List<Need> }
+
+pub data Group {
+  key id: Int,
+  name: Text,
+  count: Headcount,
+  needs: List<Need> = [],
+  of_whom: List<Subgroup> = [],
+  eats_last: Bool = false,
+} where of_whom.sum(subgroup => subgroup.count) <= count
+
+// People of one group who all have the same needs.
+pub data Party { group_id: Int, name: Text, count: Size, needs: List<Need>, eats_last: Bool }
+
+fn Group.party(self, count: Size, also: [Need]) -> Party {
+  Party {
+    group_id: @id,
+    name: @name,
+    count,
+    needs: diets.combined(@needs, also),
+    eats_last: @eats_last,
+  }
+}
+
+// Twelve vegetarians, two of whom also avoid gluten, are a party of ten and a party of two.
+pub fn Group.parties(self) -> List<Party> {
+  claim result.sum(party => party.count) == @count
+  claim every party in result {
+    party.count > 0 and party.eats_last == @eats_last and diets.suits(party.needs, @needs)
+  }
+
+  claim every subgroup in @of_whom {
+    any party in result {
+      party.count == subgroup.count and diets.suits(party.needs, subgroup.also)
+    }
+  }
+
+  subgroups = @of_whom.map(subgroup => @party(subgroup.count, subgroup.also))
+  rest = @count - @of_whom.sum(subgroup => subgroup.count)
+  if rest == 0 { subgroups } else { [@party(rest, [])] + subgroups }
+}
+
+pub fn parties_of(groups: [Group]) -> List<Party> {
+  claim result.sum(party => party.count) == groups.sum(group => group.count)
+
+  groups.flat_map(group => group.parties())
+}
