@@ -1,0 +1,183 @@
+// Matches portions to people. This is a maximum flow: a sensible first helping, and then swaps
+// that make room for anyone who's left out, until no chain of swaps can.
+import ./crew { Party }
+import ./serving { Offer, Serving }
+
+part matching_proof
+
+// No way of serving the same trays to the same people leaves fewer of them hungry.
+pub spec fn is_best(plan: Serving) -> Bool {
+  every other: Serving {
+    if other.is_same_lunch(plan) { plan.hungry.sum() <= other.hungry.sum() }
+  }
+}
+
+pub fn best_serving(parties: [Party], offers: [Offer]) -> Serving {
+  claim identical(result.parties, parties) and identical(result.offers, offers)
+  claim is_best(result)
+
+  // If the trays can feed everyone, this finds a way.
+  claim every other: Serving {
+    if other.is_same_lunch(result) and other.hungry.sum() == 0 { result.hungry.sum() == 0 }
+  }
+
+  claim terminates
+  claim never panics except ["deep recursion"]
+
+  var plan = Serving(parties, offers)
+  serve_first_choices(edit plan)
+  loop {
+    invariant identical(plan.parties, parties) and identical(plan.offers, offers)
+    decreases plan.hungry.sum()
+
+    var tried = List.filled(offers.size, false)
+    if not feed_more(edit plan, edit tried) {
+      proof stuck_is_best(plan, tried)
+      return plan
+    }
+  }
+}
+
+// Those with the most needs choose first, and each takes the dishes with the fewest marks. So the
+// people who eat anything get the chicken, and leave the vegan curry for those who need it.
+fn serve_first_choices(edit plan: Serving) {
+  claim plan.is_same_lunch(old plan)
+
+  parties = positions(plan.parties.size).sorted_by(party => {
+    (-plan.parties[party].needs.size, not plan.parties[party].eats_last)
+  })
+
+  dishes = positions(plan.offers.size).sorted_by(dish => plan.offers[dish].marks.size)
+  for party in parties {
+    for dish in dishes {
+      if plan.hungry[party] == 0 { break }
+      if plan.can_eat(party, dish) {
+        plan.give(party, dish, min(plan.hungry[party], plan.spare[dish]))
+      }
+    }
+  }
+}
+
+pub fn positions(size: Size) -> List<Int> { List.filled_by(size, i => i) }
+
+// The search has tried every dish that this party can eat.
+spec fn is_cornered(plan: Serving, tried: [Bool], party: Int) -> Bool {
+  require 0 <= party < plan.parties.size and tried.size == plan.offers.size
+
+  every dish in 0..tried.size {
+    if plan.can_eat(party, dish) { tried[dish] }
+  }
+}
+
+// The dish is all gone, and nobody who has it can swap to one that's untried.
+spec fn is_dead_end(plan: Serving, tried: [Bool], dish: Int) -> Bool {
+  require 0 <= dish < plan.offers.size and tried.size == plan.offers.size
+
+  plan.spare[dish] == 0 and every party in 0..plan.parties.size {
+    if plan.shares[party][dish] > 0 { is_cornered(plan, tried, party) }
+  }
+}
+
+spec fn is_stuck(plan: Serving, tried: [Bool]) -> Bool {
+  tried.size == plan.offers.size
+    and (every dish in 0..tried.size {
+      if tried[dish] { is_dead_end(plan, tried, dish) }
+    })
+    and every party in 0..plan.parties.size {
+      if plan.hungry[party] > 0 { is_cornered(plan, tried, party) }
+    }
+}
+
+// Feeds at least one more person, or else returns false.
+fn feed_more(edit plan: Serving, edit tried: List<Bool>) -> Bool {
+  proved require tried.size == plan.offers.size and every is_tried in tried { not is_tried }
+  claim plan.is_same_lunch(old plan)
+  claim if result { plan.hungry.sum() < (old plan).hungry.sum() } else { is_stuck(plan, tried) }
+
+  for party in 0..plan.parties.size {
+    invariant identical(plan, old plan) and tried.size == plan.offers.size
+    invariant every d in 0..tried.size {
+      if tried[d] { is_dead_end(plan, tried, d) }
+    }
+
+    invariant every p in 0..party {
+      if plan.hungry[p] > 0 { is_cornered(plan, tried, p) }
+    }
+
+    if plan.hungry[party] > 0 and find_room(edit plan, edit tried, party) is some(dish) {
+      plan.give(party, dish, min(plan.hungry[party], plan.spare[dish]))
+      return true
+    }
+  }
+
+  false
+}
+
+// Finds an untried dish that suits `party` and has a portion to spare, if need be by moving those
+// who have it to another dish, and so on down a chain. Nobody who was fed goes without.
+fn find_room(edit plan: Serving, edit tried: List<Bool>, party: Int) -> Int? {
+  proved require 0 <= party < plan.parties.size and tried.size == plan.offers.size
+  decreases untried(tried)
+  claim plan.is_same_lunch(old plan) and tried.size == (old tried).size
+  claim untried(tried) <= untried(old tried)
+  claim plan.hungry == (old plan).hungry
+  claim every p in 0..plan.parties.size {
+    every d in 0..tried.size {
+      if (old tried)[d] { plan.shares[p][d] == (old plan).shares[p][d] }
+    }
+  }
+
+  claim match result {
+    some(dish) => 0 <= dish < tried.size
+      and not (old tried)[dish]
+      and plan.can_eat(party, dish)
+      and plan.spare[dish] > 0
+    none => identical(plan, old plan)
+      and is_cornered(plan, tried, party)
+      and adds_dead_ends(plan, old tried, tried)
+  }
+
+  for dish in 0..plan.offers.size {
+    invariant identical(plan, old plan) and adds_dead_ends(plan, old tried, tried)
+    invariant untried(tried) <= untried(old tried)
+    invariant every d in 0..dish {
+      if plan.can_eat(party, d) { tried[d] }
+    }
+
+    if tried[dish] or not plan.can_eat(party, dish) { continue }
+    if plan.spare[dish] > 0 { return dish }
+    tried[dish] = true
+    spec marked = tried
+    for eater in 0..plan.parties.size {
+      invariant identical(plan, old plan) and adds_dead_ends(plan, marked, tried)
+      invariant untried(tried) < untried(old tried)
+      invariant every p in 0..eater {
+        if plan.shares[p][dish] > 0 { is_cornered(plan, tried, p) }
+      }
+
+      if plan.shares[eater][dish] > 0 and find_room(edit plan, edit tried, eater) is some(instead) {
+        moved = min(plan.shares[eater][dish], plan.spare[instead])
+        plan.give(eater, dish, -moved)
+        plan.give(eater, instead, moved)
+        return dish
+      }
+    }
+  }
+
+  none
+}
+
+spec fn untried(tried: [Bool]) -> Int { tried.count(is_tried => not is_tried) }
+
+// All that had been tried still has, and the dishes that have been tried since are dead ends.
+spec fn adds_dead_ends(plan: Serving, earlier: [Bool], tried: [Bool]) -> Bool {
+  earlier.size == tried.size and tried.size == plan.offers.size and every dish in 0..tried.size {
+    if earlier[dish] {
+      tried[dish]
+    } else if tried[dish] {
+      is_dead_end(plan, tried, dish)
+    } else {
+      true
+    }
+  }
+}

@@ -1,0 +1,69 @@
+// Who has had how much of what. A Serving can't be made or changed in a way that breaks its rules.
+import ./crew { Party }
+import ./diets { Need }
+
+// All that's been ordered of one dish.
+pub data Offer { portions: Size, marks: List<Need> }
+
+// A party or a dish is known by its position, and `shares[party][dish]` is a number of portions.
+pub type Serving {
+  pub readonly parties: List<Party>,
+  pub readonly offers: List<Offer>,
+  pub readonly shares: List<List<Size>>,
+  pub readonly hungry: List<Size>,
+  pub readonly spare: List<Size>,
+}
+  claim @shares.size == @parties.size and @hungry.size == @parties.size
+  claim @spare.size == @offers.size and every row in @shares { row.size == @offers.size }
+  // No portion is counted for two people: each is either one person's, or spare.
+  claim every dish, offer in @offers {
+    column_total(@shares, dish) + @spare[dish] == offer.portions
+  }
+  // Each person either has one portion, or is counted as hungry.
+  claim every party, row in @shares { row.sum() + @hungry[party] == @parties[party].count }
+  // Nobody is matched to a dish unless it's marked as suiting all their needs.
+  claim every party, row in @shares {
+    every dish, share in row {
+      if share > 0 { diets.suits(@offers[dish].marks, @parties[party].needs) }
+    }
+  }
+
+pub spec fn column_total(shares: [List<Size>], dish: Int) -> Int {
+  shares.sum(row => row.get(dish) else 0)
+}
+
+// Nobody has been served yet.
+pub fn Serving.new(parties: [Party], offers: [Offer]) -> Serving {
+  claim identical(result.parties, parties) and identical(result.offers, offers)
+
+  Serving {
+    parties,
+    offers,
+    shares: List.filled(parties.size, List.filled(offers.size, Size(0))),
+    hungry: parties.map(party => party.count),
+    spare: offers.map(offer => offer.portions),
+  }
+}
+
+pub spec fn Serving.is_same_lunch(self, other: Serving) -> Bool {
+  identical(@parties, other.parties) and identical(@offers, other.offers)
+}
+
+pub fn Serving.can_eat(self, party: Int, dish: Int) -> Bool {
+  require 0 <= party < @parties.size and 0 <= dish < @offers.size
+
+  diets.suits(@offers[dish].marks, @parties[party].needs)
+}
+
+// Gives a party more of a dish, or takes some back if `portions` is negative.
+pub fn Serving.give(edit self, party: Int, dish: Int, portions: Int) {
+  proved require 0 <= party < @parties.size and 0 <= dish < @offers.size and @can_eat(party, dish)
+  proved require -@shares[party][dish] <= portions <= min(@hungry[party], @spare[dish])
+  claim @is_same_lunch(old self)
+  claim @hungry == (old @hungry).with_item_at(party, old @hungry[party] - portions)
+  claim @spare == (old @spare).with_item_at(dish, old @spare[dish] - portions)
+
+  @shares[party][dish] += portions
+  @hungry[party] -= portions
+  @spare[dish] -= portions
+}
