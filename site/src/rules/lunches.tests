@@ -29,3 +29,35 @@ pub fn SmallLunch.people(self) -> List<Party> {
 pub fn SmallLunch.food(self) -> List<Offer> {
   @offers.map(((portions, diet)) => offer(portions, diet.needs()))
 }
+
+// Plays out every order of arrival and every choice of dish, one person at a time. For each party,
+// this gives the most of them who can be left with nothing that suits them.
+pub fn most_stranded(parties: [Party], offers: [Offer]) -> List<Int> {
+  var most = List.filled(parties.size, 0)
+  var seen = Set<(List<Int>, List<Int>)>()
+  var states: List<(List<Int>, List<Int>)> = [
+    (parties.map(it => Int(it.count)), offers.map(it => Int(it.portions))),
+  ]
+  while states.pop() is some((waiting, left)) {
+    if seen.has((waiting, left)) { continue }
+    seen.add((waiting, left))
+    for at, it in parties {
+      if waiting[at] == 0 { continue }
+      var has_choice = false
+      for dish, food in offers {
+        if left[dish] == 0 or not it.needs.all(need => food.marks.has(need)) { continue }
+        has_choice = true
+        states.push((one_less(waiting, at), one_less(left, dish)))
+      }
+
+      if not has_choice { most[at] = max(most[at], waiting[at]) }
+    }
+  }
+
+  most
+}
+
+fn one_less(take counts: List<Int>, at: Int) -> List<Int> {
+  counts[at] -= 1
+  counts
+}

@@ -2,6 +2,8 @@
 import ./crew { Party }
 import ./diets { Need }
 
+part serving_proof
+
 // All that's been ordered of one dish.
 pub data Offer { portions: Size, marks: List<Need> }
 

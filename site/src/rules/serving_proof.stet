@@ -1,0 +1,83 @@
+// Facts about any serving, for the proof that a queue is safe.
+part of serving
+
+// As many portions have gone as people have eaten.
+pub proof fn balances(it: Serving) {
+  claim it.offers.sum(offer => offer.portions) - it.spare.sum()
+    == it.parties.sum(party => party.count) - it.hungry.sum()
+
+  dishes = range_list(0, it.offers.size)
+  prove every row in it.shares { row.sum() == dishes.sum(dish => row.get(dish) else 0) } by {
+    sum_by_position(row)
+  }
+
+  sum_by_rows_or_columns(
+    it.shares,
+    dishes,
+    (row, dish) => row.get(dish) else 0,
+    row => row.sum(),
+    dish => column_total(it.shares, dish),
+  )
+  prove every n in 0..=it.offers.size {
+    it.offers[..n].sum(offer => offer.portions) - it.spare[..n].sum()
+      == range_list(0, n).sum(dish => column_total(it.shares, dish))
+  }
+
+  prove every n in 0..=it.parties.size {
+    it.parties[..n].sum(party => party.count) - it.hungry[..n].sum()
+      == it.shares[..n].sum(row => row.sum())
+  }
+}
+
+proof fn sum_by_position(row: [Size]) {
+  claim row.sum() == range_list(0, row.size).sum(dish => row.get(dish) else 0)
+
+  prove every n in 0..=row.size {
+    row[..n].sum() == range_list(0, n).sum(dish => row.get(dish) else 0)
+  }
+}
+
+// The same serving, as if one party had stayed away and only the `kept` dishes had been ordered.
+pub spec fn Serving.without(self, party: Int, kept: List<Offer>) -> Serving {
+  require 0 <= party < @parties.size and kept.size == @offers.size
+  require every dish, offer in kept {
+    identical(offer.marks, @offers[dish].marks)
+      and (offer.portions == 0 or offer.portions == @offers[dish].portions)
+  }
+
+  claim identical(result.parties, @parties.with_item_at(party, Party {
+    ..@parties[party],
+    count: 0,
+  }))
+
+  claim identical(result.offers, kept)
+  claim every dish, offer in kept {
+    result.spare[dish] == if offer.portions == 0 { 0 } else { @spare[dish] + @shares[party][dish] }
+  }
+
+  parties = @parties.with_item_at(party, Party { ..@parties[party], count: 0 })
+  narrowed = @shares.map(row => kept_part(row, kept))
+  prove every dish, offer in kept {
+    column_total(narrowed, dish)
+      == if offer.portions == 0 { 0 } else { column_total(@shares, dish) }
+  }
+
+  shares = narrowed.with_item_at(party, List.filled(kept.size, Size(0)))
+  Serving {
+    parties,
+    offers: kept,
+    shares,
+    hungry: List.filled_by(parties.size, p => Size(parties[p].count - shares[p].sum())),
+    spare: List.filled_by(kept.size, d => Size(kept[d].portions - column_total(shares, d))),
+  }
+}
+
+spec fn kept_part(row: List<Size>, kept: List<Offer>) -> List<Size> {
+  require row.size == kept.size
+  claim result.size == row.size and result.sum() <= row.sum()
+  claim every dish, offer in kept {
+    result[dish] == if offer.portions == 0 { 0 } else { row[dish] }
+  }
+
+  List.filled_by(row.size, dish => if kept[dish].portions == 0 { Size(0) } else { row[dish] })
+}
