@@ -1,0 +1,31 @@
+import ./lunches { SmallLunch, most_stranded, offer, party }
+import ./matching { best_serving }
+
+test "portions are held for those who eat last, and for those whose dish could run out" {
+  plan = best_serving(
+    [party(20), party(10, [:vegetarian]), party(6, eats_last: true)],
+    [offer(30), offer(12, [:vegetarian])],
+  )
+  held = parties_to_hold(plan)
+  expect held == [false, true, true]
+  expect buffet(plan, held).map(it => it.portions) == [24, 2]
+}
+
+test "nothing is held for a diet that there's plenty for" {
+  plan = best_serving([party(5), party(10, [:vegetarian])], [offer(5), offer(15, [:vegetarian])])
+  expect parties_to_hold(plan) == [false, false]
+}
+
+test "holding a late vegetarian's portion can put the early ones at risk" {
+  plan = best_serving(
+    [party(2), party(3, [:vegetarian]), party(1, [:vegetarian], eats_last: true)],
+    [offer(2), offer(5, [:vegetarian])],
+  )
+  expect parties_to_hold(plan) == [false, true, true]
+}
+
+test "with the portions held, no order of arrival strands anyone" (lunch: SmallLunch) {
+  plan = best_serving(lunch.people(), lunch.food())
+  held = parties_to_hold(plan)
+  expect most_stranded(queue(plan, held), buffet(plan, held)) == [0, 0, 0, 0]
+}
