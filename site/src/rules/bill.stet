@@ -1,0 +1,50 @@
+// What the production pays.
+import ./order { Order, Price, Trays, TraySize, Usd }
+
+pub data Line {
+  dish_id: Int,
+  name: Text,
+  per_tray: TraySize,
+  trays: Trays,
+  price: Price,
+  amount: Usd,
+}
+
+pub data Bill { lines: List<Line>, food: Usd, tax: Usd, delivery: Usd, total: Usd }
+
+pub fn bill_for(order: Order) -> Bill {
+  claim every line in result.lines {
+    line.trays > 0 and line.amount.units == line.price.units * line.trays
+  }
+
+  claim result.food.units == result.lines.sum(line => line.amount.units)
+
+  // Every tray that's ordered is charged for, and only once.
+  claim result.food.units == order.dishes.sum(dish => dish.price.units * dish.trays)
+
+  // The tax is on the food, and is within half a cent of exact. A rate's unit is 0.001%.
+  claim -50_000 < result.tax.units * 100_000 - result.food.units * order.tax_rate.units <= 50_000
+  claim result.delivery == order.delivery
+  claim result.total.units == result.food.units + result.tax.units + result.delivery.units
+
+  var lines = List<Line>()
+  for dish in order.dishes {
+    if dish.trays == 0 { continue }
+    lines.push(Line {
+      dish_id: dish.id,
+      name: dish.name,
+      per_tray: dish.per_tray,
+      trays: dish.trays,
+      price: dish.price,
+      amount: dish.price * dish.trays,
+    })
+  }
+
+  food = lines.sum(line => line.amount)
+  tax = food.mul_div(order.tax_rate.units, 100_000, :half_up) else panic("tax is at most 100%")
+  Bill { lines, food, tax, delivery: order.delivery, total: food + tax + order.delivery }
+}
+
+pub fn Bill.per_head(self, headcount: Int) -> Usd? {
+  if headcount > 0 { @total.div(headcount, :half_up) } else { none }
+}

@@ -1,0 +1,19 @@
+import ./sample { sample_order }
+
+test "the sample has portions to spare, and still leaves someone hungry" {
+  order = sample_order()
+  expect (order.headcount(), order.portions(), order.plan().hungry.sum()) == (58, 66, 1)
+}
+
+test "a dish is replaced by its id, and a new one never gets the id of one that was removed" {
+  var order = Order {}
+  soup = Dish { id: new_id, name: "Soup", price: 30, per_tray: 10, trays: 1 }
+  order.put_dish(soup)
+  order.put_dish(soup)
+  order.dishes.truncate(1)
+  order.put_dish(soup)
+  order.put_dish(Dish { ..soup, id: 1, name: "Stew" })
+  expect order.dishes.map(dish => "{dish.id} {dish.name}") == ["1 Stew", "3 Soup"]
+}
+
+expect json.decode<Order>(json.encode(sample_order())) == sample_order()
