@@ -1,0 +1,64 @@
+import ./crew { Group }
+import ./lunches { SmallLunch }
+import ./sample { sample_order }
+
+fn summary(order: Order) -> List<Text> {
+  top_ups(order).map(it => "{it.extra} {it.dish.name} feeds {it.feeds} for {it.cost}")
+}
+
+test "only the curry helps the sample" {
+  expect summary(sample_order()) == ["1 Chickpea curry feeds 1 for 54.00"]
+  expect missing_dishes(sample_order()) == [] and spare_tray(sample_order()) is none
+}
+
+test "a whole fix comes before a partial one, and then the cheaper comes first" {
+  var order = sample_order()
+  order.set_trays(6, 0)
+  expect summary(order) == [
+    "3 Chickpea curry feeds 16 for 162.00",
+    "2 Spinach lasagna feeds 15 for 196.00",
+    "2 Chicken shawarma feeds 15 for 285.00",
+    "2 Beef short ribs feeds 15 for 372.00",
+  ]
+}
+
+test "groups with the same unmet diet share one new dish" {
+  var order = sample_order()
+  order.put_group(Group { id: new_id, name: "Sound", count: 9, needs: [:kosher] })
+  order.put_group(Group { id: new_id, name: "Art", count: 4, needs: [:kosher] })
+  expect missing_dishes(order)
+    == [Dish { id: new_id, name: "", price: 0, per_tray: 12, trays: 2, marks: [:kosher] }]
+}
+
+test "the spare tray is the dearest that can go" {
+  var order = sample_order()
+  order.set_trays(9, 2)
+  expect spare_tray(order)?.name == some("Beef short ribs")
+  order.set_trays(6, 1)
+  expect spare_tray(order) is none
+}
+
+test "a top-up feeds as many as it says, and one tray fewer wouldn't" (lunch: SmallLunch) {
+  var order = Order {}
+  for it in lunch.people().filter(it => it.count > 0) {
+    order.put_group(Group { id: new_id, name: "", count: it.count * 3, needs: it.needs })
+  }
+
+  for it in lunch.food() {
+    order.put_dish(Dish {
+      id: new_id,
+      name: "",
+      price: 1,
+      per_tray: 2,
+      trays: it.portions,
+      marks: it.marks,
+    })
+  }
+
+  hungry = order.plan().hungry.sum()
+  expect (hungry > 0) == (top_ups(order).size + missing_dishes(order).size > 0)
+  for it in top_ups(order) {
+    expect hungry_with(order, it.dish.id, it.dish.trays + it.extra) == hungry - it.feeds
+    expect hungry_with(order, it.dish.id, it.dish.trays + it.extra - 1) > hungry - it.feeds
+  }
+}
