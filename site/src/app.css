@@ -1,0 +1,13 @@
+.page { max-width: 86rem; margin-inline: auto; padding: 1.25rem clamp(0.75rem, 2.5vw, 2rem) 4rem }
+main { display: grid; grid-template-columns: minmax(0, 1fr); gap: 3rem; margin-top: 1.25rem }
+
+.planner {
+  display: grid;
+  grid-template-columns: minmax(0, 5fr) minmax(0, 6fr);
+  gap: 1.5rem;
+  align-items: start;
+}
+
+@media (width < 46rem) {
+  .planner { grid-template-columns: minmax(0, 1fr) }
+}

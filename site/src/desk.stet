@@ -1,0 +1,15 @@
+// The order that's open, which is saved in the browser, and all that follows from it.
+import storage
+import ./rules/hold_back
+import ./rules/order { Order, Trays }
+import ./rules/sample { sample_order }
+
+live store = storage.slot("order", sample_order())
+
+pub live current = @store.value
+pub live plan = @current.plan()
+pub live held = hold_back.parties_to_hold(@plan)
+
+fn change(make_change: pure fn(edit Order)) { @store.change(make_change) }
+
+pub fn set_trays(dish_id: Int, trays: Trays) { change(it => it.set_trays(dish_id, trays)) }

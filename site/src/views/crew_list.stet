@@ -1,0 +1,62 @@
+// The groups, with a figure for each person and what they're matched to.
+import ../desk
+import ../rules/crew { Group }
+import ../rules/diets
+import ./colors
+import ./words
+
+const max_figures = 60
+
+pub view CrewList() {
+  <section class="column" aria-labelledby="crew-title" tabindex="-1">
+    <header>
+      <h2 id="crew-title">"Who's eating"</h2>
+    </header>
+    if desk.current.groups.is_empty() {
+      <p class="empty">
+        "Nobody yet. Add a group, such as twelve vegetarians, two of whom also avoid gluten."
+      </p>
+    }
+    for group in desk.current.groups { <GroupCard group={group}/> }
+  </section>
+}
+
+view GroupCard(group: Group) {
+  <article
+    class="tile group group-{colors.color_of(group.id)}"
+    on.pointerenter={colors.spotlight(group.id)}
+    on.pointerleave={colors.spotlight(none)}
+  >
+    <header>
+      <h3>"{group.name} " <span class="muted">"· {group.count}"</span></h3>
+      if group.eats_last { <span class="badge">"Eats last"</span> }
+    </header>
+    for at, party in desk.plan.parties key at {
+      if party.group_id == group.id {
+        hungry = desk.plan.hungry[at]
+        <div class="party">
+          <Figures fed={party.count - hungry} hungry={hungry}/>
+          <p>
+            "{party.count} × {diets.describe(party.needs)}"
+            if hungry < party.count {
+              <span class="muted">
+                " → {words.helpings(desk.plan.shares[at], desk.current.dishes)}"
+              </span>
+            }
+            if hungry > 0 { <strong class="danger">" · {hungry} short"</strong> }
+          </p>
+        </div>
+      }
+    }
+  </article>
+}
+
+// The words beside these give the same numbers, so a screen reader skips them.
+pub view Figures(fed: Int, hungry: Int) {
+  <div class="figures" aria-hidden="true">
+    for _ in 0..min(fed, max_figures) { <i class="figure"></i> }
+    if fed > max_figures { <small>"+{fed - max_figures}"</small> }
+    for _ in 0..min(hungry, max_figures) { <i class="figure hungry"></i> }
+    if hungry > max_figures { <small class="danger">"+{hungry - max_figures}"</small> }
+  </div>
+}
