@@ -50,3 +50,6 @@ h3 { font-family: var(--font-sans); font-size: 1rem; overflow-wrap: anywhere }
 
 .bare { margin: 0; padding: 0; list-style: none }
 .bare > li { margin: 0 }
+
+.fields { display: grid; grid-template-columns: repeat(auto-fit, minmax(8rem, 1fr)); gap: 0.75rem; align-items: start }
+.fields > label { margin: 0 }

@@ -1,4 +1,5 @@
 import ./views/crew_list { CrewList }
+import ./views/dish_form { DishDialog }
 import ./views/dish_list { DishList }
 import ./views/slate { Slate }
 
@@ -11,5 +12,6 @@ view Page() {
         <DishList/>
       </div>
     </main>
+    <DishDialog/>
   </div>
 }

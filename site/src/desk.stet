@@ -1,7 +1,7 @@
 // The order that's open, which is saved in the browser, and all that follows from it.
 import storage
 import ./rules/hold_back
-import ./rules/order { Order, Trays }
+import ./rules/order { Dish, Order, Trays }
 import ./rules/sample { sample_order }
 
 live store = storage.slot("order", sample_order())
@@ -13,3 +13,5 @@ pub live held = hold_back.parties_to_hold(@plan)
 fn change(make_change: pure fn(edit Order)) { @store.change(make_change) }
 
 pub fn set_trays(dish_id: Int, trays: Trays) { change(it => it.set_trays(dish_id, trays)) }
+pub fn put_dish(dish: Dish) { change(it => it.put_dish(dish)) }
+pub fn remove_dish(id: Int) { change(it => it.dishes.retain(dish => dish.id != id)) }

@@ -2,6 +2,7 @@
 import icons { Icon }
 import ../desk
 import ../rules/order { Dish, Trays, max_trays }
+import ./dish_form
 import ./trays { TrayPicture }
 import ./words
 
@@ -9,6 +10,7 @@ pub view DishList() {
   <section class="column" aria-labelledby="dishes-title" tabindex="-1">
     <header>
       <h2 id="dishes-title">"What's on order"</h2>
+      <button on.click={dish_form.open_new()}><Icon name={icons.plus}/>"Add dish"</button>
     </header>
     if desk.current.dishes.is_empty() {
       <p class="empty">"No trays yet. Add a dish, with its price and the diets that it suits."</p>
@@ -25,6 +27,13 @@ view DishCard(dish: Dish, at: Int) {
         <small class="muted">"{words.dollars(dish.price)} a tray of {dish.per_tray}"</small>
       </div>
       <TrayStepper dish={dish}/>
+      <button
+        class="ghost icon small"
+        aria-label="Edit {dish.name}"
+        on.click={dish_form.open(dish)}
+      >
+        <Icon name={icons.pencil}/>
+      </button>
     </header>
     <ul class="bare marks" aria-label="Suits">
       for mark in dish.marks { <li class="badge success">{mark.label}</li> }

@@ -1,0 +1,77 @@
+import unicode
+import ../desk
+import ../rules/order { Dish, Price, Trays, TraySize, new_id }
+import ./forms { FormButtons, FormDialog, NeedPicker }
+
+// The dish as it was when its form opened.
+var opened: Dish? = none
+
+pub fn open(dish: Dish) { @opened = dish }
+
+pub fn open_new() {
+  open(Dish { id: new_id, name: "", price: 0, per_tray: 12, trays: 1 })
+}
+
+pub view DishDialog() {
+  if @opened is some(dish) {
+    <FormDialog
+      title={if dish.id == new_id { "New dish" } else { "Edit dish" }}
+      on.close={@opened = none}
+    >
+      <DishForm key={dish.id} dish={dish} on.close={@opened = none}/>
+    </FormDialog>
+  }
+}
+
+view DishForm(dish: Dish, on.close) {
+  var name = dish.name
+
+  // A new dish's price starts blank, so that it can't reach the bill as free by an oversight.
+  var price: Price? = if dish.id == new_id { none } else { dish.price }
+  var per_tray: TraySize? = dish.per_tray
+  var trays: Trays? = dish.trays
+  var marks = dish.marks
+
+  fn save() {
+    if (@price, @per_tray, @trays) is (some(price), some(per_tray), some(trays)) {
+      desk.put_dish(Dish {
+        id: dish.id,
+        name: unicode.trim(@name),
+        price,
+        per_tray,
+        trays,
+        marks: @marks,
+      })
+
+      on.close()
+    }
+  }
+
+  fn remove() {
+    desk.remove_dish(dish.id)
+    on.close()
+  }
+
+  <form on.submit={save()}>
+    <label>
+      "Dish name" <input value={edit @name} required pattern=".*\\S.*" maxlength="60" autofocus/>
+    </label>
+    <div class="fields">
+      <label>"Price per tray ($)" <input inputmode="decimal" value={edit @price} required/></label>
+      <label>
+        "Portions per tray" <input inputmode="numeric" value={edit @per_tray} required/>
+      </label>
+      <label>"Trays to order" <input inputmode="numeric" value={edit @trays} required/></label>
+    </div>
+    <NeedPicker legend="Diets that it suits" needs={edit @marks}/>
+    <small class="muted">
+      "Tick every one that applies. Nobody gets this dish unless all their needs are ticked."
+    </small>
+    if @marks.has(:vegan) and not @marks.has(:vegetarian) {
+      <p class="alert warning">
+        "Vegetarians won't be matched to it unless you tick Vegetarian too."
+      </p>
+    }
+    <FormButtons can_remove={dish.id != new_id} on.remove={remove()} on.close={on.close()}/>
+  </form>
+}
