@@ -1,6 +1,7 @@
 import ./views/crew_list { CrewList }
 import ./views/dish_form { DishDialog }
 import ./views/dish_list { DishList }
+import ./views/group_form { GroupDialog }
 import ./views/slate { Slate }
 
 view Page() {
@@ -12,6 +13,7 @@ view Page() {
         <DishList/>
       </div>
     </main>
+    <GroupDialog/>
     <DishDialog/>
   </div>
 }

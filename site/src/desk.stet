@@ -1,5 +1,6 @@
 // The order that's open, which is saved in the browser, and all that follows from it.
 import storage
+import ./rules/crew { Group }
 import ./rules/hold_back
 import ./rules/order { Dish, Order, Trays }
 import ./rules/sample { sample_order }
@@ -15,3 +16,5 @@ fn change(make_change: pure fn(edit Order)) { @store.change(make_change) }
 pub fn set_trays(dish_id: Int, trays: Trays) { change(it => it.set_trays(dish_id, trays)) }
 pub fn put_dish(dish: Dish) { change(it => it.put_dish(dish)) }
 pub fn remove_dish(id: Int) { change(it => it.dishes.retain(dish => dish.id != id)) }
+pub fn put_group(group: Group) { change(it => it.put_group(group)) }
+pub fn remove_group(id: Int) { change(it => it.groups.retain(group => group.id != id)) }

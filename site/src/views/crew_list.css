@@ -2,6 +2,7 @@
 .group:hover { border-color: var(--group) }
 .group > header { display: flex; align-items: center; gap: 0.5rem; min-height: 2rem }
 .group > header > :not(h3) { flex: none }
+.group > header > button { margin-inline: auto -0.375rem }
 h3 .muted { font-weight: 400 }
 
 .party { display: grid; gap: 0.2rem; font-size: 0.8125rem }

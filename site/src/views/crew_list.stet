@@ -1,8 +1,10 @@
 // The groups, with a figure for each person and what they're matched to.
+import icons { Icon }
 import ../desk
 import ../rules/crew { Group }
 import ../rules/diets
 import ./colors
+import ./group_form
 import ./words
 
 const max_figures = 60
@@ -11,6 +13,7 @@ pub view CrewList() {
   <section class="column" aria-labelledby="crew-title" tabindex="-1">
     <header>
       <h2 id="crew-title">"Who's eating"</h2>
+      <button on.click={group_form.open_new()}><Icon name={icons.plus}/>"Add group"</button>
     </header>
     if desk.current.groups.is_empty() {
       <p class="empty">
@@ -30,6 +33,13 @@ view GroupCard(group: Group) {
     <header>
       <h3>"{group.name} " <span class="muted">"· {group.count}"</span></h3>
       if group.eats_last { <span class="badge">"Eats last"</span> }
+      <button
+        class="ghost icon small"
+        aria-label="Edit {group.name}"
+        on.click={group_form.open(group)}
+      >
+        <Icon name={icons.pencil}/>
+      </button>
     </header>
     for at, party in desk.plan.parties key at {
       if party.group_id == group.id {
