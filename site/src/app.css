@@ -8,6 +8,14 @@ main { display: grid; grid-template-columns: minmax(0, 1fr); gap: 3rem; margin-t
   align-items: start;
 }
 
+.rail { grid-column: 1 / -1 }
+
+/* Beside the lists, the verdict can grow and shrink without moving a button under the pointer. */
+@media (width >= 62rem) {
+  .planner { grid-template-columns: minmax(0, 9fr) minmax(0, 12fr) minmax(0, 8fr) }
+  .rail { position: sticky; top: 1rem; grid-area: 1 / 3 }
+}
+
 @media (width < 46rem) {
   .planner { grid-template-columns: minmax(0, 1fr) }
 }

@@ -1,0 +1,24 @@
+.verdict { --tone: var(--muted-foreground); --wash: var(--secondary); gap: 0.75rem; overflow: hidden; padding-block: 0 1rem }
+.short { --tone: var(--destructive); --wash: var(--destructive-soft) }
+.fed { --tone: var(--success); --wash: var(--success-soft) }
+
+h2 { display: flex; align-items: center; gap: 0.6rem; margin-inline: -1rem; padding: 0.875rem 1rem; background: var(--wash); color: var(--tone) }
+h3 { margin-block: 0.25rem -0.25rem; font-size: 0.875rem }
+
+.suggestion {
+  display: grid;
+  grid-template-columns: auto minmax(0, 1fr);
+  gap: 0 0.625rem;
+  align-items: center;
+  padding: 0.625rem 0.75rem;
+  border: 1px solid var(--input);
+  border-radius: var(--radius);
+  text-align: start;
+  cursor: pointer;
+}
+
+.suggestion :global(svg) { grid-row: span 2 }
+.suggestion small { color: inherit; opacity: 0.8 }
+.suggestion:hover { background: var(--secondary) }
+.best { border-color: transparent; background: var(--primary); color: var(--primary-foreground) }
+.best:hover { background: var(--primary-hover) }

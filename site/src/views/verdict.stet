@@ -1,0 +1,115 @@
+// Whether everyone eats. If they don't, it says who is short, why, and what to add.
+import icons { Icon }
+import ../desk
+import ../rules/advice { TopUp }
+import ../rules/diets
+import ../rules/shortage { Shortage, shortages }
+import ./dish_form
+import ./words
+
+const max_top_ups = 3
+
+live hungry = desk.plan.hungry.sum()
+live headcount = desk.current.headcount()
+
+live headline = if @headcount == 0 {
+  "Nobody to feed yet"
+} else if @hungry == 0 {
+  "Everyone eats"
+} else {
+  "{words.people(@hungry)} left short"
+}
+
+pub view Verdict() {
+  <section
+    class="tile verdict"
+    class.short={@hungry > 0}
+    class.fed={@hungry == 0 and @headcount > 0}
+    tabindex="-1"
+  >
+    <h2 aria-live="polite">
+      <Icon name={if @hungry > 0 { icons.triangle_alert } else { icons.utensils }}/>
+      {@headline}
+    </h2>
+    if @headcount == 0 {
+      <p>"Add the groups from the call sheet, and then some trays."</p>
+    } else if @hungry == 0 {
+      <AllFed/>
+    } else {
+      for i, shortage in shortages(desk.plan) key i { <ShortageNote shortage={shortage}/> }
+      <Fixes/>
+    }
+  </section>
+}
+
+view AllFed() {
+  <p>
+    "There's a suitable portion for each person, with {desk.plan.spare.sum().with_commas()} left over."
+  </p>
+  if advice.spare_tray(desk.current) is some(dish) {
+    <button class="plain suggestion" on.click={desk.set_trays(dish.id, dish.trays - 1)}>
+      <Icon name={icons.minus}/>
+      <strong>"Drop 1 tray of {dish.name}"</strong>
+      <small>"Saves {words.dollars(dish.price)}, and still feeds everyone"</small>
+    </button>
+  }
+}
+
+view ShortageNote(shortage: Shortage) {
+  <div class="shortage">
+    <ul class="bare">
+      for at in shortage.parties {
+        if desk.plan.hungry[at] == 0 { continue }
+        party = desk.plan.parties[at]
+        <li>
+          <strong>"{party.name}: {desk.plan.hungry[at]} short"</strong>
+          " ({diets.describe(party.needs)})"
+        </li>
+      }
+    </ul>
+    <p class="muted">{reason_for(shortage)}</p>
+  </div>
+}
+
+fn reason_for(shortage: Shortage) -> Text {
+  if shortage.dishes.is_empty() { return "Nothing on order suits them." }
+  names = shortage.dishes.map(at => desk.current.dishes[at].name)
+  is_everything = names.size > 1 and shortage.portions == desk.current.portions()
+  food = if is_everything { "in the whole order" } else { "of {names.join(" and ")}" }
+  "{words.people(shortage.people)} rely on the {words.portions(shortage.portions)} {food}."
+}
+
+view Fixes() {
+  <h3>"To fix it"</h3>
+  for rank, top_up in advice.top_ups(desk.current) key top_up.dish.id {
+    if rank < max_top_ups { <TopUpButton top_up={top_up} is_best={rank == 0}/> }
+  }
+  for i, dish in advice.missing_dishes(desk.current) key i {
+    <button class="plain suggestion" on.click={dish_form.open(dish)}>
+      <Icon name={icons.chef_hat}/>
+      <strong>
+        if dish.marks.is_empty() {
+          "Add a main dish"
+        } else {
+          "Add a dish that's {diets.describe(dish.marks)}"
+        }
+      </strong>
+      <small>"{words.trays(dish.trays)} of {words.portions(dish.per_tray)} would do"</small>
+    </button>
+  }
+}
+
+view TopUpButton(top_up: TopUp, is_best: Bool) {
+  dish = top_up.dish
+  who = if top_up.feeds == @hungry { "everyone" } else { "{top_up.feeds} more" }
+
+  <button
+    class="plain suggestion"
+    class.best={is_best}
+    on.click={desk.set_trays(dish.id, dish.trays + top_up.extra)}
+  >
+    <Icon name={icons.plus}/>
+    <strong>"Add {words.trays(top_up.extra)} of {dish.name}"</strong>
+    <small>"Feeds {who}, for {words.dollars(top_up.cost)}"</small>
+  </button>
+}

@@ -1,0 +1,53 @@
+import test_tabs { css, open_tab }
+
+with test_tabs
+
+test "the short group is named, and the suggested tray fixes it" {
+  tab = open_tab("/")
+  expect tab.texts(css(".verdict h2")) == ["1 person left short"]
+  expect tab.texts(css(".shortage li")) == ["Hair and makeup: 1 short (vegan)"]
+  expect tab.texts(css(".shortage p")) == ["7 people rely on the 6 portions of Chickpea curry."]
+  expect tab.texts(css(".suggestion strong, .suggestion small"))
+    == ["Add 1 tray of Chickpea curry", "Feeds everyone, for $54.00"]
+  tab.click(css(".suggestion"))
+  expect tab.texts(css(".verdict h2, .verdict p"))
+    == ["Everyone eats", "There's a suitable portion for each person, with 14 left over."]
+  expect tab.value("Trays of Chickpea curry") == "2"
+}
+
+test "a tray that nobody needs can be dropped" {
+  tab = open_tab("/")
+  tab.click("One tray more of Chickpea curry")
+  expect tab.texts(css(".suggestion strong, .suggestion small"))
+    == ["Drop 1 tray of Beef short ribs", "Saves $186.00, and still feeds everyone"]
+  tab.click(css(".suggestion"))
+  expect tab.is_visible("Everyone eats") and tab.value("Trays of Beef short ribs") == "1"
+  expect tab.count(css(".suggestion")) == 0
+}
+
+test "with two shortages, each suggestion says how many it feeds" {
+  tab = open_tab("/")
+  tab.click("One tray fewer of Beef short ribs")
+  tab.click("One tray fewer of Beef short ribs")
+  expect tab.texts(css(".shortage p")) == ["58 people rely on the 42 portions in the whole order."]
+  expect tab.texts(css(".suggestion small"))
+    == ["Feeds everyone, for $162.00", "Feeds 15 more, for $196.00", "Feeds 15 more, for $285.00"]
+  tab.click(css(".suggestion.best"))
+  expect tab.is_visible("Everyone eats") and tab.value("Trays of Chickpea curry") == "4"
+}
+
+test "when nothing on the menu suits, a new dish is suggested with its diets ticked" {
+  tab = open_tab("/")
+  tab.click("Edit Chickpea curry")
+  tab.click("Remove")
+  expect tab.texts(css(".shortage li"))
+    == ["Vegetarians: 2 short (vegetarian, gluten-free)", "Hair and makeup: 5 short (vegan)"]
+  expect tab.texts(css(".suggestion strong"))
+    == ["Add a dish that's vegetarian, gluten-free", "Add a dish that's vegan"]
+  tab.click(css(".suggestion:last-child"))
+  tab.type("Dish name", "Tofu bowls")
+  tab.type("Price per tray ($)", "60")
+  tab.click("Save")
+  expect tab.texts(css(".shortage li, .shortage p"))
+    == ["Vegetarians: 2 short (vegetarian, gluten-free)", "Nothing on order suits them."]
+}
