@@ -53,3 +53,8 @@ h3 { font-family: var(--font-sans); font-size: 1rem; overflow-wrap: anywhere }
 
 .fields { display: grid; grid-template-columns: repeat(auto-fit, minmax(8rem, 1fr)); gap: 0.75rem; align-items: start }
 .fields > label { margin: 0 }
+
+@media print {
+  body { background: none }
+  .screen-only { display: none !important }
+}

@@ -19,3 +19,7 @@ main { display: grid; grid-template-columns: minmax(0, 1fr); gap: 3rem; margin-t
 @media (width < 46rem) {
   .planner { grid-template-columns: minmax(0, 1fr) }
 }
+
+@media print {
+  .page, main { display: block; margin: 0; padding: 0 }
+}

@@ -1,7 +1,9 @@
 import ./views/crew_list { CrewList }
+import ./views/details_form { DetailsDialog }
 import ./views/dish_form { DishDialog }
 import ./views/dish_list { DishList }
 import ./views/group_form { GroupDialog }
+import ./views/paperwork { Paperwork }
 import ./views/slate { Slate }
 import ./views/verdict { Verdict }
 
@@ -9,14 +11,16 @@ view Page() {
   <div class="page">
     <Slate/>
     <main>
-      <div class="planner">
+      <div class="planner screen-only">
         <div class="column rail">
           <Verdict/>
         </div>
         <CrewList/>
         <DishList/>
       </div>
+      <Paperwork/>
     </main>
+    <DetailsDialog/>
     <GroupDialog/>
     <DishDialog/>
   </div>

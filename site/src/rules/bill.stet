@@ -1,4 +1,5 @@
 // What the production pays.
+import fields
 import ./order { Order, Price, Trays, TraySize, Usd }
 
 pub data Line {
@@ -9,6 +10,8 @@ pub data Line {
   price: Price,
   amount: Usd,
 }
+
+pub Line is fields.Fields
 
 pub data Bill { lines: List<Line>, food: Usd, tax: Usd, delivery: Usd, total: Usd }
 

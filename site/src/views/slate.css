@@ -1,4 +1,4 @@
-.slate { --chalk: #f6f1e7; color-scheme: dark; overflow: hidden; border-radius: 12px; background: #262321; color: var(--chalk) }
+.slate { --chalk: #f6f1e7; overflow: hidden; border-radius: 12px; background: #262321; color: var(--chalk) }
 
 .sticks {
   height: 1.75rem;
@@ -18,6 +18,8 @@ hgroup p, dt { color: #bdb4a6 }
 dl { display: flex; flex-wrap: wrap; gap: 0; margin: 0 0 0 -1px }
 dl > div { flex: 1 1 auto; padding: 0.5rem 1.25rem 0.625rem; border: solid #4d4842; border-width: 1px 0 0 1px }
 dl > .production { flex: 5 1 18rem; min-width: 0 }
+.production dd { display: flex; align-items: center; gap: 0.5rem }
+.production button { flex: none }
 dt { font-size: 0.6875rem; letter-spacing: 0.1em; text-transform: uppercase }
 dd { margin: 0; font-size: 1.25rem; font-weight: 600; font-variant-numeric: tabular-nums; overflow-wrap: anywhere }
 

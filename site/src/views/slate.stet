@@ -1,27 +1,38 @@
 // The page's header, which looks like a clapperboard.
+import icons { Icon }
 import ../desk
-import ../rules/bill { bill_for }
+import ./details_form
 import ./words
 
 pub view Slate() {
-  <header class="slate">
+  <header class="slate dark screen-only">
     <div class="sticks"></div>
     <div class="top">
       <hgroup>
         <h1>"Lunch for the Whole Crew"</h1>
         <p>"Enter the headcount, order by the tray, and see that every diet gets a plate."</p>
       </hgroup>
+      <div class="row">
+        <button on.click={Window.print()}><Icon name={icons.printer}/>"Print"</button>
+      </div>
     </div>
     <dl>
       <div class="production">
         <dt>"Production"</dt>
         <dd>
           if desk.current.production.is_empty() { "Untitled" } else { {desk.current.production} }
+          <button
+            class="ghost icon small"
+            aria-label="Edit the production"
+            on.click={details_form.open()}
+          >
+            <Icon name={icons.pencil}/>
+          </button>
         </dd>
       </div>
       <div><dt>"Heads"</dt><dd>{desk.current.headcount().with_commas()}</dd></div>
       <div><dt>"Portions"</dt><dd>{desk.current.portions().with_commas()}</dd></div>
-      <div><dt>"Total"</dt><dd>{words.dollars(bill_for(desk.current).total)}</dd></div>
+      <div><dt>"Total"</dt><dd>{words.dollars(desk.charges.total)}</dd></div>
     </dl>
   </header>
 }

@@ -25,7 +25,7 @@ test "a tray that nobody needs can be dropped" {
   expect tab.count(css(".suggestion")) == 0
 }
 
-test "with two shortages, each suggestion says how many it feeds" {
+test "when several dishes would help, each suggestion says how many it feeds" {
   tab = open_tab("/")
   tab.click("One tray fewer of Beef short ribs")
   tab.click("One tray fewer of Beef short ribs")
