@@ -3,6 +3,7 @@ import ./views/details_form { DetailsDialog }
 import ./views/dish_form { DishDialog }
 import ./views/dish_list { DishList }
 import ./views/group_form { GroupDialog }
+import ./views/hold_sheet { HoldSummary }
 import ./views/paperwork { Paperwork }
 import ./views/slate { Slate }
 import ./views/verdict { Verdict }
@@ -14,6 +15,7 @@ view Page() {
       <div class="planner screen-only">
         <div class="column rail">
           <Verdict/>
+          <HoldSummary/>
         </div>
         <CrewList/>
         <DishList/>

@@ -4,6 +4,7 @@ import locale
 import ../desk
 import ./bill_sheet { BillItems }
 import ./details_form
+import ./hold_sheet { HoldList }
 
 pub view Paperwork() {
   <section class="column" id="paperwork" aria-labelledby="paperwork-title">
@@ -18,6 +19,7 @@ pub view Paperwork() {
     </header>
     <div class="papers">
       <Paper title="Catering bill" id="bill"><BillItems/></Paper>
+      <Paper title="Hold-back sheet" id="hold-back"><HoldList/></Paper>
     </div>
   </section>
 }

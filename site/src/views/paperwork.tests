@@ -28,3 +28,42 @@ test "the names, the date and the charges reach the bill, and a blank charge is 
     == ["Ana's Kitchen", "Night Shoot", "Tuesday, March 9, 2027"]
   expect tab.texts(css("#bill dd")) == ["$809.00", "$71.80", "$0.00", "$880.80"]
 }
+
+test "the hold-back sheet says what to box for whom, and what's left to put out" {
+  tab = open_tab("/")
+  tab.click("One tray more of Chickpea curry")
+  expect tab.texts(css(".summary b")) == ["6", "21"]
+  expect tab.texts(css("#hold-back h4, #hold-back li")) == [
+    "For those who eat last: 6 portions",
+    "Camera crew (no restrictions) 5 Beef short ribs",
+    "Camera crew (vegetarian) 1 Spinach lasagna",
+    "For diets that could run out: 21 portions",
+    "Grips and electrics (halal) 3 Chicken shawarma",
+    "Cast and directors (nut-free) 1 Chicken shawarma",
+    "Vegetarians (vegetarian) 10 Spinach lasagna",
+    "Vegetarians (vegetarian, gluten-free) 2 Chickpea curry",
+    "Hair and makeup (vegan) 5 Chickpea curry",
+  ]
+  expect tab.texts(css("#hold-back td")).chunks(4).map(row => row.join(" | ")) == [
+    "Beef short ribs | 24 | 5 | 19",
+    "Chicken shawarma | 24 | 4 | 20",
+    "Spinach lasagna | 12 | 11 | 1",
+    "Chickpea curry | 12 | 7 | 5",
+  ]
+}
+
+test "the hold-back sheet makes no promise while the order is short" {
+  tab = open_tab("/")
+  warning = "This order leaves 1 person without lunch."
+  expect tab.is_visible(warning) and not tab.is_visible(css(".promise"))
+  expect tab.texts(css(".summary b")) == ["6", "20"]
+  tab.click("One tray more of Chickpea curry")
+  expect not tab.is_visible(warning) and tab.is_visible(css(".promise"))
+}
+
+test "a printout has the two sheets, and none of the planner" {
+  tab = open_tab("/")
+  tab.set_printing(true)
+  expect tab.is_visible("Catering bill") and tab.is_visible("Hold-back sheet")
+  expect not tab.is_visible("Add dish") and not tab.is_visible("Edit details")
+}

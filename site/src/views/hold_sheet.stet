@@ -1,0 +1,118 @@
+// What the servers keep off the buffet.
+import fields
+import extra/data_table
+import ../desk
+import ../rules/crew { Party }
+import ../rules/diets
+import ../rules/hold_back
+import ../rules/matching { positions }
+import ./bill_sheet { every_row }
+import ./words
+
+// The portions that are boxed for one party.
+data Hold { key at: Int, party: Party, portions: Int, contents: Text }
+
+data DishCount { id: Int, name: Text, ordered: Int, held: Int, put_out: Int }
+DishCount is fields.Fields
+
+live holds = positions(desk.held.size)
+  .map(at => {
+    shares = desk.plan.shares[at]
+    contents = words.helpings(shares, desk.current.dishes)
+    Hold { at, party: desk.plan.parties[at], portions: shares.sum(), contents }
+  })
+  .filter(hold => desk.held[hold.at] and hold.portions > 0)
+
+live for_latecomers = @holds.filter(hold => hold.party.eats_last)
+live for_diets = @holds.filter(hold => not hold.party.eats_last)
+
+fn total(holds: [Hold]) -> Int { holds.sum(hold => hold.portions) }
+
+fn dish_counts() -> List<DishCount> {
+  buffet = hold_back.buffet(desk.plan, desk.held)
+  var counts = List<DishCount>()
+  for at, dish in desk.current.dishes {
+    if dish.trays == 0 { continue }
+    (ordered, put_out) = (dish.portions(), buffet[at].portions)
+    counts.push(DishCount {
+      id: dish.id,
+      name: dish.name,
+      ordered,
+      held: ordered - put_out,
+      put_out,
+    })
+  }
+
+  counts
+}
+
+pub view HoldSummary() {
+  if @holds.is_empty() { return }
+  <section class="tile summary">
+    <h3>"Portions to hold back"</h3>
+    for group in desk.current.groups {
+      held = total(@for_latecomers.filter(hold => hold.party.group_id == group.id))
+      if held > 0 {
+        <p><b>"{held} "</b><span>"for {group.name}, who eat last"</span></p>
+      }
+    }
+    if not @for_diets.is_empty() {
+      <p>
+        <b>"{total(@for_diets)} "</b><span>"for diets whose trays others could empty first"</span>
+      </p>
+    }
+    <a href="#hold-back">"See the hold-back sheet"</a>
+  </section>
+}
+
+pub view HoldList() {
+  hungry = desk.plan.hungry.sum()
+
+  if hungry > 0 {
+    <p class="alert danger">"This order leaves {words.people(hungry)} without lunch."</p>
+  }
+  <Labels title="For those who eat last" holds={@for_latecomers}/>
+  <Labels title="For diets that could run out" holds={@for_diets}/>
+  if @holds.is_empty() { <p>"There's nothing to hold back."</p> }
+  <DishCounts/>
+  if hungry == 0 and not @holds.is_empty() {
+    <p class="muted promise">
+      "Box and label these before the line opens. Everyone else can then take one portion of anything that suits them, in any order."
+    </p>
+  }
+}
+
+view Labels(title: Str, holds: [Hold]) {
+  if holds.is_empty() { return }
+  <div>
+    <h4>"{title}: {words.portions(total(holds))}"</h4>
+    <ul class="bare labels">
+      for hold in holds {
+        <li>
+          <span>
+            "{hold.party.name} "
+            <small class="muted">"({diets.describe(hold.party.needs)}) "</small>
+          </span>
+          <strong>{hold.contents}</strong>
+        </li>
+      }
+    </ul>
+  </div>
+}
+
+view DishCounts() {
+  live columns = [
+    data_table.column("name", "Dish", sortable: false, cell_class: "wrap"),
+    data_table.column("ordered", "Portions", sortable: false),
+    data_table.column("held", "Hold", sortable: false),
+    data_table.column("put_out", "Put out", sortable: false),
+  ]
+  live table = data_table.table(dish_counts(), count => "{count.id}", @columns, every_row)
+
+  <data_table.Table
+    table={@table}
+    label="Portions by dish"
+    empty="Nothing is ordered yet."
+    cards={false}
+  />
+}
