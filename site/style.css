@@ -20,7 +20,7 @@
 
 body { background: var(--tablecloth) }
 h2, h3, h4, p { margin: 0 }
-h2 { font-size: 1.5rem }
+h2 { font-family: var(--font-heading); font-size: 1.5rem }
 h3 { font-family: var(--font-sans); font-size: 1rem; overflow-wrap: anywhere }
 
 /* Each group has a color, which its people and their portions share. Red is kept for the hungry. */
@@ -35,6 +35,8 @@ h3 { font-family: var(--font-sans); font-size: 1rem; overflow-wrap: anywhere }
 
 .column { display: grid; grid-template-columns: minmax(0, 1fr); gap: 0.75rem; align-content: start }
 .column > header { display: flex; align-items: center; justify-content: space-between; gap: 0.75rem; min-height: 2.25rem }
+.column > header button { border: 1px solid var(--border); background: var(--card) }
+.column > header button:hover { border-color: var(--input) }
 
 .tile {
   display: grid;

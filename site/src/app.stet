@@ -5,6 +5,7 @@ import ./views/dish_list { DishList }
 import ./views/group_form { GroupDialog }
 import ./views/hold_sheet { HoldSummary }
 import ./views/paperwork { Paperwork }
+import ./views/rehearsal { Rehearsal }
 import ./views/slate { Slate }
 import ./views/verdict { Verdict }
 
@@ -20,6 +21,7 @@ view Page() {
         <CrewList/>
         <DishList/>
       </div>
+      <Rehearsal/>
       <Paperwork/>
     </main>
     <DetailsDialog/>

@@ -48,8 +48,7 @@ pub fn worst_for(parties: [Party], offers: [Offer], party: Int) -> Serving {
   worst
 }
 
-// A party that the trays could feed, of whom `missing` go without if the queue goes as `worst`
-// does.
+// `missing` of the party go without, if the queue goes as `worst` does.
 pub data Risk { party: Int, missing: Int, worst: Serving }
 
 // Who could lose a lunch that the plan gives them, if nothing is held back. Those who eat last can
@@ -62,8 +61,10 @@ pub fn risks(plan: Serving) -> List<Risk> {
     })
 
     worst = worst_for(ahead, plan.offers, at)
-    missing = plan.shares[at].sum() - worst.spare.sum()
-    if missing > 0 { found.push(Risk { party: at, missing, worst }) }
+    left = worst.spare.sum()
+    if left < plan.shares[at].sum() {
+      found.push(Risk { party: at, missing: party.count - left, worst })
+    }
   }
 
   found

@@ -1,4 +1,4 @@
-.paper { display: flex; flex-direction: column; gap: 1rem; overflow-wrap: break-word }
+.paper { --background: var(--card); display: flex; flex-direction: column; gap: 1rem; overflow-wrap: break-word }
 .paper > header { display: flex; flex-wrap: wrap; gap: 0.5rem 1.5rem; align-items: end; justify-content: space-between; padding-bottom: 0.75rem; border-bottom: 2px solid; overflow-wrap: anywhere }
 .paper h3 { font-family: var(--font-heading); font-size: 1.625rem }
 .paper :global(:is(th, td):first-child) { padding-inline-start: 0 }

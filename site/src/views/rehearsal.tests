@@ -1,0 +1,34 @@
+import test_tabs { css, open_tab }
+
+with test_tabs
+
+test "the party with most to lose is shown first, and who would eat its food" {
+  tab = open_tab("/")
+  expect tab.texts(css("[role=tab]")) == [
+    "Vegetarians vegetarian",
+    "Hair and makeup vegan",
+    "Grips and electrics halal",
+    "Vegetarians vegetarian, gluten-free",
+    "Cast and directors nut-free",
+    "Camera crew vegetarian",
+  ]
+  expect tab.texts(css(".outcome")) == ["No lunch for 10 of 10", "Lunch for 10 of 10"]
+  expect tab.texts(css(".take:first-child h4")) == ["Spinach lasagna", "Chickpea curry"]
+  expect tab.count(css(".take:first-child .taken:not(.held)")) == 18
+  expect tab.count(css(".take:last-child .taken.held")) == 17
+}
+
+test "more trays lessen a risk, and then end it" {
+  tab = open_tab("/")
+  tab.click("Grips and electrics halal")
+  expect tab.texts(css(".outcome")) == ["No lunch for 3 of 3", "Lunch for 3 of 3"]
+
+  // Ahead of these three are 32 others who could take the chicken.
+  tab.click("Edit Chicken shawarma")
+  tab.type("Portions per tray", "17")
+  tab.click("Save")
+  expect tab.texts(css(".outcome")) == ["No lunch for 1 of 3", "Lunch for 3 of 3"]
+  tab.click("One tray more of Chicken shawarma")
+  expect not tab.texts(css("[role=tab]")).has("Grips and electrics halal")
+  expect tab.texts(css(".outcome")).first() == "No lunch for 10 of 10"
+}
