@@ -1,3 +1,7 @@
+import widgets/shortcuts { Command }
+import widgets/toasts
+import widgets/tooltips
+import ./desk
 import ./views/crew_list { CrewList }
 import ./views/details_form { DetailsDialog }
 import ./views/dish_form { DishDialog }
@@ -9,10 +13,29 @@ import ./views/rehearsal { Rehearsal }
 import ./views/slate { Slate }
 import ./views/verdict { Verdict }
 
+type Shortcut = undo | redo
+
+live commands = [
+  Command { id: Shortcut.undo, label: "Undo", keys: "mod+z" },
+  Command { id: Shortcut.redo, label: "Redo", keys: "mod+shift+z" },
+]
+
+fn run(shortcut: Shortcut) {
+  match shortcut {
+    :undo => desk.undo_change()
+    :redo => desk.redo_change()
+  }
+}
+
 view Page() {
-  <div class="page">
+  var listener = shortcuts.Listener()
+
+  <div class="page" on.keydown={if @listener.press(event, @commands) is some(id) { run(id) }}>
     <Slate/>
     <main>
+      if desk.is_unreadable {
+        <p class="alert warning">"Your saved order couldn't be read, so this is the sample."</p>
+      }
       <div class="planner screen-only">
         <div class="column rail">
           <Verdict/>
@@ -27,5 +50,7 @@ view Page() {
     <DetailsDialog/>
     <GroupDialog/>
     <DishDialog/>
+    <tooltips.Tooltips/>
+    <toasts.ToastList class="screen-only"/>
   </div>
 }

@@ -1,26 +1,37 @@
 // The order that's open, which is saved in the browser, and all that follows from it.
 import storage
 import time
+import extra/undo { History }
+import widgets/toasts
 import ./rules/bill { bill_for }
 import ./rules/crew { Group }
 import ./rules/hold_back
 import ./rules/order { Dish, Order, Percent, Price, Trays }
 import ./rules/sample { sample_order }
 
-live store = storage.slot("order", sample_order())
+// Undoing past another tab's change would erase that tab's work.
+live store = storage.slot("order", sample_order(), on.outside_change: forget_history())
+var history = History<Order>.new()
 
 pub live current = @store.value
 pub live plan = @current.plan()
 pub live held = hold_back.parties_to_hold(@plan)
 pub live charges = bill_for(@current)
-
-fn change(make_change: pure fn(edit Order)) { @store.change(make_change) }
+pub live is_unreadable = @store.is_unreadable
+pub live can_undo = @history.can_undo()
+pub live can_redo = @history.can_redo()
 
 pub fn set_trays(dish_id: Int, trays: Trays) { change(it => it.set_trays(dish_id, trays)) }
 pub fn put_dish(dish: Dish) { change(it => it.put_dish(dish)) }
-pub fn remove_dish(id: Int) { change(it => it.dishes.retain(dish => dish.id != id)) }
 pub fn put_group(group: Group) { change(it => it.put_group(group)) }
-pub fn remove_group(id: Int) { change(it => it.groups.retain(group => group.id != id)) }
+
+pub fn remove_dish(id: Int) {
+  change(it => it.dishes.retain(dish => dish.id != id), notice: "Dish removed")
+}
+
+pub fn remove_group(id: Int) {
+  change(it => it.groups.retain(group => group.id != id), notice: "Group removed")
+}
 
 pub fn set_details(
   production: Str,
@@ -30,4 +41,38 @@ pub fn set_details(
   tax_rate: Percent,
 ) {
   change(it => it = Order { ..it, production, caterer, day, delivery, tax_rate })
+}
+
+pub fn start_over(fresh: Order) { change(it => it = fresh, notice: "New order started") }
+
+pub fn undo_change() {
+  offer_undo.stop()
+  var restored = copy @current
+  if @history.undo(edit restored) { @store.set(restored) }
+}
+
+pub fn redo_change() {
+  var restored = copy @current
+  if @history.redo(edit restored) { @store.set(restored) }
+}
+
+// A change that has a `notice` throws something away, so its toast offers to take it back.
+fn change(make_change: pure fn(edit Order), notice: Str? = none) {
+  before = copy @current
+  @store.change(make_change)
+  if @current == before { return }
+  @history.record(before)
+  if notice is some(text) { offer_undo(text) } else { offer_undo.stop() }
+}
+
+// This is stopped by any later step, so that its button can't undo the wrong one.
+action offer_undo(notice: Text) {
+  restart if running
+
+  if await toasts.show_with_button(notice, "Put it back") { undo_change() }
+}
+
+fn forget_history() {
+  offer_undo.stop()
+  @history.clear()
 }

@@ -88,6 +88,11 @@ pub fn Order.set_trays(edit self, dish_id: Int, trays: Trays) {
   }
 }
 
+// The same crew and menu, with no date and nothing ordered yet.
+pub fn Order.next_day(self) -> Order {
+  Order { ..self, day: none, dishes: @dishes.map(dish => Dish { ..dish, trays: 0 }) }
+}
+
 fn Order.take_id(edit self) -> Int {
   @next_id += 1
   @next_id - 1

@@ -2,6 +2,7 @@
 import icons { Icon }
 import ../desk
 import ./details_form
+import ./toolbar { Toolbar }
 import ./words
 
 pub view Slate() {
@@ -12,9 +13,7 @@ pub view Slate() {
         <h1>"Lunch for the Whole Crew"</h1>
         <p>"Enter the headcount, order by the tray, and see that every diet gets a plate."</p>
       </hgroup>
-      <div class="row">
-        <button on.click={Window.print()}><Icon name={icons.printer}/>"Print"</button>
-      </div>
+      <Toolbar/>
     </div>
     <dl>
       <div class="production">

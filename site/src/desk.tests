@@ -1,0 +1,70 @@
+import test_tabs { BrowserTab, css, open_tab, wait }
+
+with test_tabs
+
+fn slate(tab: BrowserTab) -> Text { tab.texts(css(".slate dd")).join(" | ") }
+
+test "a blank order has a word in each empty place, and the old one can be put back" {
+  tab = open_tab("/")
+  sample = slate(tab)
+  tab.click("New order")
+  tab.click("Blank order")
+  expect slate(tab) == "Untitled | 0 | 0 | $0.00"
+  expect tab.is_visible("Nobody to feed yet") and tab.is_visible("There's nothing to hold back.")
+  tab.click("Put it back")
+  expect slate(tab) == sample
+}
+
+test "the next day keeps the crew and the menu" {
+  tab = open_tab("/")
+  tab.click("New order")
+  tab.click("Same crew and menu, no trays")
+  expect slate(tab) == "The Long Way Down, day 14 | 58 | 0 | $45.00"
+    and tab.count(css(".dish")) == 4
+}
+
+test "changes are undone and redone one at a time, by button or by key" {
+  tab = open_tab("/")
+  expect tab.is_disabled("Undo") and tab.is_disabled("Redo")
+  tab.double_click("One tray more of Chickpea curry")
+  tab.click("Undo")
+  expect tab.value("Trays of Chickpea curry") == "2"
+  tab.press("ctrl+z")
+  expect tab.value("Trays of Chickpea curry") == "1"
+  tab.click("Redo")
+  tab.press("ctrl+shift+z")
+  tab.reload()
+  expect tab.value("Trays of Chickpea curry") == "3"
+}
+
+test "the offer to put something back ends at the next change" {
+  tab = open_tab("/")
+  tab.click("Edit Camera crew")
+  tab.click("Remove")
+  expect tab.is_visible("Put it back")
+  tab.click("One tray more of Chickpea curry")
+  expect not tab.is_visible("Put it back")
+}
+
+test "two tabs keep each other's changes, and neither can undo the other's" {
+  (first, second) = (open_tab("/"), open_tab("/"))
+  first.click("One tray more of Chickpea curry")
+  first.click("Edit Camera crew")
+  first.type("How many people", "8")
+  second.click("One tray more of Spinach lasagna")
+  first.click("Save")
+  wait(1s)
+  expect slate(first) == "The Long Way Down, day 14 | 60 | 84 | $1,097.30"
+  expect slate(second) == slate(first) and second.is_disabled("Undo")
+}
+
+test "a saved order with half a tray is refused, and the page says so" {
+  tab = open_tab("/")
+  tab.store(
+    :local,
+    "order",
+    `{"dishes":[{"id":1,"name":"Soup","price":9,"per_tray":4,"trays":1.5}]}`,
+  )
+  tab.reload()
+  expect tab.is_visible("Your saved order couldn't be read, so this is the sample.")
+}
