@@ -57,6 +57,7 @@ h3 { font-family: var(--font-sans); font-size: 1rem; overflow-wrap: anywhere }
 .fields > label { margin: 0 }
 
 @media print {
+  :root { color-scheme: light }
   body { background: none }
   .screen-only { display: none !important }
 }

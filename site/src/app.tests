@@ -1,4 +1,8 @@
+import json
 import test_tabs { css, open_tab }
+import ./rules/crew { Group, Subgroup }
+import ./rules/diets { Need }
+import ./rules/order { Dish, Order, new_id }
 
 with test_tabs
 
@@ -46,4 +50,58 @@ test "only whole trays can be ordered" {
   tab.press("tab")
   expect tab.value("Trays of Chickpea curry") == "1"
   expect tab.texts(css(".slate dd")).last() == "$930.86"
+}
+
+// A day with a crowd of extras: 30 groups in 90 parties, and 20 dishes.
+fn epic() -> Order {
+  var order = Order {}
+  for n in 0..30 {
+    of_whom: List<Subgroup> = [
+      Subgroup { count: 9, also: [Need.all[n % 8]] },
+      Subgroup { count: 3, also: [Need.all[n % 3], Need.all[3 + n % 5]] },
+    ]
+    order.put_group(Group { id: new_id, name: "Unit {n}", count: 100, of_whom, eats_last: n == 0 })
+  }
+
+  for n in 0..20 {
+    marks = Need.all.filter(need => ((n * 37) >> Int(need)) & 1 == 1)
+    order.put_dish(Dish {
+      id: new_id,
+      name: "Dish {n}",
+      price: 100,
+      per_tray: 12,
+      trays: 12,
+      marks,
+    })
+  }
+
+  order
+}
+
+test "a very large order is checked, and fixed" {
+  set_time_limit(120s)
+  tab = open_tab("/")
+  tab.store(:local, "order", json.encode(epic()))
+  expect tab.texts(css(".slate dd")) == ["Untitled", "3,000", "2,880", "$24,000.00"]
+  expect tab.texts(css(".verdict h2")) == ["120 people left short"]
+  expect tab.count(css("#bill tbody tr")) == 20
+  tab.click(css(".suggestion.best"))
+  expect tab.texts(css(".verdict h2")) == ["Everyone eats"]
+}
+
+test "the page fits a phone, even with a long name" {
+  tab = open_tab("/")
+  tab.resize(360, 800)
+  tab.click("Edit Camera crew")
+  tab.type("Group name", "W".repeat(60))
+  tab.click("Save")
+  tab.click("Edit Chickpea curry")
+  tab.type("Dish name", "W".repeat(60))
+  tab.click("Save")
+  expect not tab.overflows_horizontally(css("html"))
+}
+
+test "clicking and typing at random never breaks the page" {
+  set_time_limit(120s)
+  open_tab("/").run_random_steps(150)
 }

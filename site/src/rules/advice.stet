@@ -14,7 +14,7 @@ pub fn top_ups(order: Order) -> List<TopUp> {
   var found = List<TopUp>()
   for dish in order.dishes {
     // Each added portion feeds one more person, until this dish can help nobody else.
-    feeds = hungry - hungry_with(order, dish.id, max_trays)
+    feeds = hungry - hungry_with(copy order, dish.id, max_trays)
     if feeds <= 0 { continue }
     extra = feeds.ceil_div(dish.per_tray)
     found.push(TopUp { dish, extra, feeds, cost: dish.price * extra })
@@ -47,7 +47,9 @@ pub fn missing_dishes(order: Order) -> List<Dish> {
 pub fn spare_tray(order: Order) -> Dish? {
   order.dishes
     .filter(
-      dish => dish.trays > 0 and dish.price > 0 and hungry_with(order, dish.id, dish.trays - 1) == 0
+      dish => dish.trays > 0
+        and dish.price > 0
+        and hungry_with(copy order, dish.id, dish.trays - 1) == 0
     )
     .max_by(dish => dish.price)
 }

@@ -1,11 +1,13 @@
 import ./crew { Group, Subgroup }
 import ./order { Dish, Order }
 
+pub const production = "The Long Way Down, day 14"
+
 // What a first visit shows. It has 66 portions for 58 people, and enough for each diet taken alone,
 // but seven people rely on the six portions of curry.
 pub fn sample_order() -> Order {
   Order {
-    production: "The Long Way Down, day 14",
+    production,
     caterer: "Second Helping Catering",
     groups: [
       Group {

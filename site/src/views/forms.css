@@ -5,4 +5,4 @@ footer { justify-content: end }
 
 .needs { display: flex; flex-flow: row wrap; gap: 0.375rem; margin: 0 }
 .needs label { gap: 0.4rem; margin: 0; padding: 0.3rem 0.7rem 0.3rem 0.55rem; border: 1px solid var(--border); border-radius: 2rem; background: var(--card); cursor: pointer }
-.needs label:has(:checked) { border-color: var(--success-mark); background: var(--success-soft) }
+.needs label:has(:checked) { border-color: var(--ring); background: var(--selected) }

@@ -10,13 +10,13 @@ pub view FormDialog(title: Str, on.close, children: view()) {
   </dialog.AlertDialog>
 }
 
-pub view NeedPicker(legend: Str, edit needs: List<Need>) {
+pub view NeedPicker(legend: Str, edit needs: List<Need>, shows_legend: Bool = true) {
   fn set(need: Need, is_on: Bool) {
     @needs = Need.all.filter(it => if it == need { is_on } else { @needs.has(it) })
   }
 
   <fieldset class="needs">
-    <legend>{legend}</legend>
+    <legend class.sr-only={not shows_legend}>{legend}</legend>
     for need in Need.all {
       <label>
         <input type="checkbox" checked={@needs.has(need)} on.change={set(need, checked)}/>

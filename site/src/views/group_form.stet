@@ -54,6 +54,7 @@ view GroupForm(group: Group, on.close) {
   fn add_line() {
     @lines.push(Line { id: @next_line_id, count: 1, also: [] })
     @next_line_id += 1
+    @was_refused = false
   }
 
   fn save() {
@@ -124,6 +125,7 @@ view OfWhom(edit line: Line, number: Int, on.remove) {
         value={edit @line.count}
         required
       />
+      "also need"
       <button
         type="button"
         class="ghost icon small end"
@@ -133,6 +135,6 @@ view OfWhom(edit line: Line, number: Int, on.remove) {
         <Icon name={icons.x}/>
       </button>
     </div>
-    <NeedPicker legend="also need" needs={edit @line.also}/>
+    <NeedPicker legend="Other needs on line {number}" needs={edit @line.also} shows_legend={false}/>
   </div>
 }

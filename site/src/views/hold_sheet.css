@@ -3,6 +3,7 @@
 
 h4 { font-family: var(--font-sans); font-size: 0.9375rem }
 .labels li { display: flex; align-items: baseline; gap: 0.5rem; padding-block: 0.4rem; border-bottom: 1px dotted var(--input); break-inside: avoid; overflow-wrap: anywhere }
+.labels small { display: inline-block }
 .labels strong { margin-inline-start: auto; text-align: end }
 
 /* This is a box to tick with a pen. */

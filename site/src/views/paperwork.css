@@ -1,8 +1,9 @@
-.paper { --background: var(--card); display: flex; flex-direction: column; gap: 1rem; overflow-wrap: break-word }
+.paper { display: flex; flex-direction: column; gap: 1rem; overflow-wrap: break-word }
 .paper > header { display: flex; flex-wrap: wrap; gap: 0.5rem 1.5rem; align-items: end; justify-content: space-between; padding-bottom: 0.75rem; border-bottom: 2px solid; overflow-wrap: anywhere }
 .paper h3 { font-family: var(--font-heading); font-size: 1.625rem }
 .paper :global(:is(th, td):first-child) { padding-inline-start: 0 }
 .paper :global(:is(th, td):last-child) { padding-inline-end: 0 }
+.paper :global(:is(th, td)) { background: var(--card) }
 .paper :global(td.wrap) { min-width: 5rem }
 
 @media screen {

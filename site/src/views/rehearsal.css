@@ -1,6 +1,7 @@
 .stage { grid-template-columns: 14rem minmax(0, 1fr); gap: 1.25rem; padding: 1rem }
 .risks { align-self: start; max-height: 28rem; overflow-y: auto }
-.risks :global([role=tab]) { flex: none; height: auto; padding-block: 0.4rem; white-space: normal }
+.risks :global([role=tab]) { flex: none; height: auto; padding: 0.4rem 0.625rem; white-space: normal }
+.risks :global([aria-selected=true]) { background: var(--muted); font-weight: 600 }
 .panel { padding: 0 }
 
 .name { padding-inline-start: 1.25rem; background: radial-gradient(circle at 5px 50%, var(--group) 4.5px, transparent 5.5px); text-align: start }

@@ -1,6 +1,7 @@
 // The page's header, which looks like a clapperboard.
 import icons { Icon }
 import ../desk
+import ../rules/sample
 import ./details_form
 import ./toolbar { Toolbar }
 import ./words
@@ -17,7 +18,13 @@ pub view Slate() {
     </div>
     <dl>
       <div class="production">
-        <dt>"Production"</dt>
+        <dt>
+          if desk.current.production == sample.production {
+            "A sample production, to try"
+          } else {
+            "Production"
+          }
+        </dt>
         <dd>
           if desk.current.production.is_empty() { "Untitled" } else { {desk.current.production} }
           <button
