@@ -37,6 +37,7 @@ h3 { font-family: var(--font-sans); font-size: 1rem; overflow-wrap: anywhere }
 .column > header { display: flex; align-items: center; justify-content: space-between; gap: 0.75rem; min-height: 2.25rem }
 .column > header button { border: 1px solid var(--border); background: var(--card) }
 .column > header button:hover { border-color: var(--input) }
+.column > .empty { border: 1px dashed var(--input); border-radius: var(--radius) }
 
 .tile {
   display: grid;

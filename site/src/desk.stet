@@ -43,7 +43,9 @@ pub fn set_details(
   change(it => it = Order { ..it, production, caterer, day, delivery, tax_rate })
 }
 
-pub fn start_over(fresh: Order) { change(it => it = fresh, notice: "New order started") }
+pub fn start_over(fresh: Order) {
+  change(it => it = fresh, notice: "The last order was cleared")
+}
 
 pub fn undo_change() {
   offer_undo.stop()

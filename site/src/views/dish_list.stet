@@ -4,6 +4,7 @@ import ../desk
 import ../rules/order { Dish, Trays, max_trays }
 import ./dish_form
 import ./trays { TrayPicture }
+import ./verdict { VerdictPill }
 import ./words
 
 pub view DishList() {
@@ -16,6 +17,7 @@ pub view DishList() {
       <p class="empty">"No trays yet. Add a dish, with its price and the diets that it suits."</p>
     }
     for at, dish in desk.current.dishes { <DishCard dish={dish} at={at}/> }
+    <VerdictPill/>
   </section>
 }
 

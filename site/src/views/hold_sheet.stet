@@ -69,7 +69,9 @@ pub view HoldList() {
   hungry = desk.plan.hungry.sum()
 
   if hungry > 0 {
-    <p class="alert danger">"This order leaves {words.people(hungry)} without lunch."</p>
+    <p class="alert danger">
+      "This order leaves {words.people(hungry)} without lunch: {who_is_short()}."
+    </p>
   }
   <Labels title="For those who eat last" holds={@for_latecomers}/>
   <Labels title="For diets that could run out" holds={@for_diets}/>
@@ -80,6 +82,18 @@ pub view HoldList() {
       "Box and label these before the line opens. Everyone else can then take one portion of anything that suits them, in any order."
     </p>
   }
+}
+
+fn who_is_short() -> Text {
+  var names = List<Text>()
+  for at, party in desk.plan.parties {
+    hungry = desk.plan.hungry[at]
+    if hungry > 0 {
+      names.push("{hungry} of {party.name} ({diets.describe(party.needs)})")
+    }
+  }
+
+  names.join(", ")
 }
 
 view Labels(title: Str, holds: [Hold]) {

@@ -54,7 +54,7 @@ test "the hold-back sheet says what to box for whom, and what's left to put out"
 
 test "the hold-back sheet makes no promise while the order is short" {
   tab = open_tab("/")
-  warning = "This order leaves 1 person without lunch."
+  warning = "This order leaves 1 person without lunch: 1 of Hair and makeup (vegan)."
   expect tab.is_visible(warning) and not tab.is_visible(css(".promise"))
   expect tab.texts(css(".summary b")) == ["6", "20"]
   tab.click("One tray more of Chickpea curry")

@@ -22,3 +22,21 @@ h3 { margin-block: 0.25rem -0.25rem; font-size: 0.875rem }
 .suggestion:hover { background: var(--secondary) }
 .best { border-color: transparent; background: var(--primary); color: var(--primary-foreground) }
 .best:hover { background: var(--primary-hover) }
+
+.pill {
+  position: sticky;
+  bottom: 0.75rem;
+  justify-self: center;
+  padding: 0.5rem 1rem;
+  border: 1px solid;
+  border-radius: 2rem;
+  background: var(--wash, var(--card));
+  box-shadow: 0 4px 12px rgb(0 0 0 / 0.2);
+  color: var(--tone, inherit);
+  font-weight: 600;
+  text-decoration: none;
+}
+
+@media (width >= 62rem) {
+  .pill { display: none }
+}

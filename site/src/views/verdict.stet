@@ -11,6 +11,7 @@ const max_top_ups = 3
 
 live hungry = desk.plan.hungry.sum()
 live headcount = desk.current.headcount()
+live is_fed = @hungry == 0 and @headcount > 0
 
 live headline = if @headcount == 0 {
   "Nobody to feed yet"
@@ -22,9 +23,10 @@ live headline = if @headcount == 0 {
 
 pub view Verdict() {
   <section
+    id="verdict"
     class="tile verdict"
     class.short={@hungry > 0}
-    class.fed={@hungry == 0 and @headcount > 0}
+    class.fed={@is_fed}
     tabindex="-1"
   >
     <h2 aria-live="polite">
@@ -42,16 +44,24 @@ pub view Verdict() {
   </section>
 }
 
+// Where the verdict has scrolled out of sight, this keeps its headline beside the trays.
+pub view VerdictPill() {
+  <a class="pill" class.short={@hungry > 0} class.fed={@is_fed} href="#verdict">{@headline}</a>
+}
+
 view AllFed() {
   <p>
     "There's a suitable portion for each person, with {desk.plan.spare.sum().with_commas()} left over."
   </p>
+  if desk.held.has(true) {
+    <p>"Hold back the portions below, and it won't matter who gets there first."</p>
+  }
   if advice.spare_tray(desk.current) is some(dish) {
-    <button class="plain suggestion" on.click={desk.set_trays(dish.id, dish.trays - 1)}>
+    <Suggestion on.accept={desk.set_trays(dish.id, dish.trays - 1)}>
       <Icon name={icons.minus}/>
       <strong>"Drop 1 tray of {dish.name}"</strong>
       <small>"Saves {words.dollars(dish.price)}, and still feeds everyone"</small>
-    </button>
+    </Suggestion>
   }
 }
 
@@ -85,7 +95,7 @@ view Fixes() {
     if rank < max_top_ups { <TopUpButton top_up={top_up} is_best={rank == 0}/> }
   }
   for i, dish in advice.missing_dishes(desk.current) key i {
-    <button class="plain suggestion" on.click={dish_form.open(dish)}>
+    <Suggestion on.accept={dish_form.open(dish)}>
       <Icon name={icons.chef_hat}/>
       <strong>
         if dish.marks.is_empty() {
@@ -95,7 +105,7 @@ view Fixes() {
         }
       </strong>
       <small>"{words.trays(dish.trays)} of {words.portions(dish.per_tray)} would do"</small>
-    </button>
+    </Suggestion>
   }
 }
 
@@ -103,13 +113,20 @@ view TopUpButton(top_up: TopUp, is_best: Bool) {
   dish = top_up.dish
   who = if top_up.feeds == @hungry { "everyone" } else { "{top_up.feeds} more" }
 
-  <button
-    class="plain suggestion"
-    class.best={is_best}
-    on.click={desk.set_trays(dish.id, dish.trays + top_up.extra)}
-  >
+  <Suggestion is_best={is_best} on.accept={desk.set_trays(dish.id, dish.trays + top_up.extra)}>
     <Icon name={icons.plus}/>
     <strong>"Add {words.trays(top_up.extra)} of {dish.name}"</strong>
     <small>"Feeds {who}, for {words.dollars(top_up.cost)}"</small>
+  </Suggestion>
+}
+
+// Taking one suggestion puts another under the pointer, which a double click mustn't take too.
+view Suggestion(is_best: Bool = false, on.accept, children: view()) {
+  <button
+    class="plain suggestion"
+    class.best={is_best}
+    on.click={if event.click_count < 2 { on.accept() }}
+  >
+    children()
   </button>
 }

@@ -10,8 +10,11 @@ test "the short group is named, and the suggested tray fixes it" {
   expect tab.texts(css(".suggestion strong, .suggestion small"))
     == ["Add 1 tray of Chickpea curry", "Feeds everyone, for $54.00"]
   tab.click(css(".suggestion"))
-  expect tab.texts(css(".verdict h2, .verdict p"))
-    == ["Everyone eats", "There's a suitable portion for each person, with 14 left over."]
+  expect tab.texts(css(".verdict h2, .verdict p")) == [
+    "Everyone eats",
+    "There's a suitable portion for each person, with 14 left over.",
+    "Hold back the portions below, and it won't matter who gets there first.",
+  ]
   expect tab.value("Trays of Chickpea curry") == "2"
 }
 
@@ -50,4 +53,20 @@ test "when nothing on the menu suits, a new dish is suggested with its diets tic
   tab.click("Save")
   expect tab.texts(css(".shortage li, .shortage p"))
     == ["Vegetarians: 2 short (vegetarian, gluten-free)", "Nothing on order suits them."]
+}
+
+test "a double click takes one suggestion, and not the one that replaces it" {
+  tab = open_tab("/")
+  tab.click("One tray fewer of Chickpea curry")
+  tab.double_click("One tray fewer of Chicken shawarma")
+  tab.double_click(css(".suggestion.best"))
+  expect tab.texts(css(".shortage li")) == ["Grips and electrics: 3 short (halal)"]
+}
+
+test "on a phone, the headline stays beside the trays" {
+  tab = open_tab("/")
+  tab.resize(360, 800)
+  expect tab.texts(css(".pill")) == ["1 person left short"]
+  tab.click("One tray more of Chickpea curry")
+  expect tab.texts(css(".pill")) == ["Everyone eats"]
 }
