@@ -20,6 +20,8 @@ pub fn bill_for(order: Order) -> Bill {
     line.trays > 0 and line.amount.units == line.price.units * line.trays
   }
 
+  claim result.lines.map(line => (line.dish_id, line.trays, line.price))
+    == order.dishes.filter(dish => dish.trays > 0).map(dish => (dish.id, dish.trays, dish.price))
   claim result.food.units == result.lines.sum(line => line.amount.units)
 
   // Every tray that's ordered is charged for, and only once.

@@ -35,10 +35,12 @@ pub fn Group.parties(self) -> List<Party> {
     party.count > 0 and party.eats_last == @eats_last and diets.suits(party.needs, @needs)
   }
 
-  claim every subgroup in @of_whom {
-    any party in result {
-      party.count == subgroup.count and diets.suits(party.needs, subgroup.also)
-    }
+  // The subgroups come last, after one party for any others. No need is lost, and none is made up.
+  claim @of_whom.size <= result.size <= @of_whom.size + 1
+  claim if result.size > @of_whom.size { needs_just(result[0], @needs, []) }
+  claim every at, subgroup in @of_whom {
+    party = result[result.size - @of_whom.size + at]
+    party.count == subgroup.count and needs_just(party, @needs, subgroup.also)
   }
 
   subgroups = @of_whom.map(subgroup => @party(subgroup.count, subgroup.also))
@@ -46,7 +48,12 @@ pub fn Group.parties(self) -> List<Party> {
   if rest == 0 { subgroups } else { [@party(rest, [])] + subgroups }
 }
 
+spec fn needs_just(party: Party, shared: [Need], own: [Need]) -> Bool {
+  every need: Need { party.needs.has(need) == (shared.has(need) or own.has(need)) }
+}
+
 pub fn parties_of(groups: [Group]) -> List<Party> {
+  claim result == groups.flat_map(group => group.parties())
   claim result.sum(party => party.count) == groups.sum(group => group.count)
 
   groups.flat_map(group => group.parties())
