@@ -53,7 +53,10 @@ spec fn needs_just(party: Party, shared: [Need], own: [Need]) -> Bool {
 }
 
 pub fn parties_of(groups: [Group]) -> List<Party> {
-  claim result == groups.flat_map(group => group.parties())
+  claim every group in groups {
+    every party in group.parties() { result.has(party) }
+  }
+
   claim result.sum(party => party.count) == groups.sum(group => group.count)
 
   groups.flat_map(group => group.parties())

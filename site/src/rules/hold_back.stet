@@ -17,18 +17,12 @@ pub fn parties_to_hold(plan: Serving) -> List<Bool> {
 
   var held = plan.parties.map(party => party.eats_last)
   loop {
-    invariant held.size == plan.parties.size
     invariant every p, party in plan.parties {
       if party.eats_last { held[p] }
     }
 
     var is_settled = true
     for at in 0..plan.parties.size {
-      invariant held.size == plan.parties.size
-      invariant every p, party in plan.parties {
-        if party.eats_last { held[p] }
-      }
-
       invariant if is_settled {
         every p in 0..at {
           held[p] or rush.is_safe(queue(plan, held), buffet(plan, held), p)
@@ -106,7 +100,6 @@ fn put_out(plan: Serving, held: [Bool], dish: Int) -> Size {
 
   var portions: Int = plan.offers[dish].portions
   for party, row in plan.shares {
-    invariant portions == plan.offers[dish].portions - held_of(plan, held, dish, party)
     invariant serving.column_total(plan.shares[party..], dish)
       <= portions
       <= plan.offers[dish].portions

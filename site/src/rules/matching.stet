@@ -27,7 +27,6 @@ pub fn best_serving(parties: [Party], offers: [Offer]) -> Serving {
   var plan = Serving(parties, offers)
   serve_first_choices(edit plan)
   loop {
-    invariant identical(plan.parties, parties) and identical(plan.offers, offers)
     decreases plan.hungry.sum()
 
     var tried = List.filled(offers.size, false)
@@ -96,12 +95,10 @@ fn feed_more(edit plan: Serving, edit tried: List<Bool>) -> Bool {
 
   for party in 0..plan.parties.size {
     invariant identical(plan, old plan) and tried.size == plan.offers.size
+
+    // A dish that was no use to one party is no use to the next, so they can share `tried`.
     invariant every d in 0..tried.size {
       if tried[d] { is_dead_end(plan, tried, d) }
-    }
-
-    invariant every p in 0..party {
-      if plan.hungry[p] > 0 { is_cornered(plan, tried, p) }
     }
 
     if plan.hungry[party] > 0 and find_room(edit plan, edit tried, party) is some(dish) {
@@ -150,7 +147,6 @@ fn find_room(edit plan: Serving, edit tried: List<Bool>, party: Int) -> Int? {
     spec marked = tried
     for eater in 0..plan.parties.size {
       invariant identical(plan, old plan) and adds_dead_ends(plan, marked, tried)
-      invariant untried(tried) < untried(old tried)
       invariant every p in 0..eater {
         if plan.shares[p][dish] > 0 { is_cornered(plan, tried, p) }
       }

@@ -74,11 +74,4 @@ proof fn only_gains_feed(plan: Serving, tried: [Bool], other: Serving, party: In
   require is_stuck(plan, tried) and other.is_same_lunch(plan) and 0 <= party < plan.parties.size
   claim plan.hungry[party] - other.hungry[party]
     <= range_list(0, plan.offers.size).sum(d => gain(plan, tried, other, party, d))
-
-  if is_cornered(plan, tried, party) {
-    prove every n in 0..=plan.offers.size {
-      range_list(0, n).sum(d => gain(plan, tried, other, party, d))
-        == other.shares[party][..n].sum() - plan.shares[party][..n].sum()
-    }
-  }
 }

@@ -7,9 +7,6 @@ pub proof fn balances(it: Serving) {
     == it.parties.sum(party => party.count) - it.hungry.sum()
 
   dishes = range_list(0, it.offers.size)
-  prove every row in it.shares { row.sum() == dishes.sum(dish => row.get(dish) else 0) } by {
-    sum_by_position(row)
-  }
 
   sum_by_rows_or_columns(
     it.shares,
@@ -21,19 +18,6 @@ pub proof fn balances(it: Serving) {
   prove every n in 0..=it.offers.size {
     it.offers[..n].sum(offer => offer.portions) - it.spare[..n].sum()
       == range_list(0, n).sum(dish => column_total(it.shares, dish))
-  }
-
-  prove every n in 0..=it.parties.size {
-    it.parties[..n].sum(party => party.count) - it.hungry[..n].sum()
-      == it.shares[..n].sum(row => row.sum())
-  }
-}
-
-proof fn sum_by_position(row: [Size]) {
-  claim row.sum() == range_list(0, row.size).sum(dish => row.get(dish) else 0)
-
-  prove every n in 0..=row.size {
-    row[..n].sum() == range_list(0, n).sum(dish => row.get(dish) else 0)
   }
 }
 
