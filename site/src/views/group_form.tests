@@ -63,3 +63,23 @@ test "removing a group frees its portions, and ends its highlight" {
   expect tab.texts(css(".party p")).has("5 × vegan → 5 Chickpea curry")
   expect tab.count(css(".dimmed")) == 0
 }
+
+test "saving a form untouched changes nothing" {
+  tab = open_tab("/")
+  for name in ["Vegetarians", "Camera crew", "Chicken shawarma", "details"] {
+    tab.click("Edit {name}")
+    tab.click("Save")
+    expect tab.count(css("dialog")) == 0 and tab.is_disabled("Undo")
+  }
+}
+
+test "a crowd is drawn as sixty figures and a number for the rest" {
+  tab = open_tab("/")
+  tab.click("Edit Grips and electrics")
+  tab.type("How many people", "203")
+  tab.click("Save")
+  expect tab.texts(css(".group.group-0 .figures small")) == ["+100"]
+  tab.click(css(".suggestion.best"))
+  expect tab.texts(css(".group.group-0 .figures small")) == ["+140"]
+  expect tab.count(css(".group.group-0 .figure")) == 63
+}

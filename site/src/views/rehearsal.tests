@@ -32,3 +32,9 @@ test "more trays lessen a risk, and then end it" {
   expect not tab.texts(css("[role=tab]")).has("Grips and electrics halal")
   expect tab.texts(css(".outcome")).first() == "No lunch for 10 of 10"
 }
+
+test "holding back doesn't cure a shortage" {
+  tab = open_tab("/")
+  tab.click("Hair and makeup vegan")
+  expect tab.texts(css(".outcome")) == ["No lunch for 5 of 5", "No lunch for 1 of 5"]
+}

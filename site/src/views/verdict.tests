@@ -63,6 +63,13 @@ test "a double click takes one suggestion, and not the one that replaces it" {
   expect tab.texts(css(".shortage li")) == ["Grips and electrics: 3 short (halal)"]
 }
 
+test "a double click drops one tray, even if a second could go" {
+  tab = open_tab("/")
+  for _ in 0..3 { tab.click("One tray more of Chickpea curry") }
+  tab.double_click(css(".suggestion"))
+  expect (tab.value("Trays of Chickpea curry"), tab.value("Trays of Beef short ribs")) == ("4", "1")
+}
+
 test "on a phone, the headline stays beside the trays" {
   tab = open_tab("/")
   tab.resize(360, 800)
