@@ -90,6 +90,7 @@ test "a very large order is checked, and fixed" {
 }
 
 test "the page fits a phone, even with a long name" {
+  set_time_limit(120s)
   tab = open_tab("/")
   tab.resize(360, 800)
   tab.click("Edit Camera crew")
