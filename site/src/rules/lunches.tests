@@ -1,4 +1,5 @@
 // Small lunches for the tests of the rules.
+import random
 import ./crew { Party }
 import ./diets { Need }
 import ./serving { Offer }
@@ -28,6 +29,21 @@ pub fn SmallLunch.people(self) -> List<Party> {
 
 pub fn SmallLunch.food(self) -> List<Offer> {
   @offers.map(((portions, diet)) => offer(portions, diet.needs()))
+}
+
+// A generated SmallLunch seldom has a chain of diets that compete, so these are drawn to have one.
+// Most parties have a need or two, each dish suits several diets, and the food is often short.
+pub fn tight_lunches(seed: u32) -> List<(List<Party>, List<Offer>)> {
+  var rng = random.new(seed)
+  List.filled_by(50, _ => {
+    parties = List.filled_by(5, _ => {
+      needs = Need.all[..4].filter(_ => rng.below(3) == 0)
+      party(rng.below(4), needs, eats_last: rng.below(3) == 0)
+    })
+
+    offers = List.filled_by(4, _ => offer(rng.below(5), Need.all[..4].filter(_ => rng.below(5) < 3)))
+    (parties, offers)
+  })
 }
 
 // Plays out every order of arrival and every choice of dish, one person at a time. For each party,

@@ -1,4 +1,4 @@
-import ./lunches { SmallLunch, offer, party }
+import ./lunches { SmallLunch, offer, party, tight_lunches }
 
 test "separate shortages are told apart, and a diet with no dish has its own" {
   plan = matching.best_serving(
@@ -11,10 +11,34 @@ test "separate shortages are told apart, and a diet with no dish has its own" {
   ]
 }
 
+test "two short diets are one shortage if a party that's fed could eat from both" {
+  plan = matching.best_serving(
+    [party(7, [:vegan]), party(2, [:gluten_free], eats_last: true), party(11, [:halal])],
+    [offer(6, [:vegetarian, :vegan, :gluten_free]), offer(12, [:gluten_free, :halal])],
+  )
+  expect shortages(plan)
+    == [Shortage { parties: [0, 1, 2], dishes: [0, 1], people: 20, portions: 18 }]
+}
+
 test "the shortages account for exactly the people who go hungry" (lunch: SmallLunch) {
-  plan = matching.best_serving(lunch.people(), lunch.food())
+  expect_exact_shortages(matching.best_serving(lunch.people(), lunch.food()))
+}
+
+test "the shortages are exact when many diets compete too" (seed: u32) {
+  for (parties, offers) in tight_lunches(seed) {
+    expect_exact_shortages(matching.best_serving(parties, offers))
+  }
+}
+
+fn expect_exact_shortages(plan: Serving) {
   found = shortages(plan)
   expect found.sum(it => it.people - it.portions) == plan.hungry.sum()
+  for at, hungry in plan.hungry {
+    if hungry > 0 {
+      expect found.sum(it => it.parties.count(named => named == at)) == 1
+    }
+  }
+
   for it in found {
     expect it.people - it.portions == it.parties.sum(at => plan.hungry[at])
     for dish, food in plan.offers {

@@ -1,6 +1,23 @@
-import test_tabs { css, open_tab }
+import json
+import test_tabs { BrowserTab, css, open_tab }
+import ../rules/crew { Group }
+import ../rules/diets { Need }
+import ../rules/order { Dish, Order, TraySize, new_id }
 
 with test_tabs
+
+// Opens the page on these groups, with one tray of each dish.
+fn open_lunch(groups: [Group], dishes: [(Str, TraySize, List<Need>)]) -> BrowserTab {
+  var order = Order {}
+  for group in groups { order.put_group(group) }
+  for (name, per_tray, marks) in dishes {
+    order.put_dish(Dish { id: new_id, name, price: 50, per_tray, trays: 1, marks })
+  }
+
+  tab = open_tab("/")
+  tab.store(:local, "order", json.encode(order))
+  tab
+}
 
 test "the short group is named, and the suggested tray fixes it" {
   tab = open_tab("/")
@@ -16,6 +33,23 @@ test "the short group is named, and the suggested tray fixes it" {
     "Hold back the portions below, and it won't matter who gets there first.",
   ]
   expect tab.value("Trays of Chickpea curry") == "2"
+}
+
+test "each short group is named once, when a third group could eat from both their dishes" {
+  tab = open_lunch(
+    [
+      Group { id: new_id, name: "Art", count: 7, needs: [:vegan] },
+      Group { id: new_id, name: "Camera", count: 2, needs: [:gluten_free], eats_last: true },
+      Group { id: new_id, name: "Grips", count: 11, needs: [:halal] },
+    ],
+    [("Curry", 6, [:vegetarian, :vegan, :gluten_free]), ("Kebabs", 12, [:gluten_free, :halal])],
+  )
+  expect tab.texts(css(".verdict h2, .shortage li, .shortage p")) == [
+    "2 people left short",
+    "Art: 1 short (vegan)",
+    "Grips: 1 short (halal)",
+    "20 people rely on the 18 portions in the whole order.",
+  ]
 }
 
 test "a tray that nobody needs can be dropped" {
