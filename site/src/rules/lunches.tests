@@ -41,7 +41,8 @@ pub fn tight_lunches(seed: u32) -> List<(List<Party>, List<Offer>)> {
       party(rng.below(4), needs, eats_last: rng.below(3) == 0)
     })
 
-    offers = List.filled_by(4, _ => offer(rng.below(5), Need.all[..4].filter(_ => rng.below(5) < 3)))
+    offers =
+      List.filled_by(4, _ => offer(rng.below(5), Need.all[..4].filter(_ => rng.below(5) < 3)))
     (parties, offers)
   })
 }

@@ -1,5 +1,5 @@
-// Matches portions to people. This is a maximum flow: a sensible first helping, and then swaps
-// that make room for anyone who's left out, until no chain of swaps can.
+// Matches portions to people. This is a maximum flow: each party in turn gets a sensible first
+// helping, and then swaps make room for any of them who are left out, until no chain of swaps can.
 import ./crew { Party }
 import ./serving { Offer, Serving }
 
@@ -24,35 +24,30 @@ pub fn best_serving(parties: [Party], offers: [Offer]) -> Serving {
   claim terminates
   claim never panics except ["deep recursion"]
 
-  var plan = Serving(parties, offers)
-  serve_first_choices(edit plan)
-  loop {
-    decreases plan.hungry.sum()
+  // Each party starts with the dishes that have the fewest marks. So the people who eat anything
+  // get the chicken, and leave the vegan curry for those who need it.
+  dishes = positions(offers.size).sorted_by(dish => offers[dish].marks.size)
 
-    var tried = List.filled(offers.size, false)
-    if not feed_more(edit plan, edit tried) {
-      proof stuck_is_best(plan, tried)
-      return plan
-    }
+  var plan = Serving(parties, offers)
+  var gone = List.filled(offers.size, false)
+  for party in turns(parties) {
+    serve_first_choices(edit plan, party, dishes)
+    feed_by_swaps(edit plan, edit gone, party)
   }
+
+  plan
 }
 
-// Those with the most needs choose first, and each takes the dishes with the fewest marks. So the
-// people who eat anything get the chicken, and leave the vegan curry for those who need it.
-fn serve_first_choices(edit plan: Serving) {
-  claim plan.is_same_lunch(old plan)
+// Those with the most needs choose first, and then those who eat last.
+fn turns(parties: [Party]) -> List<Int> {
+  positions(parties.size).sorted_by(at => (-parties[at].needs.size, not parties[at].eats_last, at))
+}
 
-  parties = positions(plan.parties.size).sorted_by(party => {
-    (-plan.parties[party].needs.size, not plan.parties[party].eats_last)
-  })
-
-  dishes = positions(plan.offers.size).sorted_by(dish => plan.offers[dish].marks.size)
-  for party in parties {
-    for dish in dishes {
-      if plan.hungry[party] == 0 { break }
-      if plan.can_eat(party, dish) {
-        plan.give(party, dish, min(plan.hungry[party], plan.spare[dish]))
-      }
+fn serve_first_choices(edit plan: Serving, party: Int, dishes: [Int]) {
+  for dish in dishes {
+    if plan.hungry[party] == 0 { break }
+    if plan.can_eat(party, dish) {
+      plan.give(party, dish, min(plan.hungry[party], plan.spare[dish]))
     }
   }
 }
@@ -87,27 +82,18 @@ spec fn is_stuck(plan: Serving, tried: [Bool]) -> Bool {
     }
 }
 
-// Feeds at least one more person, or else returns false.
-fn feed_more(edit plan: Serving, edit tried: List<Bool>) -> Bool {
-  proved require tried.size == plan.offers.size and every is_tried in tried { not is_tried }
-  claim plan.is_same_lunch(old plan)
-  claim if result { plan.hungry.sum() < (old plan).hungry.sum() } else { is_stuck(plan, tried) }
-
-  for party in 0..plan.parties.size {
-    invariant identical(plan, old plan) and tried.size == plan.offers.size
-
-    // A dish that was no use to one party is no use to the next, so they can share `tried`.
-    invariant every d in 0..tried.size {
-      if tried[d] { is_dead_end(plan, tried, d) }
-    }
-
-    if plan.hungry[party] > 0 and find_room(edit plan, edit tried, party) is some(dish) {
+// Feeds as many more of the party as swaps can make room for. A dish that was no use to one party
+// is no use to the next, so it's marked as `gone` and never searched again.
+fn feed_by_swaps(edit plan: Serving, edit gone: List<Bool>, party: Int) {
+  while plan.hungry[party] > 0 {
+    var tried = gone
+    if find_room(edit plan, edit tried, party) is some(dish) {
       plan.give(party, dish, min(plan.hungry[party], plan.spare[dish]))
-      return true
+    } else {
+      gone = tried
+      return
     }
   }
-
-  false
 }
 
 // Finds an untried dish that suits `party` and has a portion to spare, if need be by moving those

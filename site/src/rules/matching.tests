@@ -1,4 +1,4 @@
-import ./lunches { SmallLunch, offer, party }
+import ./lunches { SmallLunch, offer, party, tight_lunches }
 
 test "those who eat anything leave the special dishes for last" {
   plan = best_serving([party(10), party(3, [:vegan])], [offer(8, [:vegan]), offer(9)])
@@ -29,16 +29,62 @@ test "two dishes that each meet one need don't feed someone who has both" {
 expect best_serving([], [offer(3)]).spare == [3]
 expect best_serving([party(3)], []).hungry == [3]
 
+test "those who eat last get a portion that a swap frees, before others with as many needs" {
+  parties = [
+    party(2, [:vegan]),
+    party(2, [:vegan], eats_last: true),
+    party(2, [:vegetarian, :gluten_free]),
+  ]
+  offers = [
+    offer(2, [:vegetarian, :vegan, :gluten_free]),
+    offer(2, [:vegetarian, :gluten_free, :nut_free, :shellfish_free]),
+  ]
+  expect best_serving(parties, offers).hungry == [2, 0, 0]
+}
+
+test "scarce portions go to more needs, then to those who eat last, and then down the list" {
+  parties = [
+    party(1, eats_last: true),
+    party(1, [:halal]),
+    party(1, [:vegan]),
+    party(1, [:halal], eats_last: true),
+    party(1, [:vegan, :halal]),
+  ]
+  expect [1, 2, 3, 4].map(n => best_serving(parties, [offer(n, [:vegan, :halal])]).hungry)
+    == [[1, 1, 1, 1, 0], [1, 1, 1, 0, 0], [1, 0, 1, 0, 0], [1, 0, 0, 0, 0]]
+}
+
 // By Hall's theorem, the number who must go hungry is the worst gap between any set of parties and
 // the portions that some of them can eat.
-test "as many go hungry as Hall's theorem says" (lunch: SmallLunch) {
-  (parties, offers) = (lunch.people(), lunch.food())
-  var worst_gap = 0
-  for bits in 0..16 {
-    chosen = positions(4).filter(at => (bits >> at) & 1 == 1).map(at => parties[at])
+fn worst_gap(parties: [Party], offers: [Offer]) -> Int {
+  var worst = 0
+  for bits in 0..1 << parties.size {
+    chosen = positions(parties.size).filter(at => (bits >> at) & 1 == 1).map(at => parties[at])
     edible = offers.filter(dish => chosen.any(it => it.needs.all(need => dish.marks.has(need))))
-    worst_gap = max(worst_gap, chosen.sum(it => it.count) - edible.sum(it => it.portions))
+    worst = max(worst, chosen.sum(it => it.count) - edible.sum(it => it.portions))
   }
 
-  expect best_serving(parties, offers).hungry.sum() == worst_gap
+  worst
+}
+
+test "as many go hungry as Hall's theorem says" (lunch: SmallLunch) {
+  (parties, offers) = (lunch.people(), lunch.food())
+  expect best_serving(parties, offers).hungry.sum() == worst_gap(parties, offers)
+}
+
+test "each party goes short by just what it adds to the gap of those ahead of it" (seed: u32) {
+  for (parties, offers) in tight_lunches(seed) {
+    plan = best_serving(parties, offers)
+    var ahead = List<Party>()
+    for need_count in reverse 0..5 {
+      for eats_last in [true, false] {
+        for at, it in parties {
+          if it.needs.size != need_count or it.eats_last != eats_last { continue }
+          gap = worst_gap(ahead, offers)
+          ahead.push(it)
+          expect plan.hungry[at] == worst_gap(ahead, offers) - gap
+        }
+      }
+    }
+  }
 }

@@ -52,6 +52,21 @@ test "each short group is named once, when a third group could eat from both the
   ]
 }
 
+test "of two groups with the same diet, the one that eats last is fed" {
+  tab = open_lunch(
+    [
+      Group { id: new_id, name: "Art", count: 2, needs: [:vegan] },
+      Group { id: new_id, name: "Camera", count: 2, needs: [:vegan], eats_last: true },
+      Group { id: new_id, name: "Grips", count: 2, needs: [:vegetarian, :gluten_free] },
+    ],
+    [
+      ("Curry", 2, [:vegetarian, :vegan, :gluten_free]),
+      ("Frittata", 2, [:vegetarian, :gluten_free, :nut_free, :shellfish_free]),
+    ],
+  )
+  expect tab.texts(css(".shortage li")) == ["Art: 2 short (vegan)"]
+}
+
 test "a tray that nobody needs can be dropped" {
   tab = open_tab("/")
   tab.click("One tray more of Chickpea curry")
