@@ -1,77 +1,59 @@
-// Why a search that's stuck has fed as many people as can be fed. This is the easy half of the
-// max-flow min-cut theorem.
+// Why a search that's stuck has fed as many people as can be fed.
 part of matching
 
-proof fn stuck_is_best(plan: Serving, tried: [Bool]) {
-  require is_stuck(plan, tried)
-  claim is_best(plan)
+// The parties that have had their turn, and can eat only what's been tried.
+spec fn cornered(plan: Serving, tried: [Bool], served: [Bool]) -> List<Bool> {
+  require tried.size == plan.offers.size and served.size == plan.parties.size
 
+  List.filled_by(plan.parties.size, party => served[party] and is_cornered(plan, tried, party))
+}
+
+// The cornered parties already have every portion that they can eat, and the rest are all fed.
+proof fn stuck_is_best_for(plan: Serving, tried: [Bool], served: [Bool]) {
+  require is_stuck(plan, tried, served)
+
+  spec who = cornered(plan, tried, served)
+  claim bottleneck.is_bottleneck(plan, who, tried)
+  claim is_best_for(plan, served)
+
+  prove bottleneck.is_bottleneck(plan, who, tried)
+  bottleneck.shortfall_goes_hungry(plan, who, tried)
+  prove total_among(plan.hungry, served) == total_among(plan.hungry, who)
   prove every other: Serving {
-    if other.is_same_lunch(plan) { plan.hungry.sum() <= other.hungry.sum() }
+    if other.is_same_lunch(plan) {
+      total_among(plan.hungry, served) <= total_among(other.hungry, served)
+    }
   } by {
-    cannot_beat(plan, tried, other)
+    bottleneck.shortfall_goes_hungry(other, who, tried)
+    prove total_among(other.hungry, who) <= total_among(other.hungry, served)
   }
 }
 
-// How much more of a dish a cornered party has in the other serving.
-spec fn gain(plan: Serving, tried: [Bool], other: Serving, party: Int, dish: Int) -> Int {
-  is_in_range = other.is_same_lunch(plan)
-    and tried.size == plan.offers.size
-    and 0 <= party < plan.parties.size
-    and 0 <= dish < tried.size
-  if is_in_range and is_cornered(plan, tried, party) {
-    other.shares[party][dish] - plan.shares[party][dish]
-  } else {
-    0
+proof fn stuck_is_best(plan: Serving, tried: List<Bool>, served: [Bool]) {
+  require is_stuck(plan, tried, served) and every is_served in served { is_served }
+  claim is_best(plan) and bottleneck.is_explained(plan)
+
+  stuck_is_best_for(plan, tried, served)
+  prove bottleneck.explains_hunger(plan, cornered(plan, tried, served), tried)
+  prove every other: Serving {
+    if other.is_same_lunch(plan) { total_among(other.hungry, served) == other.hungry.sum() }
   }
 }
 
-// The cornered parties already have every portion that they can eat, and the rest are all fed. So
-// the gains add up to nothing by dish, and must do so by party too.
-proof fn cannot_beat(plan: Serving, tried: [Bool], other: Serving) {
-  require is_stuck(plan, tried) and other.is_same_lunch(plan)
-  claim plan.hungry.sum() <= other.hungry.sum()
-
-  parties = range_list(0, plan.parties.size)
-  dishes = range_list(0, plan.offers.size)
-  sum_by_rows_or_columns(
-    parties,
-    dishes,
-    (p, d) => gain(plan, tried, other, p, d),
-    p => dishes.sum(d => gain(plan, tried, other, p, d)),
-    d => parties.sum(p => gain(plan, tried, other, p, d)),
-  )
-  prove every d in dishes { parties.sum(p => gain(plan, tried, other, p, d)) <= 0 } by {
-    no_gain_in_dish(plan, tried, other, d)
-  }
-
-  prove every p in 0..plan.parties.size {
-    plan.hungry[p] - other.hungry[p] <= dishes.sum(d => gain(plan, tried, other, p, d))
-  } by {
-    only_gains_feed(plan, tried, other, p)
-  }
-
-  prove every n in 0..=plan.parties.size {
-    plan.hungry[..n].sum() - other.hungry[..n].sum()
-      <= range_list(0, n).sum(p => dishes.sum(d => gain(plan, tried, other, p, d)))
-  }
-}
-
-proof fn no_gain_in_dish(plan: Serving, tried: [Bool], other: Serving, dish: Int) {
-  require is_stuck(plan, tried) and other.is_same_lunch(plan) and 0 <= dish < tried.size
-  claim range_list(0, plan.parties.size).sum(p => gain(plan, tried, other, p, dish)) <= 0
-
-  if tried[dish] {
-    prove every n in 0..=plan.parties.size {
-      range_list(0, n).sum(p => gain(plan, tried, other, p, dish))
-        <= serving.column_total(other.shares[..n], dish)
-          - serving.column_total(plan.shares[..n], dish)
+// One party's turn takes no lunch from those who chose before it.
+proof fn earlier_turns_stand(before: Serving, after: Serving, party: Int) {
+  require 0 <= party < before.parties.size and feeds_only(before, after, party)
+  claim every earlier in 0..before.parties.size {
+    who = up_to(before.parties, earlier)
+    if chooses_before(before.parties, earlier, party) and is_best_for(before, who) {
+      is_best_for(after, who)
     }
   }
-}
 
-proof fn only_gains_feed(plan: Serving, tried: [Bool], other: Serving, party: Int) {
-  require is_stuck(plan, tried) and other.is_same_lunch(plan) and 0 <= party < plan.parties.size
-  claim plan.hungry[party] - other.hungry[party]
-    <= range_list(0, plan.offers.size).sum(d => gain(plan, tried, other, party, d))
+  prove every earlier in 0..before.parties.size {
+    who = up_to(before.parties, earlier)
+    if chooses_before(before.parties, earlier, party) {
+      total_among(after.hungry, who) == total_among(before.hungry, who)
+    }
+  }
 }

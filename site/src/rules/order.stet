@@ -1,6 +1,7 @@
 // All that the caterer enters for one day's lunch. The rest is worked out from this.
 import json { Json }
 import time
+import ./bottleneck
 import ./crew { Group }
 import ./diets { Need }
 import ./matching
@@ -55,7 +56,7 @@ pub fn Order.plan(self) -> Serving {
       and result.offers[at].marks == dish.marks
   }
 
-  claim matching.is_best(result)
+  claim matching.is_best(result) and matching.is_fair(result) and bottleneck.is_explained(result)
 
   offers = @dishes.map(dish => Offer { portions: dish.portions(), marks: dish.marks })
   matching.best_serving(crew.parties_of(@groups), offers)
