@@ -119,7 +119,11 @@ fn serve_first_choices(edit plan: Serving, party: Int, dishes: [Int]) {
   }
 }
 
-pub fn positions(size: Size) -> List<Int> { List.filled_by(size, i => i) }
+pub fn positions(size: Size) -> List<Int> {
+  claim result == range_list(0, size)
+
+  List.filled_by(size, i => i)
+}
 
 // The search has tried every dish that this party can eat.
 spec fn is_cornered(plan: Serving, tried: [Bool], party: Int) -> Bool {
