@@ -20,8 +20,10 @@ pub fn bill_for(order: Order) -> Bill {
     line.trays > 0 and line.amount.units == line.price.units * line.trays
   }
 
-  claim result.lines.map(line => (line.dish_id, line.trays, line.price))
-    == order.dishes.filter(dish => dish.trays > 0).map(dish => (dish.id, dish.trays, dish.price))
+  claim result.lines.map(line => (line.dish_id, line.name, line.per_tray, line.trays, line.price))
+    == order.dishes
+      .filter(dish => dish.trays > 0)
+      .map(dish => (dish.id, dish.name, dish.per_tray, dish.trays, dish.price))
   claim result.food.units == result.lines.sum(line => line.amount.units)
 
   // Every tray that's ordered is charged for, and only once.
@@ -51,5 +53,12 @@ pub fn bill_for(order: Order) -> Bill {
 }
 
 pub fn Bill.per_head(self, headcount: Int) -> Usd? {
+  claim (result is none) == (headcount <= 0)
+
+  // It's within half a cent of exact.
+  claim if result is some(share) {
+    -headcount <= 2 * (share.units * headcount - @total.units) <= headcount
+  }
+
   if headcount > 0 { @total.div(headcount, :half_up) } else { none }
 }

@@ -35,6 +35,12 @@ pub fn Group.parties(self) -> List<Party> {
     party.count > 0 and party.eats_last == @eats_last and diets.suits(party.needs, @needs)
   }
 
+  // The hold-back labels are printed from these.
+  claim every party in result { party.group_id == @id and party.name == @name }
+
+  // A need that's ticked for both the group and a line doesn't move that party up the queue.
+  claim every party in result { diets.has_no_repeats(party.needs) }
+
   // The subgroups come last, after one party for any others. No need is lost, and none is made up.
   claim @of_whom.size <= result.size <= @of_whom.size + 1
   claim if result.size > @of_whom.size { needs_just(result[0], @needs, []) }
@@ -53,6 +59,10 @@ spec fn needs_just(party: Party, shared: [Need], own: [Need]) -> Bool {
 }
 
 pub fn parties_of(groups: [Group]) -> List<Party> {
+  claim every party in result {
+    any group in groups { group.parties().has(party) }
+  }
+
   claim every group in groups {
     every party in group.parties() { result.has(party) }
   }

@@ -14,3 +14,8 @@ test "a group that's all subgroups leaves no empty party" {
     Subgroup { count: 7, also: [:kosher] },
   ]) == ["5 vegetarian, halal", "7 vegetarian, kosher"]
 }
+
+test "a need that's ticked for the group and again on a line counts once" {
+  expect vegetarians([Subgroup { count: 2, also: [:vegetarian, :halal] }])
+    == ["10 vegetarian", "2 vegetarian, halal"]
+}

@@ -22,8 +22,15 @@ pub fn suits(marks: [Need], needs: [Need]) -> Bool {
 // The needs that are in either list, once each and in the usual order.
 pub fn combined(some_needs: [Need], more: [Need]) -> List<Need> {
   claim every need: Need { result.has(need) == (some_needs.has(need) or more.has(need)) }
+  claim has_no_repeats(result)
 
   Need.all.filter(need => some_needs.has(need) or more.has(need))
+}
+
+pub spec fn has_no_repeats(needs: [Need]) -> Bool {
+  every later in 0..needs.size {
+    every earlier in 0..later { needs[earlier] != needs[later] }
+  }
 }
 
 // A diet as it's written inside a sentence, such as "vegetarian, gluten-free".
