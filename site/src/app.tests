@@ -54,7 +54,7 @@ test "only whole trays can be ordered" {
 
 // A day with a crowd of extras: 30 groups in 90 parties, and 20 dishes.
 fn epic() -> Order {
-  var order = Order {}
+  var order = Order()
   for n in 0..30 {
     of_whom: List<Subgroup> = [
       Subgroup { count: 9, also: [Need.all[n % 8]] },

@@ -25,13 +25,9 @@ pub fn set_trays(dish_id: Int, trays: Trays) { change(it => it.set_trays(dish_id
 pub fn put_dish(dish: Dish) { change(it => it.put_dish(dish)) }
 pub fn put_group(group: Group) { change(it => it.put_group(group)) }
 
-pub fn remove_dish(id: Int) {
-  change(it => it.dishes.retain(dish => dish.id != id), notice: "Dish removed")
-}
+pub fn remove_dish(id: Int) { change(it => it.remove_dish(id), notice: "Dish removed") }
 
-pub fn remove_group(id: Int) {
-  change(it => it.groups.retain(group => group.id != id), notice: "Group removed")
-}
+pub fn remove_group(id: Int) { change(it => it.remove_group(id), notice: "Group removed") }
 
 pub fn set_details(
   production: Str,
@@ -40,7 +36,13 @@ pub fn set_details(
   delivery: Price,
   tax_rate: Percent,
 ) {
-  change(it => it = Order { ..it, production, caterer, day, delivery, tax_rate })
+  change(it => {
+    it.production = production
+    it.caterer = caterer
+    it.day = day
+    it.delivery = delivery
+    it.tax_rate = tax_rate
+  })
 }
 
 pub fn start_over(fresh: Order) {

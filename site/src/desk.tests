@@ -63,8 +63,40 @@ test "a saved order with half a tray is refused, and the page says so" {
   tab.store(
     :local,
     "order",
-    `{"dishes":[{"id":1,"name":"Soup","price":9,"per_tray":4,"trays":1.5}]}`,
+    `{"dishes":[{"id":1,"name":"Soup","price":9,"per_tray":4,"trays":1.5}],"next_id":2}`,
   )
+  tab.reload()
+  expect tab.is_visible("Your saved order couldn't be read, so this is the sample.")
+}
+
+// An order as the page saves it, with two groups and two dishes.
+fn saved_order(group_ids: [Int], dish_ids: [Int], next_id: Int) -> Text {
+  group = `{"id":ID,"name":"Cast","count":3}`
+  dish = `{"id":ID,"name":"Soup","price":9,"per_tray":4,"trays":1}`
+  `{"groups":[GROUPS],"dishes":[DISHES],"next_id":NEXT}`
+    .replace("GROUPS", group_ids.map(id => group.replace("ID", "{id}")).join(","))
+    .replace("DISHES", dish_ids.map(id => dish.replace("ID", "{id}")).join(","))
+    .replace("NEXT", "{next_id}")
+}
+
+test "a saved order whose ids are distinct is read" {
+  tab = open_tab("/")
+  tab.store(:local, "order", saved_order([3, 1], [4, 2], 5))
+  tab.reload()
+  expect slate(tab) == "Untitled | 6 | 8 | $18.00"
+}
+
+test "a saved order is refused if an id is repeated, or could be given out again" {
+  tab = open_tab("/")
+  (group_ids, dish_ids, next_id) = each(
+    ([1, 1], [4, 2], 5),
+    ([3, 1], [2, 2], 5),
+    ([3, 1], [4, 2], 4),
+    ([5, 1], [4, 2], 5),
+    ([3, 0], [4, 2], 5),
+    ([3, 1], [4, 0], 5),
+  )
+  tab.store(:local, "order", saved_order(group_ids, dish_ids, next_id))
   tab.reload()
   expect tab.is_visible("Your saved order couldn't be read, so this is the sample.")
 }

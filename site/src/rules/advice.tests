@@ -39,7 +39,7 @@ test "the spare tray is the dearest that can go" {
 }
 
 test "a top-up feeds as many as it says, and one tray fewer wouldn't" (lunch: SmallLunch) {
-  var order = Order {}
+  var order = Order()
   for it in lunch.people().filter(it => it.count > 0) {
     order.put_group(Group { id: new_id, name: "", count: it.count * 3, needs: it.needs })
   }

@@ -18,6 +18,8 @@ test "a dish with no trays isn't on the bill" {
 }
 
 test "the largest line that can be entered" {
-  dish = Dish { id: 1, name: "Caviar", price: 99_999.99, per_tray: 200, trays: 999 }
-  expect bill_for(Order { dishes: [dish], tax_rate: 100 }).total == 199_799_980.02
+  var order = Order()
+  order.tax_rate = 100
+  order.put_dish(Dish { id: 1, name: "Caviar", price: 99_999.99, per_tray: 200, trays: 999 })
+  expect bill_for(order).total == 199_799_980.02
 }

@@ -31,18 +31,32 @@ pub fn Dish.portions(self) -> Size { @trays * @per_tray }
 // The id of a group or a dish that isn't in the order yet.
 pub const new_id = 0
 
-pub data Order {
-  production: Text = "",
-  caterer: Text = "",
-  day: time.Date? = none,
-  groups: List<Group> = [],
-  dishes: List<Dish> = [],
-  delivery: Price = 0,
-  tax_rate: Percent = 0,
-  next_id: Int = 1,
+pub type Order {
+  pub production: Text = "",
+  pub caterer: Text = "",
+  pub day: time.Date? = none,
+  pub readonly groups: List<Group> = [],
+  pub readonly dishes: List<Dish> = [],
+  pub delivery: Price = 0,
+  pub tax_rate: Percent = 0,
+  pub readonly next_id: Int = 1,
 }
+  // Every edit finds its group or dish by id. A saved order is tested against these as it's read.
+  // allow(slow-guard): groups are typed in by hand, so there are only tens of them.
+  claim every later, group in @groups {
+    every earlier in 0..later { @groups[earlier].id != group.id }
+  }
+  // allow(slow-guard): so are dishes.
+  claim every later, dish in @dishes {
+    every earlier in 0..later { @dishes[earlier].id != dish.id }
+  }
+  claim every group in @groups { new_id < group.id < @next_id }
+  claim every dish in @dishes { new_id < dish.id < @next_id }
+  claim new_id < @next_id
 
 pub Order is Json
+
+pub fn Order.new() -> Order { Order {} }
 
 pub fn Order.headcount(self) -> Int { @groups.sum(group => group.count) }
 pub fn Order.portions(self) -> Int { @dishes.sum(dish => dish.portions()) }
@@ -64,6 +78,15 @@ pub fn Order.plan(self) -> Serving {
 
 // Replaces the group that has this one's id, or else adds it with an id of its own.
 pub fn Order.put_group(edit self, group: Group) {
+  claim if (old @groups).any(it => it.id == group.id) {
+    @groups == (old @groups).map(it => if it.id == group.id { group } else { it })
+  } else {
+    @groups == old @groups + [Group { ..group, id: old @next_id }]
+  }
+
+  claim @next_id >= old @next_id
+    and self == Order { ..old self, groups: @groups, next_id: @next_id }
+
   match @groups.find_where(it => it.id == group.id) {
     some(at) => @groups[at] = group
     none => {
@@ -74,6 +97,15 @@ pub fn Order.put_group(edit self, group: Group) {
 }
 
 pub fn Order.put_dish(edit self, dish: Dish) {
+  claim if (old @dishes).any(it => it.id == dish.id) {
+    @dishes == (old @dishes).map(it => if it.id == dish.id { dish } else { it })
+  } else {
+    @dishes == old @dishes + [Dish { ..dish, id: old @next_id }]
+  }
+
+  claim @next_id >= old @next_id
+    and self == Order { ..old self, dishes: @dishes, next_id: @next_id }
+
   match @dishes.find_where(it => it.id == dish.id) {
     some(at) => @dishes[at] = dish
     none => {
@@ -83,7 +115,23 @@ pub fn Order.put_dish(edit self, dish: Dish) {
   }
 }
 
+pub fn Order.remove_group(edit self, id: Int) {
+  claim self == Order { ..old self, groups: (old @groups).filter(group => group.id != id) }
+
+  @groups.retain(group => group.id != id)
+}
+
+pub fn Order.remove_dish(edit self, id: Int) {
+  claim self == Order { ..old self, dishes: (old @dishes).filter(dish => dish.id != id) }
+
+  @dishes.retain(dish => dish.id != id)
+}
+
 pub fn Order.set_trays(edit self, dish_id: Int, trays: Trays) {
+  claim @dishes
+    == (old @dishes).map(dish => if dish.id == dish_id { Dish { ..dish, trays } } else { dish })
+  claim self == Order { ..old self, dishes: @dishes }
+
   for edit dish in @dishes {
     if dish.id == dish_id { dish.trays = trays }
   }

@@ -6,11 +6,11 @@ test "the sample has portions to spare, and still leaves someone hungry" {
 }
 
 test "a dish is replaced by its id, and a new one never gets the id of one that was removed" {
-  var order = Order {}
+  var order = Order()
   soup = Dish { id: new_id, name: "Soup", price: 30, per_tray: 10, trays: 1 }
   order.put_dish(soup)
   order.put_dish(soup)
-  order.dishes.truncate(1)
+  order.remove_dish(2)
   order.put_dish(soup)
   order.put_dish(Dish { ..soup, id: 1, name: "Stew" })
   expect order.dishes.map(dish => "{dish.id} {dish.name}") == ["1 Stew", "3 Soup"]

@@ -29,7 +29,7 @@ pub view Toolbar() {
       <menus.MenuItem on.click={desk.start_over(desk.current.next_day())}>
         "Same crew and menu, no trays"
       </menus.MenuItem>
-      <menus.MenuItem on.click={desk.start_over(Order {})}>"Blank order"</menus.MenuItem>
+      <menus.MenuItem on.click={desk.start_over(Order())}>"Blank order"</menus.MenuItem>
       <menus.MenuItem on.click={desk.start_over(sample_order())}>"Sample order"</menus.MenuItem>
     </menus.Menu>
     <button on.click={Window.print()}><Icon name={icons.printer}/>"Print"</button>

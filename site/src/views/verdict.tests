@@ -8,7 +8,7 @@ with test_tabs
 
 // Opens the page on these groups, with one tray of each dish.
 fn open_lunch(groups: [Group], dishes: [(Str, TraySize, List<Need>)]) -> BrowserTab {
-  var order = Order {}
+  var order = Order()
   for group in groups { order.put_group(group) }
   for (name, per_tray, marks) in dishes {
     order.put_dish(Dish { id: new_id, name, price: 50, per_tray, trays: 1, marks })
