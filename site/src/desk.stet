@@ -46,19 +46,21 @@ pub fn set_details(
 }
 
 pub fn start_over(fresh: Order) {
-  change(it => it = fresh, notice: "The last order was cleared")
+  change(it => it.replace_with(fresh), notice: "The last order was cleared")
 }
 
 pub fn undo_change() {
   offer_undo.stop()
   var restored = copy @current
-  if @history.undo(edit restored) { @store.set(restored) }
+  if @history.undo(edit restored) { restore(restored) }
 }
 
 pub fn redo_change() {
   var restored = copy @current
-  if @history.redo(edit restored) { @store.set(restored) }
+  if @history.redo(edit restored) { restore(restored) }
 }
+
+fn restore(order: Order) { @store.change(it => it.replace_with(order)) }
 
 // A change that has a `notice` throws something away, so its toast offers to take it back.
 fn change(make_change: pure fn(edit Order), notice: Str? = none) {

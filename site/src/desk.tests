@@ -4,6 +4,13 @@ with test_tabs
 
 fn slate(tab: BrowserTab) -> Text { tab.texts(css(".slate dd")).join(" | ") }
 
+fn add_group(tab: BrowserTab, name: Str) {
+  tab.click("Add group")
+  tab.type("Group name", name)
+  tab.type("How many people", "4")
+  tab.click("Save")
+}
+
 test "a blank order has a word in each empty place, and the old one can be put back" {
   tab = open_tab("/")
   sample = slate(tab)
@@ -56,6 +63,27 @@ test "two tabs keep each other's changes, and neither can undo the other's" {
   wait(1s)
   expect slate(first) == "The Long Way Down, day 14 | 60 | 84 | $1,097.30"
   expect slate(second) == slate(first) and second.is_disabled("Undo")
+}
+
+test "a form that's open while another tab starts a new order doesn't save over a new group" {
+  (first, second) = (open_tab("/"), open_tab("/"))
+  first.click("Edit Grips and electrics")
+  second.click("New order")
+  second.click("Blank order")
+  add_group(second, "Sound")
+  first.click("Save")
+  expect first.texts(css(".group h3")) == ["Sound · 4", "Grips and electrics · 21"]
+}
+
+test "a form whose group is undone in another tab doesn't save over the next one" {
+  (first, second) = (open_tab("/"), open_tab("/"))
+  add_group(second, "Sound")
+  wait(1s)
+  first.click("Edit Sound")
+  second.click("Undo")
+  add_group(second, "Stunts")
+  first.click("Save")
+  expect first.texts(css(".group h3"))[5..] == ["Stunts · 4", "Sound · 4"]
 }
 
 test "a saved order with half a tray is refused, and the page says so" {

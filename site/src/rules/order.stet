@@ -137,6 +137,14 @@ pub fn Order.set_trays(edit self, dish_id: Int, trays: Trays) {
   }
 }
 
+// For an undo or a new order. No id is given out again, since another tab may still have a form
+// open on what had it.
+pub fn Order.replace_with(edit self, other: Order) {
+  claim @next_id >= old @next_id and self == Order { ..other, next_id: @next_id }
+
+  self = Order { ..other, next_id: max(@next_id, other.next_id) }
+}
+
 // The same crew and menu, with no date and nothing ordered yet.
 pub fn Order.next_day(self) -> Order {
   Order { ..self, day: none, dishes: @dishes.map(dish => Dish { ..dish, trays: 0 }) }
