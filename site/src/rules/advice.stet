@@ -1,23 +1,76 @@
 // Which trays to add, or to do without. Each suggestion is found by trying it on a copy of the
 // order.
+import ./bottleneck
+import ./crew
 import ./diets
 import ./order { Dish, Order, Trays, TraySize, Usd, max_trays, new_id }
+import ./serving { Offer, Serving }
+
+part advice_proof
 
 const usual_tray_size = 12
 
 // Adding `extra` trays of the dish feeds `feeds` more people.
 pub data TopUp { dish: Dish, extra: Int, feeds: Int, cost: Usd }
 
+// This is a plan such as `Order.plan` makes, once that dish has been set to so many trays.
+pub spec fn is_plan_with(order: Order, dish_id: Int, trays: Int, plan: Serving) -> Bool {
+  plan.parties == crew.parties_of(order.groups)
+    and bottleneck.is_explained(plan)
+    and plan.offers.size == order.dishes.size
+    and every at, dish in order.dishes {
+      plan.offers[at].marks == dish.marks
+        and plan.offers[at].portions
+          == if dish.id == dish_id { trays * dish.per_tray } else { dish.trays * dish.per_tray }
+    }
+}
+
+// The top-up can be ordered, costs and feeds just what it says, and has no tray too many.
+pub spec fn keeps_its_word(order: Order, hungry: Int, it: TopUp) -> Bool {
+  trays = it.dish.trays + it.extra
+  order.dishes.has(it.dish)
+    and it.feeds > 0
+    and it.dish.trays < trays <= max_trays
+    and it.cost.units == it.dish.price.units * it.extra
+    and (every plan: Serving {
+      if is_plan_with(order, it.dish.id, trays, plan) { plan.hungry.sum() == hungry - it.feeds }
+    })
+    and every plan: Serving {
+      if is_plan_with(order, it.dish.id, trays - 1, plan) { plan.hungry.sum() > hungry - it.feeds }
+    }
+}
+
+pub spec fn is_offered(order: Order, hungry: Int, dish: Dish, offered: [TopUp]) -> Bool {
+  could_feed = hungry - plan_with(order, dish.id, max_trays).hungry.sum()
+  could_feed <= 0 or any it in offered { it.dish == dish and it.feeds == could_feed }
+}
+
 // The dishes on the menu that would help, from the one that feeds most, and then the cheapest.
 pub fn top_ups(order: Order) -> List<TopUp> {
-  hungry = order.plan().hungry.sum()
+  claim every it in result { keeps_its_word(order, order.plan().hungry.sum(), it) }
+  claim every i in 1..result.size {
+    (a, b) = (result[i - 1], result[i])
+    a.feeds > b.feeds or (a.feeds == b.feeds and a.cost <= b.cost)
+  }
+
+  // No dish that could help is left out, and each is offered for all whom it could feed.
+  claim every dish in order.dishes { is_offered(order, order.plan().hungry.sum(), dish, result) }
+
+  plan = order.plan()
+  hungry = plan.hungry.sum()
   var found = List<TopUp>()
-  for dish in order.dishes {
+  for at, dish in order.dishes {
+    invariant every it in found { keeps_its_word(order, hungry, it) }
+    invariant every done in order.dishes[..at] { is_offered(order, hungry, done, found) }
+
     // Each added portion feeds one more person, until this dish can help nobody else.
-    feeds = hungry - hungry_with(copy order, dish.id, max_trays)
+    with_most = plan_with(copy order, dish.id, max_trays)
+    feeds = hungry - with_most.hungry.sum()
     if feeds <= 0 { continue }
     extra = feeds.ceil_div(dish.per_tray)
-    found.push(TopUp { dish, extra, feeds, cost: dish.price * extra })
+    top_up = TopUp { dish, extra, feeds, cost: dish.price * extra }
+    proof rounding_up_is_enough(order, at, plan, with_most, top_up)
+    found.push(top_up)
   }
 
   found.sorted_by(it => (-it.feeds, it.cost))
@@ -43,8 +96,18 @@ pub fn missing_dishes(order: Order) -> List<Dish> {
   })
 }
 
+// With a tray less of this dish, the order costs less and still feeds everyone.
+pub spec fn can_lose_a_tray(order: Order, dish: Dish) -> Bool {
+  dish.price > 0 and dish.trays > 0 and plan_with(order, dish.id, dish.trays - 1).hungry.sum() == 0
+}
+
 // The dearest dish that could lose a tray, with everyone still fed.
 pub fn spare_tray(order: Order) -> Dish? {
+  claim if result is some(dish) { order.dishes.has(dish) and can_lose_a_tray(order, dish) }
+  claim every dish in order.dishes {
+    if can_lose_a_tray(order, dish) { result is some(dearest) and dearest.price >= dish.price }
+  }
+
   order.dishes
     .filter(
       dish => dish.trays > 0
@@ -55,6 +118,12 @@ pub fn spare_tray(order: Order) -> Dish? {
 }
 
 fn hungry_with(take order: Order, dish_id: Int, trays: Trays) -> Int {
+  plan_with(order, dish_id, trays).hungry.sum()
+}
+
+fn plan_with(take order: Order, dish_id: Int, trays: Trays) -> Serving {
+  claim is_plan_with(old order, dish_id, trays, result)
+
   order.set_trays(dish_id, trays)
-  order.plan().hungry.sum()
+  order.plan()
 }

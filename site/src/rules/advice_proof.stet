@@ -1,0 +1,108 @@
+// Why each added portion feeds one more person, until its dish can help nobody else.
+part of advice
+
+// The same lunch, but for the portions of one dish.
+spec fn differs_in(a: Serving, b: Serving, dish: Int) -> Bool {
+  a.parties == b.parties
+    and a.offers.size == b.offers.size
+    and 0 <= dish < a.offers.size
+    and every at, offer in a.offers {
+      offer.marks == b.offers[at].marks and (at == dish or offer.portions == b.offers[at].portions)
+    }
+}
+
+// If the dish is in `plan`'s bottleneck, each portion less leaves one more person hungry. If it
+// isn't, more of it feeds nobody.
+proof fn bounds_its_neighbors(less: Serving, plan: Serving, more: Serving, dish: Int) {
+  require differs_in(plan, less, dish)
+    and differs_in(plan, more, dish)
+    and bottleneck.is_explained(plan)
+
+  spec hungry = plan.hungry.sum()
+  spec portions = plan.offers[dish].portions
+  spec is_scarce = less.hungry.sum() >= hungry + portions - less.offers[dish].portions
+    and more.hungry.sum() >= hungry + portions - more.offers[dish].portions
+  spec is_no_help = less.hungry.sum() >= hungry and more.hungry.sum() >= hungry
+  claim is_scarce or is_no_help
+
+  prove every who: List<Bool> {
+    every food: List<Bool> {
+      if bottleneck.explains_hunger(plan, who, food) { is_scarce or is_no_help }
+    }
+  } by {
+    bottleneck_carries_over(plan, less, dish, who, food)
+    bottleneck_carries_over(plan, more, dish, who, food)
+  }
+}
+
+proof fn bottleneck_carries_over(
+  plan: Serving,
+  other: Serving,
+  dish: Int,
+  who: [Bool],
+  food: [Bool],
+) {
+  require differs_in(plan, other, dish) and bottleneck.explains_hunger(plan, who, food)
+
+  spec lost = if food[dish] { plan.offers[dish].portions - other.offers[dish].portions } else { 0 }
+  claim other.hungry.sum() >= plan.hungry.sum() + lost
+
+  bottleneck.shortfall_goes_hungry(plan, who, food)
+  bottleneck.shortfall_goes_hungry(other, who, food)
+  prove bottleneck.total_among(plan.hungry, who) == plan.hungry.sum()
+  prove bottleneck.total_among(other.hungry, who) <= other.hungry.sum()
+  one_count_differs(
+    plan.offers.map(offer => offer.portions),
+    other.offers.map(offer => offer.portions),
+    food,
+    dish,
+  )
+}
+
+proof fn one_count_differs(a: [Size], b: [Size], chosen: [Bool], at: Int) {
+  require a.size == chosen.size and b.size == chosen.size and 0 <= at < chosen.size
+  require every i in 0..chosen.size { i == at or a[i] == b[i] }
+  claim bottleneck.total_among(a, chosen) - bottleneck.total_among(b, chosen)
+    == if chosen[at] { a[at] - b[at] } else { 0 }
+}
+
+proof fn each_portion_feeds_one(now: Serving, then: Serving, most: Serving, dish: Int) {
+  require differs_in(now, then, dish) and differs_in(now, most, dish)
+  require bottleneck.is_explained(now)
+    and bottleneck.is_explained(then)
+    and bottleneck.is_explained(most)
+  require now.offers[dish].portions <= then.offers[dish].portions <= most.offers[dish].portions
+
+  spec added = then.offers[dish].portions - now.offers[dish].portions
+  claim then.hungry.sum() == max(now.hungry.sum() - added, most.hungry.sum())
+
+  bounds_its_neighbors(now, now, then, dish)
+  bounds_its_neighbors(now, then, most, dish)
+  bounds_its_neighbors(then, most, most, dish)
+}
+
+proof fn rounding_up_is_enough(order: Order, at: Int, now: Serving, most: Serving, it: TopUp) {
+  require 0 <= at < order.dishes.size and it.dish == order.dishes[at]
+  require is_plan_with(order, it.dish.id, it.dish.trays, now)
+  require is_plan_with(order, it.dish.id, max_trays, most)
+  require it.feeds == now.hungry.sum() - most.hungry.sum()
+  require it.feeds > 0 and it.extra == it.feeds.ceil_div(it.dish.per_tray)
+  require it.cost.units == it.dish.price.units * it.extra
+  claim keeps_its_word(order, now.hungry.sum(), it)
+
+  trays = it.dish.trays + it.extra
+  each_portion_feeds_one(now, most, most, at)
+  prove (it.extra - 1) * it.dish.per_tray < it.feeds <= it.extra * it.dish.per_tray
+  prove it.dish.trays < trays <= max_trays
+  prove every then: Serving {
+    if is_plan_with(order, it.dish.id, trays, then) { then.hungry.sum() == most.hungry.sum() }
+  } by {
+    each_portion_feeds_one(now, then, most, at)
+  }
+
+  prove every then: Serving {
+    if is_plan_with(order, it.dish.id, trays - 1, then) { then.hungry.sum() > most.hungry.sum() }
+  } by {
+    each_portion_feeds_one(now, then, most, at)
+  }
+}
