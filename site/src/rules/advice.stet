@@ -2,8 +2,8 @@
 // order.
 import ./bottleneck
 import ./crew
-import ./diets
-import ./order { Dish, Order, Trays, TraySize, Usd, max_trays, new_id }
+import ./diets { Need }
+import ./order { Dish, Order, Trays, TraySize, Usd, max_tray_size, max_trays, new_id }
 import ./serving { Offer, Serving }
 
 part advice_proof
@@ -56,16 +56,36 @@ pub fn top_ups(order: Order) -> List<TopUp> {
   // No dish that could help is left out, and each is offered for all whom it could feed.
   claim every dish in order.dishes { is_offered(order, order.plan().hungry.sum(), dish, result) }
 
+  // With the first claim of `missing_dishes`, this means that whoever is short gets a suggestion.
+  claim every at, party in order.plan().parties {
+    if order.plan().hungry[at] > 0 and is_on_menu(order, party.needs) {
+      any it in result { diets.suits(it.dish.marks, party.needs) }
+    }
+  }
+
   plan = order.plan()
   hungry = plan.hungry.sum()
   var found = List<TopUp>()
   for at, dish in order.dishes {
     invariant every it in found { keeps_its_word(order, hungry, it) }
     invariant every done in order.dishes[..at] { is_offered(order, hungry, done, found) }
+    invariant every d in 0..at {
+      every p in 0..plan.parties.size {
+        if plan.hungry[p] > 0 and order.dishes[d].trays < max_trays and plan.can_eat(p, d) {
+          any it in found { it.dish == order.dishes[d] }
+        }
+      }
+    }
 
     // Each added portion feeds one more person, until this dish can help nobody else.
     with_most = plan_with(copy order, dish.id, max_trays)
     feeds = hungry - with_most.hungry.sum()
+    prove every p in 0..plan.parties.size {
+      if plan.hungry[p] > 0 and dish.trays < max_trays and plan.can_eat(p, at) { feeds > 0 }
+    } by {
+      more_of_it_helps(plan, with_most, p, at)
+    }
+
     if feeds <= 0 { continue }
     extra = feeds.ceil_div(dish.per_tray)
     top_up = TopUp { dish, extra, feeds, cost: dish.price * extra }
@@ -76,24 +96,63 @@ pub fn top_ups(order: Order) -> List<TopUp> {
   found.sorted_by(it => (-it.feeds, it.cost))
 }
 
+// How many with just this diet go hungry, among the first `count` parties.
+pub spec fn hungry_on(plan: Serving, needs: [Need], count: Int) -> Int {
+  require 0 <= count <= plan.parties.size
+
+  range_list(0, count).sum(at => if plan.parties[at].needs == needs { plan.hungry[at] } else { 0 })
+}
+
 // A dish to add for each hungry diet that more of the menu can't feed. The caterer still has to
 // name it and price it.
 pub fn missing_dishes(order: Order) -> List<Dish> {
+  spec now = order.plan()
+  claim every at, party in now.parties {
+    if now.hungry[at] > 0 and not is_on_menu(order, party.needs) {
+      any dish in result { dish.marks == party.needs }
+    }
+  }
+
+  // Each has a portion for all who are short on its diet, or else is as large as a dish can be.
+  claim every dish in result {
+    people = hungry_on(now, dish.marks, now.parties.size)
+    dish.id == new_id and people > 0 and dish.trays * dish.per_tray >= min(people, 999 * 200)
+  }
+
   plan = order.plan()
-  var wanted = Map<List<diets.Need>, Int>()
+  var wanted = Map<List<Need>, Int>()
   for at, party in plan.parties {
-    is_on_menu =
-      order.dishes.any(dish => dish.trays < max_trays and diets.suits(dish.marks, party.needs))
-    if plan.hungry[at] > 0 and not is_on_menu {
+    invariant every needs, people in wanted {
+      people > 0 and people == hungry_on(plan, needs, at) and not is_on_menu(order, needs)
+    }
+
+    invariant every p in 0..at {
+      if plan.hungry[p] > 0 and not is_on_menu(order, plan.parties[p].needs) {
+        wanted.has(plan.parties[p].needs)
+      }
+    }
+
+    if plan.hungry[at] > 0 and not is_on_menu(order, party.needs) {
       wanted.get_or_insert(party.needs, 0) += plan.hungry[at]
     }
   }
 
-  wanted.map((needs, people) => {
-    per_tray = TraySize(min(people, usual_tray_size))
-    trays = Trays(min(people.ceil_div(per_tray), max_trays))
-    Dish { id: new_id, name: "", price: 0, per_tray, trays, marks: needs }
-  })
+  wanted.map((needs, people) => dish_for(needs, people))
+}
+
+fn is_on_menu(order: Order, needs: [Need]) -> Bool {
+  order.dishes.any(dish => dish.trays < max_trays and diets.suits(dish.marks, needs))
+}
+
+fn dish_for(needs: [Need], people: Int) -> Dish {
+  require people > 0
+  claim result.id == new_id and result.marks == needs
+  claim result.trays * result.per_tray >= min(people, max_trays * max_tray_size)
+
+  least_size = min(people.ceil_div(max_trays), max_tray_size)
+  per_tray = TraySize(max(min(people, usual_tray_size), least_size))
+  trays = Trays(min(people.ceil_div(per_tray), max_trays))
+  Dish { id: new_id, name: "", price: 0, per_tray, trays, marks: needs }
 }
 
 // With a tray less of this dish, the order costs less and still feeds everyone.

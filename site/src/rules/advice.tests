@@ -30,6 +30,25 @@ test "groups with the same unmet diet share one new dish" {
     == [Dish { id: new_id, name: "", price: 0, per_tray: 12, trays: 2, marks: [:kosher] }]
 }
 
+test "a new dish has larger trays if the most that can be ordered wouldn't do" {
+  var order = Order()
+  for _ in 0..13 {
+    order.put_group(Group { id: new_id, name: "Extras", count: 999 })
+  }
+
+  expect missing_dishes(order).map(dish => (dish.trays, dish.per_tray)) == [(999, 13)]
+}
+
+test "a dish is topped up only to its limit, and then a new one is suggested" {
+  var order = Order()
+  order.put_group(Group { id: new_id, name: "Extras", count: 999 })
+  order.put_group(Group { id: new_id, name: "Cast", count: 4 })
+  order.put_dish(Dish { id: new_id, name: "Boxes", price: 9, per_tray: 1, trays: 997 })
+  expect summary(order) == ["2 Boxes feeds 2 for 18.00"] and missing_dishes(order) == []
+  order.set_trays(3, 999)
+  expect summary(order) == [] and missing_dishes(order).map(dish => dish.portions()) == [4]
+}
+
 test "the spare tray is the dearest that can go" {
   var order = sample_order()
   order.set_trays(9, 2)

@@ -46,11 +46,22 @@ proof fn bottleneck_carries_over(
 
   spec lost = if food[dish] { plan.offers[dish].portions - other.offers[dish].portions } else { 0 }
   claim other.hungry.sum() >= plan.hungry.sum() + lost
+  claim every party, hungry in other.hungry {
+    who[party] or other.hungry.sum() >= plan.hungry.sum() + lost + hungry
+  }
 
   bottleneck.shortfall_goes_hungry(plan, who, food)
   bottleneck.shortfall_goes_hungry(other, who, food)
   prove bottleneck.total_among(plan.hungry, who) == plan.hungry.sum()
   prove bottleneck.total_among(other.hungry, who) <= other.hungry.sum()
+  prove every party, hungry in other.hungry {
+    who[party] or bottleneck.total_among(other.hungry, who) + hungry <= other.hungry.sum()
+  } by {
+    rest = other.hungry.with_item_at(party, 0)
+    one_count_differs(other.hungry, rest, who, party)
+    prove bottleneck.total_among(rest, who) <= rest.sum()
+  }
+
   one_count_differs(
     plan.offers.map(offer => offer.portions),
     other.offers.map(offer => offer.portions),
@@ -104,5 +115,21 @@ proof fn rounding_up_is_enough(order: Order, at: Int, now: Serving, most: Servin
     if is_plan_with(order, it.dish.id, trays - 1, then) { then.hungry.sum() > most.hungry.sum() }
   } by {
     each_portion_feeds_one(now, then, most, at)
+  }
+}
+
+// More of a dish that suits someone hungry always feeds somebody.
+proof fn more_of_it_helps(now: Serving, more: Serving, party: Int, dish: Int) {
+  require differs_in(now, more, dish) and bottleneck.is_explained(more)
+  require now.offers[dish].portions < more.offers[dish].portions
+  require 0 <= party < now.parties.size and now.hungry[party] > 0 and now.can_eat(party, dish)
+  claim more.hungry.sum() < now.hungry.sum()
+
+  prove every who: List<Bool> {
+    every food: List<Bool> {
+      if bottleneck.explains_hunger(more, who, food) { more.hungry.sum() < now.hungry.sum() }
+    }
+  } by {
+    bottleneck_carries_over(more, now, dish, who, food)
   }
 }

@@ -8,11 +8,12 @@ import ./matching
 import ./serving { Offer, Serving }
 
 pub const max_trays = 999
+pub const max_tray_size = 200
 
 pub type Usd = Decimal(2)
 pub type Price = Usd where 0 <= it <= 99_999.99, "Enter an amount from 0 to 99,999.99."
 pub type Percent = Decimal(3) where 0 <= it <= 100, "Enter a percentage from 0 to 100."
-pub type TraySize = Int where 1 <= it <= 200, "Enter a whole number from 1 to 200."
+pub type TraySize = Int where 1 <= it <= max_tray_size, "Enter a whole number from 1 to 200."
 
 // Orders are always in whole trays. There's no other way to write a quantity.
 pub type Trays = Int where 0 <= it <= max_trays, "Order whole trays, from 0 to 999."
