@@ -26,12 +26,34 @@ pub spec fn is_stranded(so_far: Serving, party: Int) -> Bool {
   }
 }
 
+// Some way that the queue can go strands this many of the party, and none strands more.
+pub spec fn is_most_stranded(parties: [Party], offers: [Offer], party: Int, count: Int) -> Bool {
+  require 0 <= party < parties.size
+
+  (any so_far: Serving {
+    strands(so_far, parties, offers, party) and so_far.hungry[party] == count
+  })
+    and every so_far: Serving {
+      if strands(so_far, parties, offers, party) { so_far.hungry[party] <= count }
+    }
+}
+
+pub spec fn strands(so_far: Serving, parties: [Party], offers: [Offer], party: Int) -> Bool {
+  require 0 <= party < parties.size
+
+  identical(so_far.parties, parties)
+    and identical(so_far.offers, offers)
+    and is_stranded(so_far, party)
+}
+
 // The worst that the others can do to a party: they all come first, and take as much as they can
 // from the dishes that it relies on. The result has no portions of any other dish, so what's spare
 // is what the party finds.
 pub fn worst_for(parties: [Party], offers: [Offer], party: Int) -> Serving {
   require 0 <= party < parties.size
-  claim if result.spare.sum() >= parties[party].count { is_safe(parties, offers, party) }
+  claim is_safe(parties, offers, party) == (result.spare.sum() >= parties[party].count)
+  claim is_safe(parties, offers, party)
+    or is_most_stranded(parties, offers, party, parties[party].count - result.spare.sum())
 
   var others = parties.list()
   others[party].count = 0
@@ -44,23 +66,29 @@ pub fn worst_for(parties: [Party], offers: [Offer], party: Int) -> Serving {
   })
 
   worst = matching.best_serving(others, relied_on)
-  proof enough_is_safe(parties, offers, party, worst)
+  proof none_is_worse(parties, offers, party, worst)
+  proof worst_can_happen(parties, offers, party, worst)
   worst
 }
 
 // `missing` of the party go without, if the queue goes as `worst` does.
 pub data Risk { party: Int, missing: Int, worst: Serving }
 
-// Who could lose a lunch that the plan gives them, if nothing is held back. Those who eat last can
-// only get ahead of each other.
+// Who could lose a lunch that the plan gives them, if nothing is held back.
 pub fn risks(plan: Serving) -> List<Risk> {
+  claim every risk in result { is_real(plan, risk) }
+  claim every at in 0..plan.parties.size {
+    can_lose_nothing(plan, at) or any risk in result { risk.party == at }
+  }
+
   var found = List<Risk>()
   for at, party in plan.parties {
-    ahead = plan.parties.map(other => {
-      if other.eats_last and not party.eats_last { Party { ..other, count: 0 } } else { other }
-    })
+    invariant every risk in found { is_real(plan, risk) }
+    invariant every p in 0..at {
+      can_lose_nothing(plan, p) or any risk in found { risk.party == p }
+    }
 
-    worst = worst_for(ahead, plan.offers, at)
+    worst = worst_for(in_line_with(plan.parties, party), plan.offers, at)
     left = worst.spare.sum()
     if left < plan.shares[at].sum() {
       found.push(Risk { party: at, missing: party.count - left, worst })
@@ -68,4 +96,31 @@ pub fn risks(plan: Serving) -> List<Risk> {
   }
 
   found
+}
+
+// Those who eat last can only get ahead of each other.
+fn in_line_with(parties: [Party], party: Party) -> List<Party> {
+  parties.map(other => {
+    if other.eats_last and not party.eats_last { Party { ..other, count: 0 } } else { other }
+  })
+}
+
+spec fn is_real(plan: Serving, risk: Risk) -> Bool {
+  0 <= risk.party < plan.parties.size
+    and risk.missing > plan.hungry[risk.party]
+    and is_most_stranded(
+      in_line_with(plan.parties, plan.parties[risk.party]),
+      plan.offers,
+      risk.party,
+      risk.missing,
+    )
+}
+
+spec fn can_lose_nothing(plan: Serving, party: Int) -> Bool {
+  require 0 <= party < plan.parties.size
+
+  line = in_line_with(plan.parties, plan.parties[party])
+  every so_far: Serving {
+    if strands(so_far, line, plan.offers, party) { so_far.hungry[party] <= plan.hungry[party] }
+  }
 }

@@ -15,6 +15,11 @@ test "those who eat last are no threat to those who don't" {
   expect missing(parties, [offer(20), offer(10, [:vegetarian])]) == []
 }
 
+test "those who eat last are a threat to each other" {
+  parties = [party(5, eats_last: true), party(10, [:vegetarian], eats_last: true)]
+  expect missing(parties, [offer(20), offer(10, [:vegetarian])]) == [(1, 5)]
+}
+
 test "a plain shortage isn't blamed on the queue" {
   expect missing([party(10, [:vegan])], [offer(4, [:vegan])]) == []
 }

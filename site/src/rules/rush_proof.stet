@@ -1,4 +1,4 @@
-// Why a party that the worst rush leaves enough for is safe in every rush.
+// Why the worst rush that's found can happen, and no rush is worse.
 part of rush
 
 // `worst` is a best serving of just the party's dishes, to everyone else.
@@ -14,15 +14,11 @@ spec fn is_worst(parties: [Party], offers: [Offer], party: Int, worst: Serving) 
     }
 }
 
-proof fn enough_is_safe(parties: [Party], offers: [Offer], party: Int, worst: Serving) {
+proof fn none_is_worse(parties: [Party], offers: [Offer], party: Int, worst: Serving) {
   require is_worst(parties, offers, party, worst)
-  claim if worst.spare.sum() >= parties[party].count { is_safe(parties, offers, party) }
-
-  prove every so_far: Serving {
-    if identical(so_far.parties, parties)
-        and identical(so_far.offers, offers)
-        and is_stranded(so_far, party) {
-      worst.spare.sum() < parties[party].count
+  claim every so_far: Serving {
+    if strands(so_far, parties, offers, party) {
+      so_far.hungry[party] <= parties[party].count - worst.spare.sum()
     }
   } by {
     stranding_shows(so_far, party, worst)
@@ -33,11 +29,26 @@ proof fn enough_is_safe(parties: [Party], offers: [Offer], party: Int, worst: Se
 // leaves only what the party has eaten.
 proof fn stranding_shows(so_far: Serving, party: Int, worst: Serving) {
   require is_worst(so_far.parties, so_far.offers, party, worst) and is_stranded(so_far, party)
-  claim worst.spare.sum() < so_far.parties[party].count
+  claim so_far.hungry[party] <= so_far.parties[party].count - worst.spare.sum()
 
   rival = so_far.without(party, worst.offers)
   prove rival.spare == so_far.shares[party]
   prove rival.is_same_lunch(worst)
   serving.balances(rival)
   serving.balances(worst)
+}
+
+// The others eat as they do in `worst`, and then the party finishes what's left of its dishes.
+proof fn worst_can_happen(parties: [Party], offers: [Offer], party: Int, worst: Serving) {
+  require is_worst(parties, offers, party, worst)
+
+  spec missing = parties[party].count - worst.spare.sum()
+  claim missing <= 0 or any so_far: Serving {
+    strands(so_far, parties, offers, party) and so_far.hungry[party] == missing
+  }
+
+  if missing > 0 {
+    so_far = worst.joined_by(party, worst.spare, parties, offers)
+    prove strands(so_far, parties, offers, party) and so_far.hungry[party] == missing
+  }
 }

@@ -65,3 +65,48 @@ spec fn kept_part(row: List<Size>, kept: List<Offer>) -> List<Size> {
 
   List.filled_by(row.size, dish => if kept[dish].portions == 0 { Size(0) } else { row[dish] })
 }
+
+// The same serving at a larger lunch, where a party that had stayed away has come and eaten `row`.
+pub spec fn Serving.joined_by(
+  self,
+  party: Int,
+  row: List<Size>,
+  parties: List<Party>,
+  offers: List<Offer>,
+) -> Serving {
+  require 0 <= party < @parties.size and @parties[party].count == 0
+  require parties.size == @parties.size and offers.size == @offers.size and row.size == offers.size
+  require row.sum() <= parties[party].count
+  require every at, it in parties {
+    it.needs == @parties[at].needs and (at == party or it.count == @parties[at].count)
+  }
+
+  require every dish, offer in offers {
+    offer.marks == @offers[dish].marks
+      and (row[dish] == 0 or @can_eat(party, dish))
+      and row[dish] <= @spare[dish] + offer.portions - @offers[dish].portions
+  }
+
+  claim identical(result.parties, parties) and identical(result.offers, offers)
+  claim result.hungry == @hungry.with_item_at(party, parties[party].count - row.sum())
+  claim every dish, offer in offers {
+    result.spare[dish] == @spare[dish] + offer.portions - @offers[dish].portions - row[dish]
+  }
+
+  shares = @shares.with_item_at(party, row)
+  prove every dish in 0..offers.size { @shares[party][dish] == 0 }
+  prove every dish in 0..offers.size {
+    column_total(shares, dish) == column_total(@shares, dish) + row[dish]
+  }
+
+  Serving {
+    parties,
+    offers,
+    shares,
+    hungry: @hungry.with_item_at(party, Size(parties[party].count - row.sum())),
+    spare: List.filled_by(
+      offers.size,
+      d => Size(@spare[d] + offers[d].portions - @offers[d].portions - row[d]),
+    ),
+  }
+}
