@@ -3,6 +3,23 @@ import ./crew { Party }
 import ./rush
 import ./serving { Offer, Serving }
 
+part hold_back_proof
+
+// With these portions held, the party finds something, in whatever order the rest come and whatever
+// they choose.
+pub spec fn is_safe_with(plan: Serving, held: [Bool], party: Int) -> Bool {
+  require held.size == plan.parties.size and 0 <= party < held.size
+
+  rush.is_safe(queue(plan, held), buffet(plan, held), party)
+}
+
+// Those who eat last, and any others who are held among the first `count` parties.
+pub spec fn held_so_far(plan: Serving, held: [Bool], count: Int) -> List<Bool> {
+  require held.size == plan.parties.size
+
+  List.filled_by(held.size, at => plan.parties[at].eats_last or (at < count and held[at]))
+}
+
 // For each party, whether its share of the plan is kept back for it.
 pub fn parties_to_hold(plan: Serving) -> List<Bool> {
   claim result.size == plan.parties.size
@@ -10,38 +27,50 @@ pub fn parties_to_hold(plan: Serving) -> List<Bool> {
     if party.eats_last { result[at] }
   }
 
-  // The others all find something, in whatever order they come and whatever they choose.
-  claim every at, is_held in result {
-    is_held or rush.is_safe(queue(plan, result), buffet(plan, result), at)
+  claim every at, is_held in result { is_held or is_safe_with(plan, result, at) }
+
+  // Nothing is held without cause. Anyone else who's held could be stranded if only those who eat
+  // last were, and still could once those above them on the list are.
+  claim every at, party in plan.parties {
+    if result[at] and not party.eats_last {
+      not is_safe_with(plan, held_so_far(plan, result, 0), at)
+        and not is_safe_with(plan, held_so_far(plan, result, at), at)
+    }
   }
 
+  claim terminates
+
+  // One pass is enough, since holding a party's portions never puts another at risk.
   var held = plan.parties.map(party => party.eats_last)
-  loop {
-    invariant every p, party in plan.parties {
-      if party.eats_last { held[p] }
-    }
-
-    var is_settled = true
-    for at in 0..plan.parties.size {
-      invariant if is_settled {
-        every p in 0..at {
-          held[p] or rush.is_safe(queue(plan, held), buffet(plan, held), p)
-        }
-      }
-
-      if not held[at] and not has_enough(queue(plan, held), buffet(plan, held), at) {
-        held[at] = true
-        is_settled = false
+  spec latecomers = held
+  for at in 0..plan.parties.size {
+    invariant held.size == plan.parties.size and held == held_so_far(plan, held, at)
+    invariant every p in 0..at { held[p] or is_safe_with(plan, held, p) }
+    invariant every p in 0..held.size {
+      if not latecomers[p] and is_safe_with(plan, latecomers, p) {
+        not held[p] and is_safe_with(plan, held, p)
       }
     }
 
-    if is_settled { return held }
+    invariant every p in 0..at {
+      if held[p] and not latecomers[p] { not is_safe_with(plan, held_so_far(plan, held, p), p) }
+    }
+
+    if not held[at] and not has_enough(queue(plan, held), buffet(plan, held), at) {
+      spec before = held
+      proof holding_endangers_nobody(plan, held, at)
+      held[at] = true
+      prove every p in 0..=at { held_so_far(plan, held, p) == held_so_far(plan, before, p) }
+    }
   }
+
+  prove held_so_far(plan, held, 0) == latecomers
+  held
 }
 
 fn has_enough(parties: [Party], offers: [Offer], party: Int) -> Bool {
   require 0 <= party < parties.size
-  claim if result { rush.is_safe(parties, offers, party) }
+  claim result == rush.is_safe(parties, offers, party)
 
   rush.worst_for(parties, offers, party).spare.sum() >= parties[party].count
 }

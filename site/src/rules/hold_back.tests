@@ -1,4 +1,4 @@
-import ./lunches { SmallLunch, most_stranded, offer, party }
+import ./lunches { SmallLunch, most_stranded, offer, party, tight_lunches }
 import ./matching { best_serving }
 
 test "portions are held for those who eat last, and for those whose dish could run out" {
@@ -28,4 +28,30 @@ test "with the portions held, no order of arrival strands anyone" (lunch: SmallL
   plan = best_serving(lunch.people(), lunch.food())
   held = parties_to_hold(plan)
   expect most_stranded(queue(plan, held), buffet(plan, held)) == [0, 0, 0, 0]
+}
+
+test "a diet isn't held if its only rival already is" {
+  plan = best_serving(
+    [party(2, [:halal]), party(2, [:vegan]), party(2, [:kosher])],
+    [
+      offer(2, [:halal, :kosher]),
+      offer(1, [:halal, :vegan]),
+      offer(1, [:vegan]),
+      offer(2, [:kosher]),
+    ],
+  )
+  expect parties_to_hold(plan) == [true, false, false]
+}
+
+test "a party is held just if it eats last, or playing out the queue strands it" (seed: u32) {
+  for (parties, offers) in tight_lunches(seed)[..5] {
+    plan = best_serving(parties, offers)
+    var held = parties.map(it => it.eats_last)
+    for at in 0..parties.size {
+      if most_stranded(queue(plan, held), buffet(plan, held))[at] > 0 { held[at] = true }
+    }
+
+    expect parties_to_hold(plan) == held
+    expect most_stranded(queue(plan, held), buffet(plan, held)).sum() == 0
+  }
 }

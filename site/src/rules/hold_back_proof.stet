@@ -1,0 +1,49 @@
+// Why holding more never makes the queue less safe.
+part of hold_back
+
+proof fn holding_endangers_nobody(plan: Serving, held: [Bool], extra: Int) {
+  require held.size == plan.parties.size and 0 <= extra < held.size and not held[extra]
+
+  spec more = held.with_item_at(extra, true)
+  claim every party in 0..held.size {
+    if party != extra and is_safe_with(plan, held, party) { is_safe_with(plan, more, party) }
+  } by {
+    prove every so_far: Serving {
+      if rush.strands(so_far, queue(plan, more), buffet(plan, more), party) {
+        not is_safe_with(plan, held, party)
+      }
+    } by {
+      could_strand_anyway(plan, held, extra, party, so_far)
+    }
+  }
+}
+
+// Had their portions not been held, the `extra` party could have come first and taken those same
+// ones.
+proof fn could_strand_anyway(plan: Serving, held: [Bool], extra: Int, party: Int, so_far: Serving) {
+  require held.size == plan.parties.size and 0 <= extra < held.size and not held[extra]
+  require 0 <= party < held.size and party != extra
+
+  spec more = held.with_item_at(extra, true)
+
+  require rush.strands(so_far, queue(plan, more), buffet(plan, more), party)
+
+  claim not is_safe_with(plan, held, party)
+
+  prove every dish in 0..plan.offers.size {
+    held_of(plan, more, dish, held.size)
+      == held_of(plan, held, dish, held.size) + plan.shares[extra][dish]
+  } by {
+    one_more_is_held(plan, held, extra, dish, held.size)
+  }
+
+  unheld = so_far.joined_by(extra, plan.shares[extra], queue(plan, held), buffet(plan, held))
+  prove rush.strands(unheld, queue(plan, held), buffet(plan, held), party)
+}
+
+proof fn one_more_is_held(plan: Serving, held: [Bool], extra: Int, dish: Int, count: Int) {
+  require held.size == plan.parties.size and 0 <= extra < held.size and not held[extra]
+  require 0 <= dish < plan.offers.size and 0 <= count <= held.size
+  claim held_of(plan, held.with_item_at(extra, true), dish, count)
+    == held_of(plan, held, dish, count) + if extra < count { plan.shares[extra][dish] } else { 0 }
+}
