@@ -52,6 +52,23 @@ test "the hold-back sheet says what to box for whom, and what's left to put out"
   ]
 }
 
+test "groups and dishes that share a name are still counted apart" {
+  tab = open_tab("/")
+  tab.click("Edit Cast and directors")
+  tab.type("Group name", "Camera crew")
+  tab.click("They eat last, so hold their portions back")
+  tab.click("Save")
+  tab.click("Edit Chickpea curry")
+  tab.type("Dish name", "Spinach lasagna")
+  tab.click("Save")
+  expect tab.texts(css(".summary p"))[..2]
+    == ["14 for Camera crew, who eat last", "6 for Camera crew, who eat last"]
+  expect tab.texts(css("#bill td")).chunks(4).map(row => row.join(" | "))[2..] == [
+    "Spinach lasagna (serves 12) | 1 | $98.00 | $98.00",
+    "Spinach lasagna (serves 6) | 1 | $54.00 | $54.00",
+  ]
+}
+
 test "the hold-back sheet makes no promise while the order is short" {
   tab = open_tab("/")
   warning = "This order leaves 1 person without lunch: 1 of Hair and makeup (vegan)."
