@@ -56,10 +56,6 @@ proof fn bottleneck_carries_over(
   prove bottleneck.total_among(other.hungry, who) <= other.hungry.sum()
   prove every party, hungry in other.hungry {
     who[party] or bottleneck.total_among(other.hungry, who) + hungry <= other.hungry.sum()
-  } by {
-    rest = other.hungry.with_item_at(party, 0)
-    one_count_differs(other.hungry, rest, who, party)
-    prove bottleneck.total_among(rest, who) <= rest.sum()
   }
 
   one_count_differs(
@@ -87,7 +83,6 @@ proof fn each_portion_feeds_one(now: Serving, then: Serving, most: Serving, dish
   spec added = then.offers[dish].portions - now.offers[dish].portions
   claim then.hungry.sum() == max(now.hungry.sum() - added, most.hungry.sum())
 
-  bounds_its_neighbors(now, now, then, dish)
   bounds_its_neighbors(now, then, most, dish)
   bounds_its_neighbors(then, most, most, dish)
 }

@@ -45,6 +45,8 @@ pub fn parties_to_hold(plan: Serving) -> List<Bool> {
   spec latecomers = held
   for at in 0..plan.parties.size {
     invariant held.size == plan.parties.size and held == held_so_far(plan, held, at)
+
+    // Those who've been passed over stay safe, whoever is held after them.
     invariant every p in 0..at { held[p] or is_safe_with(plan, held, p) }
     invariant every p in 0..held.size {
       if not latecomers[p] and is_safe_with(plan, latecomers, p) {

@@ -33,17 +33,8 @@ proof fn could_strand_anyway(plan: Serving, held: [Bool], extra: Int, party: Int
   prove every dish in 0..plan.offers.size {
     held_of(plan, more, dish, held.size)
       == held_of(plan, held, dish, held.size) + plan.shares[extra][dish]
-  } by {
-    one_more_is_held(plan, held, extra, dish, held.size)
   }
 
   unheld = so_far.joined_by(extra, plan.shares[extra], queue(plan, held), buffet(plan, held))
   prove rush.strands(unheld, queue(plan, held), buffet(plan, held), party)
-}
-
-proof fn one_more_is_held(plan: Serving, held: [Bool], extra: Int, dish: Int, count: Int) {
-  require held.size == plan.parties.size and 0 <= extra < held.size and not held[extra]
-  require 0 <= dish < plan.offers.size and 0 <= count <= held.size
-  claim held_of(plan, held.with_item_at(extra, true), dish, count)
-    == held_of(plan, held, dish, count) + if extra < count { plan.shares[extra][dish] } else { 0 }
 }

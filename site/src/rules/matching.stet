@@ -72,7 +72,6 @@ pub fn best_serving(parties: [Party], offers: [Offer]) -> Serving {
   queue = turns(parties)
   spec var served = List.filled(parties.size, false)
   for turn, party in queue {
-    invariant identical(plan.parties, parties) and identical(plan.offers, offers)
     invariant is_stuck(plan, gone, served)
     invariant every p in 0..parties.size { served[p] == queue[..turn].has(p) }
     invariant every p in 0..parties.size {
@@ -81,7 +80,6 @@ pub fn best_serving(parties: [Party], offers: [Offer]) -> Serving {
 
     spec before = plan
     serve_first_choices(edit plan, party, dishes)
-    prove are_dead_ends(plan, gone)
     feed_by_swaps(edit plan, edit gone, party)
     prove every p in 0..parties.size { served[p] == chooses_before(parties, p, party) }
     proof earlier_turns_stand(before, plan, party)

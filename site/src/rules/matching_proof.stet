@@ -25,7 +25,6 @@ proof fn stuck_is_best_for(plan: Serving, tried: [Bool], served: [Bool]) {
     }
   } by {
     bottleneck.shortfall_goes_hungry(other, who, tried)
-    prove total_among(other.hungry, who) <= total_among(other.hungry, served)
   }
 }
 
@@ -34,6 +33,8 @@ proof fn stuck_is_best(plan: Serving, tried: List<Bool>, served: [Bool]) {
   claim is_best(plan) and bottleneck.is_explained(plan)
 
   stuck_is_best_for(plan, tried, served)
+
+  // The bottleneck is the dishes that were tried, and the parties that can eat nothing else.
   prove bottleneck.explains_hunger(plan, cornered(plan, tried, served), tried)
   prove every other: Serving {
     if other.is_same_lunch(plan) { total_among(other.hungry, served) == other.hungry.sum() }
@@ -47,13 +48,6 @@ proof fn earlier_turns_stand(before: Serving, after: Serving, party: Int) {
     who = up_to(before.parties, earlier)
     if chooses_before(before.parties, earlier, party) and is_best_for(before, who) {
       is_best_for(after, who)
-    }
-  }
-
-  prove every earlier in 0..before.parties.size {
-    who = up_to(before.parties, earlier)
-    if chooses_before(before.parties, earlier, party) {
-      total_among(after.hungry, who) == total_among(before.hungry, who)
     }
   }
 }

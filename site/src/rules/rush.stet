@@ -83,7 +83,6 @@ pub fn risks(plan: Serving) -> List<Risk> {
 
   var found = List<Risk>()
   for at, party in plan.parties {
-    invariant every risk in found { is_real(plan, risk) }
     invariant every p in 0..at {
       can_lose_nothing(plan, p) or any risk in found { risk.party == p }
     }

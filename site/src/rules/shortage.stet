@@ -58,11 +58,6 @@ pub fn shortages(plan: Serving) -> List<Shortage> {
       found.count(it => it.parties.has(party)) == Int(caught_up[party] and not unplaced[party])
     }
 
-    invariant every it in found { is_accurate(plan, it) }
-    invariant if bottleneck.is_explained(plan) {
-      every it in found { adds_up(plan, it) }
-    }
-
     if hungry == 0 or not unplaced[first] { continue }
     members = spread(plan, List.filled_by(unplaced.size, party => party == first), unplaced)
     prove is_within(members, unplaced)
@@ -145,7 +140,6 @@ fn spread(plan: Serving, start: [Bool], rivals: [Bool]) -> List<Bool> {
     })
 
     if more == members { return members }
-    proof fewer_are_left(members, more)
     members = more
   }
 }

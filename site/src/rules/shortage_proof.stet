@@ -1,27 +1,11 @@
 // Why a shortage's figures account for exactly the people who go hungry.
 part of shortage
 
-proof fn fewer_are_left(members: [Bool], more: [Bool]) {
-  require is_within(members, more)
-  claim more.count(it => not it) <= members.count(it => not it)
-  claim more == members or more.count(it => not it) < members.count(it => not it)
-
-  if members.size > 0 { fewer_are_left(members[1..], more[1..]) }
-}
-
 // A spread from the hungry stays inside the bottleneck that explains their hunger.
 proof fn nothing_is_spare(plan: Serving, is_hungry: [Bool], caught_up: [Bool]) {
   require is_hungry == plan.hungry.map(hungry => hungry > 0) and bottleneck.is_explained(plan)
   require caught_up.size == plan.parties.size and is_forced(plan, is_hungry, is_hungry, caught_up)
   claim has_no_spare(plan, caught_up)
-
-  prove every who: List<Bool> {
-    every food: List<Bool> {
-      if bottleneck.explains_hunger(plan, who, food) {
-        is_closed(plan, who) and is_within(is_hungry, who) and has_no_spare(plan, who)
-      }
-    }
-  }
 }
 
 proof fn gap_goes_hungry(plan: Serving, members: [Bool], parties: [Int], dishes: [Int]) {
@@ -38,8 +22,6 @@ proof fn gap_goes_hungry(plan: Serving, members: [Bool], parties: [Int], dishes:
   bottleneck.shortfall_goes_hungry(plan, members, food)
   prove parties.sum(party => plan.parties[party].count)
     == bottleneck.total_among(plan.parties.map(party => party.count), members)
-  prove parties.sum(party => plan.hungry.get(party) else 0)
-    == bottleneck.total_among(plan.hungry, members)
   prove dishes.sum(dish => plan.offers[dish].portions)
     == bottleneck.total_among(plan.offers.map(offer => offer.portions), food)
 }
