@@ -99,6 +99,13 @@ pub fn risks(plan: Serving) -> List<Risk> {
 
 // Those who eat last can only get ahead of each other.
 fn in_line_with(parties: [Party], party: Party) -> List<Party> {
+  claim result.size == parties.size
+  claim every at, other in parties {
+    can_get_ahead = party.eats_last or not other.eats_last
+    result[at].needs == other.needs
+      and result[at].count == if can_get_ahead { other.count } else { 0 }
+  }
+
   parties.map(other => {
     if other.eats_last and not party.eats_last { Party { ..other, count: 0 } } else { other }
   })
