@@ -23,27 +23,47 @@ Changes can be undone until the page is reloaded, or another tab changes the ord
 
 ## The rules, and what's proved
 
-These are proved for every order, in site/src/rules.
+These are proved for every order, in site/src/rules. A *party* is the people of one group who have the same needs.
 
 | Rule | Where |
 |-|-|
 | No portion is counted for two people, and nobody gets two. | serving.stet |
 | Nobody is matched to a dish unless it's marked as suiting all their needs. | serving.stet, diets.stet |
 | If the trays can feed everyone, the matching does. Otherwise no way of serving them feeds more. The search always ends. | matching.stet, order.stet |
+| Nobody goes short for the sake of someone who chooses after them: no way of serving the trays feeds more of a party and those ahead of it. | matching.stet, order.stet |
+| Each party that's left short is in just one shortage. A shortage lists just the dishes on order that suit its people, and they outnumber its portions by exactly as many as go hungry. | shortage.stet |
+| Trays that are suggested can be ordered, cost and feed just what's said, and one fewer would feed less. Every dish that could help is among them, from the one that feeds most, and then the cheapest. | advice.stet |
+| For anyone who's short, there's a suggestion that suits them. A new dish has a portion for all who are short on its diet, up to the 199,800 that a dish can hold. | advice.stet |
+| Dropping the tray that's pointed out still feeds everyone. It's the dearest that can go, and one is found whenever a tray that isn't free can go. | advice.stet |
 | A dish's portions come from a whole number of trays. | order.stet |
-| Splitting a group by its "of whom" lines keeps its headcount, and gives each person just the needs that were entered. | crew.stet |
+| Splitting a group by its "of whom" lines keeps its headcount, its name and its id, and gives each person just the needs that were entered. | crew.stet |
+| No two groups share an id, nor do two dishes, and one that's added gets an id that hasn't been used. Saving or removing one, or setting its trays, changes no other. | order.stet |
 | The portions matched to those who eat last are always held back, and no portion is both held and put out. | hold_back.stet |
 | With the held portions set aside, everyone else who was matched finds something that suits them, in whatever order they come and whatever they choose. | hold_back.stet, rush.stet |
-| The bill has a line for each dish that's ordered, at its price times its trays. The tax is right to the nearest cent, and the total is the food, the tax and the delivery. | bill.stet |
+| Portions are held for a party that doesn't eat last only if some order of arrival would strand it, with just the latecomers' portions held. Choosing them always ends. | hold_back.stet |
+| With nothing held back, every party that could lose a lunch is found. Its worst case can really happen, and no order of arrival is worse. | rush.stet |
+| The bill has a line for each dish that's ordered, with its name and tray size, at its price times its trays. The tax and the cost per head are right to the nearest cent, and the total is the food, the tax and the delivery. | bill.stet |
 
-The promise about the line supposes that each person takes one portion, of a dish that suits them, and that those who have a held portion eat that. It doesn't cover an unmatched person joining the line, so the page only makes it when nobody is short. The proofs rely on Stet's library working as it says.
+The promise about the line supposes that each person takes one portion, of a dish that suits them, and that those who have a held portion eat that. It doesn't cover an unmatched person joining the line, so the page only makes it when nobody is short.
+
+The proofs stop at these points:
+
+- Each suggestion is about one dish, so a mix of dishes may be cheaper.
+- The hold-back isn't always the least that would do. A party stays held even if its only rival, further down the list, is then held too.
+- They cover the values that the views are given, and not what's drawn.
+- Apart from the matching's, they don't rule out a panic, such as a sum that overflows. They rely on Stet's library working as it says.
+
+## What's checked at run time
+
+An order that's read back from the browser is checked for whole trays, the limits below and the rule on ids. If it fails, the page says so and shows the sample.
 
 ## What's only tested
 
-- **The advice:** the reason for a shortage, and which trays to add or drop. Each suggestion is about one dish, so a mix of dishes may be cheaper.
-- **The numbers in "What if others reach their tray first?"** The worst case is compared with playing out every order of arrival, on small lunches.
-- **That a diet with plenty has nothing held.** The hold-back is enough, but isn't always the least that would do.
-- **All that's on the screen or the paper:** the forms, the figures, the pictures, the cost per head, saving and undo. Page tests read these back.
+- **All that's on the screen or the paper:** the forms, the wording, the figures, the pictures, and that a suggestion's button orders what it says. Page tests read these back.
+- **Saving, undo and two tabs,** including that an undo or a new order doesn't free an id to be used again.
+- **That parties are listed in their groups' order,** which settles ties over who goes short.
+
+The matching is also compared with Hall's theorem, and the worst case and the hold-back with playing out every order of arrival, on small lunches.
 
 ## Where the brief was silent
 
@@ -51,14 +71,15 @@ The promise about the line supposes that each person takes one portion, of a dis
 - There are eight needs, in the table in diets.stet.
 - A group's "of whom" lines are different people. Someone with two extra needs goes on one line, with both ticked.
 - Portions are also held for any diet whose dishes others could empty, and not just for the camera crew.
-- When groups compete for too few portions, those with more needs choose first, and then those who eat last. So who is named as short is partly a choice, though how many is not.
+- When groups compete for too few portions, those with more needs choose first, then those who eat last, and then those higher on the list. So who is named as short is partly a choice, though how many is not.
+- The verdict shows only the best three suggestions from the menu.
 - Money is in dollars. Tax is on the food and not the delivery, and a suggestion's cost is before tax.
 - A group has up to 999 people, and a dish up to 999 trays of up to 200 portions.
-- If two tabs edit the same group or dish, the later save wins.
+- If two tabs edit the same group or dish, the later save wins. If it has been removed meanwhile, saving adds it again.
 
 ## The code
 
-- site/src/rules has the rules, with no vars or views. A *party* there is the people of one group who have the same needs. The lemmas are in the files that end in `_proof`.
+- site/src/rules has the rules, with no vars or views. The lemmas are in bottleneck.stet and the files that end in `_proof`.
 - site/src/desk.stet has the saved order and its history.
 - site/src/views has the views, each with its styles beside it.
 
