@@ -1,4 +1,7 @@
 import test_tabs { css, open_tab }
+import ../rules/crew { Group }
+import ../rules/order { new_id }
+import ./orders { open_lunch }
 
 with test_tabs
 
@@ -37,4 +40,16 @@ test "holding back doesn't cure a shortage" {
   tab = open_tab("/")
   tab.click("Hair and makeup vegan")
   expect tab.texts(css(".outcome")) == ["No lunch for 5 of 5", "No lunch for 1 of 5"]
+}
+
+test "a lunch that take 2 promises is held, if someone who's short could get to it first" {
+  tab = open_lunch(
+    [
+      Group { id: new_id, name: "Cast", count: 12, needs: [:vegetarian] },
+      Group { id: new_id, name: "Sound", count: 4, needs: [:nut_free] },
+    ],
+    [("Lasagna", 12, [:vegetarian, :nut_free]), ("Satay", 12, [])],
+  )
+  expect tab.texts(css(".outcome")) == ["No lunch for 4 of 12", "Lunch for 12 of 12"]
+  expect tab.texts(css("#hold-back li")) == ["Cast (vegetarian) 12 Lasagna"]
 }

@@ -1,23 +1,9 @@
-import json
-import test_tabs { BrowserTab, css, open_tab }
+import test_tabs { css, open_tab }
 import ../rules/crew { Group }
-import ../rules/diets { Need }
-import ../rules/order { Dish, Order, TraySize, new_id }
+import ../rules/order { new_id }
+import ./orders { open_lunch }
 
 with test_tabs
-
-// Opens the page on these groups, with one tray of each dish.
-fn open_lunch(groups: [Group], dishes: [(Str, TraySize, List<Need>)]) -> BrowserTab {
-  var order = Order()
-  for group in groups { order.put_group(group) }
-  for (name, per_tray, marks) in dishes {
-    order.put_dish(Dish { id: new_id, name, price: 50, per_tray, trays: 1, marks })
-  }
-
-  tab = open_tab("/")
-  tab.store(:local, "order", json.encode(order))
-  tab
-}
 
 test "the short group is named, and the suggested tray fixes it" {
   tab = open_tab("/")

@@ -1,0 +1,19 @@
+// Small orders for the tests of the views.
+import json
+import test_tabs { BrowserTab, open_tab }
+import ../rules/crew { Group }
+import ../rules/diets { Need }
+import ../rules/order { Dish, Order, TraySize, new_id }
+
+// Opens the page on these groups, with one tray of each dish.
+pub fn open_lunch(groups: [Group], dishes: [(Str, TraySize, List<Need>)]) -> BrowserTab {
+  var order = Order()
+  for group in groups { order.put_group(group) }
+  for (name, per_tray, marks) in dishes {
+    order.put_dish(Dish { id: new_id, name, price: 50, per_tray, trays: 1, marks })
+  }
+
+  tab = open_tab("/")
+  tab.store(:local, "order", json.encode(order))
+  tab
+}
