@@ -86,6 +86,12 @@ pub fn queue(plan: Serving, held: [Bool]) -> List<Party> {
       and result[at].count == if held[at] { 0 } else { party.count - plan.hungry[at] }
   }
 
+  // Nobody stays away. Each person who doesn't eat last is in the line, or has a portion held.
+  claim every at, party in plan.parties {
+    boxed = if held[at] { plan.shares[at].sum() } else { 0 }
+    party.eats_last or result[at].count + boxed == party.count
+  }
+
   claim never panics
 
   List.filled_by(held.size, at => {

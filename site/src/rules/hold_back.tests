@@ -55,3 +55,31 @@ test "a party is held just if it eats last, or playing out the queue strands it"
     expect most_stranded(queue(plan, held), buffet(plan, held)).sum() == 0
   }
 }
+
+// Plays out a lunch at which the servers follow the sheet, and everyone turns up. For each party,
+// this gives the most of them who can go without.
+fn most_without_lunch(plan: Serving, held: [Bool]) -> List<Int> {
+  var unserved = copy plan.parties, offers = copy plan.offers
+  for at, row in plan.shares {
+    if not held[at] { continue }
+    unserved[at].count -= row.sum()
+    for dish, share in row { offers[dish].portions -= share }
+  }
+
+  line = unserved.map(it => if it.eats_last { party(0) } else { it })
+  most = most_stranded(line, offers)
+  List.filled_by(line.size, at => if unserved[at].eats_last {
+    unserved[at].count
+  } else {
+    most[at]
+  })
+}
+
+test "with the sheet, no party does worse than its match, even if others are short" (seed: u32) {
+  for (parties, offers) in tight_lunches(seed)[..5] {
+    plan = best_serving(parties, offers)
+    for at, most in most_without_lunch(plan, parties_to_hold(plan)) {
+      expect most <= plan.hungry[at]
+    }
+  }
+}
