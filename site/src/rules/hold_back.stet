@@ -5,12 +5,12 @@ import ./serving { Offer, Serving }
 
 part hold_back_proof
 
-// With these portions held, the party finds something, in whatever order the rest come and whatever
-// they choose.
+// With these portions held, as many of the party eat as the plan feeds, in whatever order the rest
+// come and whatever they choose.
 pub spec fn is_safe_with(plan: Serving, held: [Bool], party: Int) -> Bool {
   require held.size == plan.parties.size and 0 <= party < held.size
 
-  rush.is_safe(queue(plan, held), buffet(plan, held), party)
+  rush.strands_at_most(queue(plan, held), buffet(plan, held), party, plan.hungry[party])
 }
 
 // Those who eat last, and any others who are held among the first `count` parties.
@@ -58,7 +58,7 @@ pub fn parties_to_hold(plan: Serving) -> List<Bool> {
       if held[p] and not latecomers[p] { not is_safe_with(plan, held_so_far(plan, held, p), p) }
     }
 
-    if not held[at] and not has_enough(queue(plan, held), buffet(plan, held), at) {
+    if not held[at] and not has_enough(plan, held, at) {
       spec before = held
       proof holding_endangers_nobody(plan, held, at)
       held[at] = true
@@ -70,20 +70,22 @@ pub fn parties_to_hold(plan: Serving) -> List<Bool> {
   held
 }
 
-fn has_enough(parties: [Party], offers: [Offer], party: Int) -> Bool {
-  require 0 <= party < parties.size
-  claim result == rush.is_safe(parties, offers, party)
+fn has_enough(plan: Serving, held: [Bool], party: Int) -> Bool {
+  require held.size == plan.parties.size and 0 <= party < held.size
+  claim result == is_safe_with(plan, held, party)
 
-  rush.worst_for(parties, offers, party).spare.sum() >= parties[party].count
+  line = queue(plan, held)
+  left = rush.worst_for(line, buffet(plan, held), party).spare.sum()
+  left >= line[party].count - plan.hungry[party]
 }
 
-// The people who help themselves: all whom the plan feeds, unless their portions are held.
+// The people who help themselves. Those who are short still come, and may take someone else's
+// portion, unless they eat last.
 pub fn queue(plan: Serving, held: [Bool]) -> List<Party> {
   require held.size == plan.parties.size
   claim result.size == held.size
   claim every at, party in plan.parties {
-    result[at].needs == party.needs
-      and result[at].count == if held[at] { 0 } else { party.count - plan.hungry[at] }
+    result[at].needs == party.needs and if party.eats_last { result[at].count == 0 }
   }
 
   // Nobody stays away. Each person who doesn't eat last is in the line, or has a portion held.
@@ -96,7 +98,8 @@ pub fn queue(plan: Serving, held: [Bool]) -> List<Party> {
 
   List.filled_by(held.size, at => {
     party = plan.parties[at]
-    Party { ..party, count: if held[at] { 0 } else { party.count - plan.hungry[at] } }
+    unserved = if held[at] { plan.hungry[at] } else { party.count }
+    Party { ..party, count: if party.eats_last { 0 } else { unserved } }
   })
 }
 

@@ -3,6 +3,7 @@ part of hold_back
 
 proof fn holding_endangers_nobody(plan: Serving, held: [Bool], extra: Int) {
   require held.size == plan.parties.size and 0 <= extra < held.size and not held[extra]
+  require not plan.parties[extra].eats_last
 
   spec more = held.with_item_at(extra, true)
   claim every party in 0..held.size {
@@ -10,7 +11,7 @@ proof fn holding_endangers_nobody(plan: Serving, held: [Bool], extra: Int) {
   } by {
     prove every so_far: Serving {
       if rush.strands(so_far, queue(plan, more), buffet(plan, more), party) {
-        not is_safe_with(plan, held, party)
+        so_far.hungry[party] <= plan.hungry[party] or not is_safe_with(plan, held, party)
       }
     } by {
       could_strand_anyway(plan, held, extra, party, so_far)
@@ -22,13 +23,13 @@ proof fn holding_endangers_nobody(plan: Serving, held: [Bool], extra: Int) {
 // ones.
 proof fn could_strand_anyway(plan: Serving, held: [Bool], extra: Int, party: Int, so_far: Serving) {
   require held.size == plan.parties.size and 0 <= extra < held.size and not held[extra]
-  require 0 <= party < held.size and party != extra
+  require 0 <= party < held.size and party != extra and not plan.parties[extra].eats_last
 
   spec more = held.with_item_at(extra, true)
 
   require rush.strands(so_far, queue(plan, more), buffet(plan, more), party)
 
-  claim not is_safe_with(plan, held, party)
+  claim so_far.hungry[party] <= plan.hungry[party] or not is_safe_with(plan, held, party)
 
   prove every dish in 0..plan.offers.size {
     held_of(plan, more, dish, held.size)

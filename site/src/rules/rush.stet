@@ -32,10 +32,16 @@ pub spec fn is_most_stranded(parties: [Party], offers: [Offer], party: Int, coun
 
   (any so_far: Serving {
     strands(so_far, parties, offers, party) and so_far.hungry[party] == count
-  })
-    and every so_far: Serving {
-      if strands(so_far, parties, offers, party) { so_far.hungry[party] <= count }
-    }
+  }) and strands_at_most(parties, offers, party, count)
+}
+
+// However the queue goes, no more than this many of the party are stranded.
+pub spec fn strands_at_most(parties: [Party], offers: [Offer], party: Int, count: Int) -> Bool {
+  require 0 <= party < parties.size
+
+  every so_far: Serving {
+    if strands(so_far, parties, offers, party) { so_far.hungry[party] <= count }
+  }
 }
 
 pub spec fn strands(so_far: Serving, parties: [Party], offers: [Offer], party: Int) -> Bool {
@@ -126,7 +132,5 @@ spec fn can_lose_nothing(plan: Serving, party: Int) -> Bool {
   require 0 <= party < plan.parties.size
 
   line = in_line_with(plan.parties, plan.parties[party])
-  every so_far: Serving {
-    if strands(so_far, line, plan.offers, party) { so_far.hungry[party] <= plan.hungry[party] }
-  }
+  strands_at_most(line, plan.offers, party, plan.hungry[party])
 }

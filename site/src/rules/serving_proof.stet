@@ -66,7 +66,7 @@ spec fn kept_part(row: List<Size>, kept: List<Offer>) -> List<Size> {
   List.filled_by(row.size, dish => if kept[dish].portions == 0 { Size(0) } else { row[dish] })
 }
 
-// The same serving at a larger lunch, where a party that had stayed away has come and eaten `row`.
+// The same serving at a larger lunch, where more of one party have come and eaten `row`.
 pub spec fn Serving.joined_by(
   self,
   party: Int,
@@ -74,9 +74,9 @@ pub spec fn Serving.joined_by(
   parties: List<Party>,
   offers: List<Offer>,
 ) -> Serving {
-  require 0 <= party < @parties.size and @parties[party].count == 0
+  require 0 <= party < @parties.size
   require parties.size == @parties.size and offers.size == @offers.size and row.size == offers.size
-  require row.sum() <= parties[party].count
+  require @parties[party].count + row.sum() <= parties[party].count
   require every at, it in parties {
     it.needs == @parties[at].needs and (at == party or it.count == @parties[at].count)
   }
@@ -88,13 +88,14 @@ pub spec fn Serving.joined_by(
   }
 
   claim identical(result.parties, parties) and identical(result.offers, offers)
-  claim result.hungry == @hungry.with_item_at(party, parties[party].count - row.sum())
+  claim result.hungry
+    == @hungry.with_item_at(party, parties[party].count - @shares[party].sum() - row.sum())
   claim every dish, offer in offers {
     result.spare[dish] == @spare[dish] + offer.portions - @offers[dish].portions - row[dish]
   }
 
-  shares = @shares.with_item_at(party, row)
-  prove every dish in 0..offers.size { @shares[party][dish] == 0 }
+  eaten = added(@shares[party], row)
+  shares = @shares.with_item_at(party, eaten)
   prove every dish in 0..offers.size {
     column_total(shares, dish) == column_total(@shares, dish) + row[dish]
   }
@@ -103,10 +104,18 @@ pub spec fn Serving.joined_by(
     parties,
     offers,
     shares,
-    hungry: @hungry.with_item_at(party, Size(parties[party].count - row.sum())),
+    hungry: @hungry.with_item_at(party, Size(parties[party].count - eaten.sum())),
     spare: List.filled_by(
       offers.size,
       d => Size(@spare[d] + offers[d].portions - @offers[d].portions - row[d]),
     ),
   }
+}
+
+spec fn added(row: List<Size>, more: List<Size>) -> List<Size> {
+  require row.size == more.size and every dish, share in row { share + more[dish] <= 1 << 56 }
+  claim result.size == row.size and result.sum() == row.sum() + more.sum()
+  claim every dish, share in row { result[dish] == share + more[dish] }
+
+  List.filled_by(row.size, dish => Size(row[dish] + more[dish]))
 }

@@ -5,3 +5,6 @@
 
 .stepper { display: flex; flex: none; gap: 0.25rem }
 .stepper input { width: 2.75rem; min-height: 0; height: auto; padding: 0; font-weight: 600; text-align: center }
+
+/* One dish's trays change the legends above it. With room for a second line, that seldom moves its stepper from under the pointer. */
+.dish :global(.legend) { align-content: start; min-height: calc(2lh + 0.125rem) }
