@@ -112,3 +112,28 @@ test "on a phone, the headline stays beside the trays" {
   tab.click("One tray more of Chickpea curry")
   expect tab.texts(css(".pill")) == ["Everyone eats"]
 }
+
+test "a short group gets a suggestion, even if three other dishes would feed more" {
+  tab = open_lunch(
+    [
+      Group { id: new_id, name: "Grips", count: 24, needs: [:halal] },
+      Group { id: new_id, name: "Art", count: 5, needs: [:vegan] },
+    ],
+    [
+      ("Kebabs", 4, [:halal]),
+      ("Biryani", 4, [:halal]),
+      ("Tagine", 4, [:halal]),
+      ("Kofta", 4, [:halal]),
+      ("Curry", 4, [:vegan]),
+    ],
+  )
+  expect tab.texts(css(".shortage li")) == ["Grips: 8 short (halal)", "Art: 1 short (vegan)"]
+  expect tab.texts(css(".suggestion strong")) == [
+    "Add 2 trays of Kebabs",
+    "Add 2 trays of Biryani",
+    "Add 2 trays of Tagine",
+    "Add 1 tray of Curry",
+  ]
+  tab.click(css(".suggestion:last-child"))
+  expect tab.texts(css(".shortage li")) == ["Grips: 8 short (halal)"]
+}
