@@ -9,6 +9,7 @@ import ./serving { Offer, Serving }
 part advice_proof
 
 const usual_tray_size = 12
+const usual_choices = 3
 
 // Adding `extra` trays of the dish feeds `feeds` more people.
 pub data TopUp { dish: Dish, extra: Int, feeds: Int, cost: Usd }
@@ -56,7 +57,7 @@ pub fn top_ups(order: Order) -> List<TopUp> {
   // No dish that could help is left out, and each is offered for all whom it could feed.
   claim every dish in order.dishes { is_offered(order, order.plan().hungry.sum(), dish, result) }
 
-  // With the first claim of `missing_dishes`, this means that whoever is short gets a suggestion.
+  // More of any dish that suits someone who's short does help.
   claim every at, party in order.plan().parties {
     if order.plan().hungry[at] > 0 and is_on_menu(order, party.needs) {
       any it in result { diets.suits(it.dish.marks, party.needs) }
@@ -94,6 +95,27 @@ pub fn top_ups(order: Order) -> List<TopUp> {
   }
 
   found.sorted_by(it => (-it.feeds, it.cost))
+}
+
+// The top-ups that the caterer is shown.
+pub fn shortlist(order: Order) -> List<TopUp> {
+  spec all = top_ups(order)
+  claim every it in result { all.has(it) }
+  claim every rank in 0..min(usual_choices, all.size) { result.get(rank) == all[rank] }
+
+  // With the first claim of `missing_dishes`, this means that whoever is short gets a suggestion.
+  claim every at, party in order.plan().parties {
+    if order.plan().hungry[at] > 0 and is_on_menu(order, party.needs) {
+      any it in result { diets.suits(it.dish.marks, party.needs) }
+    }
+  }
+
+  var shown = List<TopUp>()
+  for rank, top_up in top_ups(order) {
+    if rank < usual_choices { shown.push(top_up) }
+  }
+
+  shown
 }
 
 // How many with just this diet go hungry, among the first `count` parties.

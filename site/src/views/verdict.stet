@@ -7,8 +7,6 @@ import ../rules/shortage { Shortage, shortages }
 import ./dish_form
 import ./words
 
-const max_top_ups = 3
-
 live hungry = desk.plan.hungry.sum()
 live headcount = desk.current.headcount()
 live is_fed = @hungry == 0 and @headcount > 0
@@ -91,8 +89,8 @@ fn reason_for(shortage: Shortage) -> Text {
 
 view Fixes() {
   <h3>"To fix it"</h3>
-  for rank, top_up in advice.top_ups(desk.current) key top_up.dish.id {
-    if rank < max_top_ups { <TopUpButton top_up={top_up} is_best={rank == 0}/> }
+  for rank, top_up in advice.shortlist(desk.current) key top_up.dish.id {
+    <TopUpButton top_up={top_up} is_best={rank == 0}/>
   }
   for i, dish in advice.missing_dishes(desk.current) key i {
     <Suggestion on.accept={dish_form.open(dish)}>
