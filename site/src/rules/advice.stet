@@ -3,6 +3,7 @@
 import ./bottleneck
 import ./crew
 import ./diets { Need }
+import ./matching { positions }
 import ./order { Dish, Order, Trays, TraySize, Usd, max_tray_size, max_trays, new_id }
 import ./serving { Offer, Serving }
 
@@ -97,7 +98,8 @@ pub fn top_ups(order: Order) -> List<TopUp> {
   found.sorted_by(it => (-it.feeds, it.cost))
 }
 
-// The top-ups that the caterer is shown.
+// The top-ups that the caterer is shown: the best few, and then the best for anyone short whom none
+// of those suits.
 pub fn shortlist(order: Order) -> List<TopUp> {
   spec all = top_ups(order)
   claim every it in result { all.has(it) }
@@ -110,9 +112,24 @@ pub fn shortlist(order: Order) -> List<TopUp> {
     }
   }
 
+  plan = order.plan()
+  var unhelped = positions(plan.parties.size).filter(at => plan.hungry[at] > 0)
   var shown = List<TopUp>()
   for rank, top_up in top_ups(order) {
-    if rank < usual_choices { shown.push(top_up) }
+    invariant every at in unhelped { 0 <= at < plan.parties.size }
+    invariant every at, party in plan.parties {
+      if unhelped.has(at) {
+        every it in all[..rank] { not diets.suits(it.dish.marks, party.needs) }
+      } else {
+        plan.hungry[at] == 0 or any it in shown { diets.suits(it.dish.marks, party.needs) }
+      }
+    }
+
+    marks = top_up.dish.marks
+    if rank < usual_choices or unhelped.any(at => diets.suits(marks, plan.parties[at].needs)) {
+      unhelped.retain(at => not diets.suits(marks, plan.parties[at].needs))
+      shown.push(top_up)
+    }
   }
 
   shown
