@@ -1,4 +1,6 @@
+import json
 import test_tabs { BrowserTab, css, open_tab, wait }
+import ./rules/order { new_id }
 
 with test_tabs
 
@@ -63,6 +65,22 @@ test "two tabs keep each other's changes, and neither can undo the other's" {
   wait(1s)
   expect slate(first) == "The Long Way Down, day 14 | 60 | 84 | $1,097.30"
   expect slate(second) == slate(first) and second.is_disabled("Undo")
+}
+
+// Another tab adds a group while this one is frozen in the background, and so isn't told.
+fn add_group_unheard(tab: BrowserTab, name: Str) {
+  var order = json.decode<Order>(tab.stored(:local, "order") else panic("nothing is saved yet"))
+  order.put_group(Group { id: new_id, name, count: 4 })
+  tab.store(:local, "order", json.encode(order), is_heard: false)
+}
+
+test "undo keeps another tab's change, even if this tab hadn't heard of it" {
+  tab = open_tab("/")
+  tab.click("One tray more of Chickpea curry")
+  add_group_unheard(tab, "Sound")
+  tab.click("Undo")
+  expect tab.texts(css(".group h3")).last() == "Sound · 4"
+  expect tab.is_disabled("Undo") and tab.is_disabled("Redo")
 }
 
 test "a form that's open while another tab starts a new order doesn't save over a new group" {
