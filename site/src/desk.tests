@@ -83,6 +83,30 @@ test "undo keeps another tab's change, even if this tab hadn't heard of it" {
   expect tab.is_disabled("Undo") and tab.is_disabled("Redo")
 }
 
+type Step = add_tray | next_day | undo | redo
+
+fn take_step(tab: BrowserTab, step: Step) {
+  match step {
+    :add_tray => tab.click("One tray more of Beef short ribs")
+    :next_day => {
+      tab.click("New order")
+      tab.click("Same crew and menu, no trays")
+    }
+    :undo => if tab.is_enabled("Undo") { tab.click("Undo") }
+    :redo => if tab.is_enabled("Redo") { tab.click("Redo") }
+  }
+}
+
+test "no step loses a change that wasn't heard, and nor does undoing it" {
+  tab = open_tab("/")
+  for step in [Step.add_tray, :add_tray, :undo] { take_step(tab, step) }
+  add_group_unheard(tab, "Sound")
+  for step in [each(Step.add_tray, :next_day, :undo, :redo), :undo, :undo, :redo, :redo] {
+    take_step(tab, step)
+    expect tab.texts(css(".group h3")).last() == "Sound · 4"
+  }
+}
+
 test "a form that's open while another tab starts a new order doesn't save over a new group" {
   (first, second) = (open_tab("/"), open_tab("/"))
   first.click("Edit Grips and electrics")
