@@ -45,9 +45,10 @@ pub fn set_details(
   })
 }
 
-pub fn start_over(fresh: Order) {
-  change(it => it.replace_with(fresh), notice: "The last order was cleared")
-}
+const cleared = "The last order was cleared"
+
+pub fn start_over(fresh: Order) { change(it => it.replace_with(fresh), notice: cleared) }
+pub fn start_next_day() { change(it => it = it.next_day(), notice: cleared) }
 
 pub fn undo_change() {
   offer_undo.stop()
@@ -60,12 +61,28 @@ pub fn redo_change() {
   if @history.redo(edit restored) { restore(restored) }
 }
 
-fn restore(order: Order) { @store.change(it => it.replace_with(order)) }
+fn restore(order: Order) {
+  shown = copy @current
+  _ = save(it => if it == shown { it.replace_with(order) })
+}
+
+// Changes the newest saved order, and returns that as it was. It may not be the one that's shown,
+// since a tab that's frozen doesn't hear another's saves.
+fn save(make_change: pure fn(edit Order)) -> Order {
+  shown = copy @current
+  before = @store.change(it => {
+    newest = copy it
+    make_change(edit it)
+    newest
+  })
+
+  if before != shown { forget_history() }
+  before
+}
 
 // A change that has a `notice` throws something away, so its toast offers to take it back.
 fn change(make_change: pure fn(edit Order), notice: Str? = none) {
-  before = copy @current
-  @store.change(make_change)
+  before = save(make_change)
   if @current == before { return }
   @history.record(before)
   if notice is some(text) { offer_undo(text) } else { offer_undo.stop() }

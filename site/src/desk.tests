@@ -128,6 +128,20 @@ test "a form whose group is undone in another tab doesn't save over the next one
   expect first.texts(css(".group h3"))[5..] == ["Stunts · 4", "Sound · 4"]
 }
 
+test "while storage is full, changes can still be made and undone, and are saved later" {
+  tab = open_tab("/")
+  add_group(tab, "Sound")
+  tab.set_storage_full(true)
+  add_group(tab, "Stunts")
+  add_group(tab, "Art")
+  expect tab.is_visible("Your changes couldn't be saved on this device.")
+  tab.click("Undo")
+  tab.set_storage_full(false)
+  add_group(tab, "Props")
+  tab.reload()
+  expect tab.texts(css(".group h3"))[5..] == ["Sound · 4", "Stunts · 4", "Props · 4"]
+}
+
 test "a saved order with half a tray is refused, and the page says so" {
   tab = open_tab("/")
   tab.store(

@@ -26,7 +26,7 @@ pub view Toolbar() {
     </button>
     <menus.Menu>
       view label() { "New order" <Icon name={icons.chevron_down}/> }
-      <menus.MenuItem on.click={desk.start_over(desk.current.next_day())}>
+      <menus.MenuItem on.click={desk.start_next_day()}>
         "Same crew and menu, no trays"
       </menus.MenuItem>
       <menus.MenuItem on.click={desk.start_over(Order())}>"Blank order"</menus.MenuItem>
