@@ -107,6 +107,20 @@ test "no step loses a change that wasn't heard, and nor does undoing it" {
   }
 }
 
+test "a form that was left open doesn't put back a mark that another tab took off" {
+  (first, second) = (open_tab("/"), open_tab("/"))
+  first.click("Edit Chicken shawarma")
+  second.click("Edit Chicken shawarma")
+  second.click(css("dialog label", text: "Nut-free"))
+  second.click("Save")
+  wait(1s)
+  first.type("Price per tray ($)", "150")
+  first.click("Save")
+  wait(1s)
+  expect second.texts(css("[aria-label='Chicken shawarma'] .marks li")) == ["Gluten-free", "Halal"]
+  expect second.texts(css(".party p")).has("1 × nut-free → 1 Spinach lasagna")
+}
+
 test "a form that's open while another tab starts a new order doesn't save over a new group" {
   (first, second) = (open_tab("/"), open_tab("/"))
   first.click("Edit Grips and electrics")
