@@ -1,12 +1,11 @@
 // The order that's open, which is saved in the browser, and all that follows from it.
 import storage
-import time
 import extra/undo { History }
 import widgets/toasts
 import ./rules/bill { bill_for }
 import ./rules/crew { Group }
 import ./rules/hold_back
-import ./rules/order { Dish, Order, Percent, Price, Trays }
+import ./rules/order { Details, Dish, Order, Trays }
 import ./rules/sample { sample_order }
 
 // Undoing past another tab's change would erase that tab's work.
@@ -22,28 +21,16 @@ pub live can_undo = @history.can_undo()
 pub live can_redo = @history.can_redo()
 
 pub fn set_trays(dish_id: Int, trays: Trays) { change(it => it.set_trays(dish_id, trays)) }
-pub fn put_dish(dish: Dish) { change(it => it.put_dish(dish)) }
-pub fn put_group(group: Group) { change(it => it.put_group(group)) }
+pub fn save_dish(dish: Dish, seen: Dish) { change(it => it.save_dish(dish, seen)) }
+pub fn save_group(group: Group, seen: Group) { change(it => it.save_group(group, seen)) }
+
+pub fn save_details(details: Details, seen: Details) {
+  change(it => it.save_details(details, seen))
+}
 
 pub fn remove_dish(id: Int) { change(it => it.remove_dish(id), notice: "Dish removed") }
 
 pub fn remove_group(id: Int) { change(it => it.remove_group(id), notice: "Group removed") }
-
-pub fn set_details(
-  production: Str,
-  caterer: Str,
-  day: time.Date?,
-  delivery: Price,
-  tax_rate: Percent,
-) {
-  change(it => {
-    it.production = production
-    it.caterer = caterer
-    it.day = day
-    it.delivery = delivery
-    it.tax_rate = tax_rate
-  })
-}
 
 const cleared = "The last order was cleared"
 

@@ -29,6 +29,15 @@ pub data Dish {
 
 pub fn Dish.portions(self) -> Size { @trays * @per_tray }
 
+// The parts of the bill that aren't food.
+pub data Details {
+  production: Text,
+  caterer: Text,
+  day: time.Date?,
+  delivery: Price,
+  tax_rate: Percent,
+}
+
 // The id of a group or a dish that isn't in the order yet.
 pub const new_id = 0
 
@@ -61,6 +70,16 @@ pub fn Order.new() -> Order { Order {} }
 
 pub fn Order.headcount(self) -> Int { @groups.sum(group => group.count) }
 pub fn Order.portions(self) -> Int { @dishes.sum(dish => dish.portions()) }
+
+pub fn Order.details(self) -> Details {
+  Details {
+    production: @production,
+    caterer: @caterer,
+    day: @day,
+    delivery: @delivery,
+    tax_rate: @tax_rate,
+  }
+}
 
 // Who eats what. Its dishes are in the same positions as the order's.
 pub fn Order.plan(self) -> Serving {
@@ -114,6 +133,29 @@ pub fn Order.put_dish(edit self, dish: Dish) {
       @dishes.push(Dish { ..dish, id })
     }
   }
+}
+
+// These three save a form. `seen` is what it showed when it opened, and nothing else is replaced.
+pub fn Order.save_group(edit self, group: Group, seen: Group) {
+  claim every it in old @groups { it == seen or @groups.has(it) }
+
+  @put_group(group)
+}
+
+pub fn Order.save_dish(edit self, dish: Dish, seen: Dish) {
+  claim every it in old @dishes { it == seen or @dishes.has(it) }
+
+  @put_dish(dish)
+}
+
+pub fn Order.save_details(edit self, details: Details, seen: Details) {
+  claim old @details() == seen or self == old self
+
+  @production = details.production
+  @caterer = details.caterer
+  @day = details.day
+  @delivery = details.delivery
+  @tax_rate = details.tax_rate
 }
 
 pub fn Order.remove_group(edit self, id: Int) {

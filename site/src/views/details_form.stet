@@ -1,36 +1,39 @@
 // The parts of the bill that aren't food.
 import unicode
 import ../desk
-import ../rules/order { Percent, Price }
+import ../rules/order { Details, Percent, Price }
 import ./forms { FormButtons, FormDialog }
 
-var is_open = false
+// The details as they were when their form opened.
+var opened: Details? = none
 
-pub fn open() { @is_open = true }
+pub fn open() { @opened = desk.current.details() }
 
 pub view DetailsDialog() {
-  if @is_open {
-    <FormDialog title="Production and charges" on.close={@is_open = false}>
-      <DetailsForm on.close={@is_open = false}/>
+  if @opened is some(details) {
+    <FormDialog title="Production and charges" on.close={@opened = none}>
+      <DetailsForm details={details} on.close={@opened = none}/>
     </FormDialog>
   }
 }
 
-view DetailsForm(on.close) {
-  var production = desk.current.production
-  var caterer = desk.current.caterer
-  var day = desk.current.day
-  var delivery: Price? = desk.current.delivery
-  var tax_rate: Percent? = desk.current.tax_rate
+view DetailsForm(details: Details, on.close) {
+  var production = details.production
+  var caterer = details.caterer
+  var day = details.day
+  var delivery: Price? = details.delivery
+  var tax_rate: Percent? = details.tax_rate
 
   fn save() {
-    desk.set_details(
-      unicode.trim(@production),
-      unicode.trim(@caterer),
-      @day,
-      @delivery else 0,
-      @tax_rate else 0,
-    )
+    edited = Details {
+      production: unicode.trim(@production),
+      caterer: unicode.trim(@caterer),
+      day: @day,
+      delivery: @delivery else 0,
+      tax_rate: @tax_rate else 0,
+    }
+
+    desk.save_details(edited, details)
     on.close()
   }
 

@@ -34,15 +34,16 @@ view DishForm(dish: Dish, on.close) {
 
   fn save() {
     if (@price, @per_tray, @trays) is (some(price), some(per_tray), some(trays)) {
-      desk.put_dish(Dish {
+      edited = Dish {
         id: dish.id,
         name: unicode.trim(@name),
         price,
         per_tray,
         trays,
         marks: @marks,
-      })
+      }
 
+      desk.save_dish(edited, dish)
       on.close()
     }
   }

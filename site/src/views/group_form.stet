@@ -61,15 +61,16 @@ view GroupForm(group: Group, on.close) {
     @was_refused = @problem is not none
     if @count is some(count) and not @was_refused {
       of_whom = @lines.filter_map(line => Subgroup { count: try line.count, also: line.also })
-      desk.put_group(Group {
+      edited = Group {
         id: group.id,
         name: unicode.trim(@name),
         count,
         needs: @needs,
         of_whom,
         eats_last: @eats_last,
-      })
+      }
 
+      desk.save_group(edited, group)
       on.close()
     }
   }
