@@ -55,7 +55,7 @@ fn restore(order: Order) {
 
 // Changes the newest saved order, and returns that as it was. It may not be the one that's shown,
 // since a tab that's frozen doesn't hear another's saves.
-fn save(make_change: pure fn(edit Order)) -> Order {
+fn save<E>(make_change: pure fn(edit Order) fails E) -> Order fails E {
   shown = copy @current
   before = @store.change(it => {
     newest = copy it
@@ -68,7 +68,7 @@ fn save(make_change: pure fn(edit Order)) -> Order {
 }
 
 // A change that has a `notice` throws something away, so its toast offers to take it back.
-fn change(make_change: pure fn(edit Order), notice: Str? = none) {
+fn change<E>(make_change: pure fn(edit Order) fails E, notice: Str? = none) fails E {
   before = save(make_change)
   if @current == before { return }
   @history.record(before)

@@ -121,6 +121,31 @@ test "a form that was left open doesn't put back a mark that another tab took of
   expect second.texts(css(".party p")).has("1 × nut-free → 1 Spinach lasagna")
 }
 
+test "an outdated form says so and keeps what was typed, and can be saved once it's reopened" {
+  (button, field, other_field) = each(
+    ("Edit Chickpea curry", "Dish name", "Trays to order"),
+    ("Edit Camera crew", "Group name", "How many people"),
+    ("Edit details", "Production", "Caterer"),
+  )
+  (tab, other) = (open_tab("/"), open_tab("/", browser: "other"))
+  tab.click(button)
+  tab.type(field, "Mine")
+  other.click(button)
+  other.type(other_field, "7")
+  other.click("Save")
+  tab.store(:local, "order", other.stored(:local, "order"), is_heard: each(true, false))
+  tab.click("Save")
+  expect tab.has_text(css("dialog [role=alert]"), "Not saved") and tab.value(field) == "Mine"
+  expect tab.stored(:local, "order") == other.stored(:local, "order")
+
+  tab.click("Cancel")
+  tab.click(button)
+  expect tab.value(other_field) == "7"
+  tab.type(field, "Mine")
+  tab.click("Save")
+  expect tab.count(css("dialog")) == 0 and tab.has_text(css("main"), "Mine")
+}
+
 test "a form that's open while another tab starts a new order doesn't save over a new group" {
   (first, second) = (open_tab("/"), open_tab("/"))
   first.click("Edit Grips and electrics")

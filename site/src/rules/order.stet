@@ -135,22 +135,35 @@ pub fn Order.put_dish(edit self, dish: Dish) {
   }
 }
 
+// What a form was opened on has been changed since, by another tab.
+pub data Outdated {}
+
 // These three save a form. `seen` is what it showed when it opened, and nothing else is replaced.
 pub fn Order.save_group(edit self, group: Group, seen: Group) {
   claim every it in old @groups { it == seen or @groups.has(it) }
+  claim fails == any it in old @groups { it.id == group.id and it != seen }
+  claim if fails { self == old self } else { any it in @groups { it == Group { ..group, id: it.id } } }
 
+  if @groups.any(it => it.id == group.id and it != seen) { fail Outdated {} }
   @put_group(group)
 }
 
 pub fn Order.save_dish(edit self, dish: Dish, seen: Dish) {
   claim every it in old @dishes { it == seen or @dishes.has(it) }
+  claim fails == any it in old @dishes { it.id == dish.id and it != seen }
+  claim if fails { self == old self } else { any it in @dishes { it == Dish { ..dish, id: it.id } } }
 
+  if @dishes.any(it => it.id == dish.id and it != seen) { fail Outdated {} }
   @put_dish(dish)
 }
 
 pub fn Order.save_details(edit self, details: Details, seen: Details) {
   claim old @details() == seen or self == old self
+  claim fails == (old @details() != seen)
+  claim if succeeds { @details() == details }
+  claim @groups == old @groups and @dishes == old @dishes
 
+  if @details() != seen { fail Outdated {} }
   @production = details.production
   @caterer = details.caterer
   @day = details.day
@@ -189,7 +202,7 @@ pub fn Order.replace_with(edit self, other: Order) {
 }
 
 // The same crew and menu, with no date and nothing ordered yet.
-pub fn Order.next_day(self) -> Order {
+pub fn Order.next_day(take self) -> Order {
   Order { ..self, day: none, dishes: @dishes.map(dish => Dish { ..dish, trays: 0 }) }
 }
 

@@ -1,8 +1,8 @@
 // The parts of the bill that aren't food.
 import unicode
 import ../desk
-import ../rules/order { Details, Percent, Price }
-import ./forms { FormButtons, FormDialog }
+import ../rules/order { Details, Outdated, Percent, Price }
+import ./forms { FormButtons, FormDialog, OutdatedAlert }
 
 // The details as they were when their form opened.
 var opened: Details? = none
@@ -23,6 +23,7 @@ view DetailsForm(details: Details, on.close) {
   var day = details.day
   var delivery: Price? = details.delivery
   var tax_rate: Percent? = details.tax_rate
+  var is_outdated = false
 
   fn save() {
     edited = Details {
@@ -33,7 +34,11 @@ view DetailsForm(details: Details, on.close) {
       tax_rate: @tax_rate else 0,
     }
 
-    desk.save_details(edited, details)
+    desk.save_details(edited, details) catch Outdated(_) {
+      @is_outdated = true
+      return
+    }
+
     on.close()
   }
 
@@ -45,6 +50,7 @@ view DetailsForm(details: Details, on.close) {
       <label>"Delivery ($)" <input inputmode="decimal" value={edit @delivery}/></label>
       <label>"Tax on food (%)" <input inputmode="decimal" value={edit @tax_rate}/></label>
     </div>
+    if @is_outdated { <OutdatedAlert/> }
     <FormButtons on.close={on.close()}/>
   </form>
 }

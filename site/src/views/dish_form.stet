@@ -1,7 +1,7 @@
 import unicode
 import ../desk
-import ../rules/order { Dish, Price, Trays, TraySize, new_id }
-import ./forms { FormButtons, FormDialog, NeedPicker }
+import ../rules/order { Dish, Outdated, Price, Trays, TraySize, new_id }
+import ./forms { FormButtons, FormDialog, NeedPicker, OutdatedAlert }
 
 // The dish as it was when its form opened.
 var opened: Dish? = none
@@ -31,6 +31,7 @@ view DishForm(dish: Dish, on.close) {
   var per_tray: TraySize? = dish.per_tray
   var trays: Trays? = dish.trays
   var marks = dish.marks
+  var is_outdated = false
 
   fn save() {
     if (@price, @per_tray, @trays) is (some(price), some(per_tray), some(trays)) {
@@ -43,7 +44,11 @@ view DishForm(dish: Dish, on.close) {
         marks: @marks,
       }
 
-      desk.save_dish(edited, dish)
+      desk.save_dish(edited, dish) catch Outdated(_) {
+        @is_outdated = true
+        return
+      }
+
       on.close()
     }
   }
@@ -73,6 +78,7 @@ view DishForm(dish: Dish, on.close) {
         "Vegetarians won't be matched to it unless you tick Vegetarian too."
       </p>
     }
+    if @is_outdated { <OutdatedAlert/> }
     <FormButtons can_remove={dish.id != new_id} on.remove={remove()} on.close={on.close()}/>
   </form>
 }

@@ -26,6 +26,12 @@ pub view NeedPicker(legend: Str, edit needs: List<Need>, shows_legend: Bool = tr
   </fieldset>
 }
 
+pub view OutdatedAlert() {
+  <p class="alert danger" role="alert">
+    "Not saved, because another tab has changed this. Cancel, and open it again to see how."
+  </p>
+}
+
 pub view FormButtons(can_remove: Bool = false, on.remove, on.close) {
   <footer>
     if can_remove {

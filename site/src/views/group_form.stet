@@ -3,8 +3,8 @@ import unicode
 import ../desk
 import ../rules/crew { Group, Headcount, Subgroup }
 import ../rules/diets { Need }
-import ../rules/order { new_id }
-import ./forms { FormButtons, FormDialog, NeedPicker }
+import ../rules/order { Outdated, new_id }
+import ./forms { FormButtons, FormDialog, NeedPicker, OutdatedAlert }
 
 // The group as it was when its form opened.
 var opened: Group? = none
@@ -49,6 +49,7 @@ view GroupForm(group: Group, on.close) {
 
   var next_line_id: Int = group.of_whom.size
   var was_refused = false
+  var is_outdated = false
   live problem = problem_with(@count, @needs, @lines)
 
   fn add_line() {
@@ -70,7 +71,11 @@ view GroupForm(group: Group, on.close) {
         eats_last: @eats_last,
       }
 
-      desk.save_group(edited, group)
+      desk.save_group(edited, group) catch Outdated(_) {
+        @is_outdated = true
+        return
+      }
+
       on.close()
     }
   }
@@ -112,6 +117,7 @@ view GroupForm(group: Group, on.close) {
       <input type="checkbox" role="switch" checked={edit @eats_last}/>
       "They eat last, so hold their portions back"
     </label>
+    if @is_outdated { <OutdatedAlert/> }
     <FormButtons can_remove={group.id != new_id} on.remove={remove()} on.close={on.close()}/>
   </form>
 }
