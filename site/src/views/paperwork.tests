@@ -84,3 +84,26 @@ test "a printout has the two sheets, and none of the planner" {
   expect tab.is_visible("Catering bill") and tab.is_visible("Hold-back sheet")
   expect not tab.is_visible("Add dish") and not tab.is_visible("Edit details")
 }
+
+test "with the longest names, every figure is still on the paper" {
+  set_time_limit(120s)
+  tab = open_tab("/")
+  for (button, field, size) in [
+    ("Edit Chickpea curry", "Dish name", 60),
+    ("Edit Camera crew", "Group name", 60),
+    ("Edit Hair and makeup", "Group name", 60),
+    ("Edit details", "Production", 80),
+    ("Edit details", "Caterer", 80),
+  ] {
+    tab.click(button)
+    tab.type(field, "W".repeat(size))
+    tab.click("Save")
+  }
+
+  // This is about the width of A4, inside its margins.
+  tab.resize(700, 1000)
+  tab.set_printing(true)
+  expect tab.bounding_boxes(css(".paper :is(td, dd, p, strong)"))
+    .all(it => it.x + it.width <= 700.0)
+  expect not tab.overflows_horizontally(css(".paper"))
+}
