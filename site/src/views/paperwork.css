@@ -5,6 +5,7 @@
 .paper :global(:is(th, td):last-child) { padding-inline-end: 0 }
 .paper :global(:is(th, td)) { background: var(--card) }
 .paper :global(td.wrap) { min-width: 5rem }
+.paper :global(:is(td.wrap, .alert)) { overflow-wrap: anywhere }
 
 @media screen {
   .papers { display: grid; grid-template-columns: repeat(auto-fit, minmax(min(100%, 26rem), 1fr)); gap: 1.5rem }

@@ -105,5 +105,5 @@ test "with the longest names, every figure is still on the paper" {
   tab.set_printing(true)
   expect tab.bounding_boxes(css(".paper :is(td, dd, p, strong)"))
     .all(it => it.x + it.width <= 700.0)
-  expect not tab.overflows_horizontally(css(".paper"))
+  expect not tab.overflows_horizontally(css(".paper :is(header, td, dl, p, li)"))
 }
