@@ -3,6 +3,7 @@ import test_tabs { css, open_tab }
 import ./rules/crew { Group, Subgroup }
 import ./rules/diets { Need }
 import ./rules/order { Dish, Order, new_id }
+import ./rules/sample { sample_order }
 
 with test_tabs
 
@@ -100,6 +101,25 @@ test "the page fits a phone, even with a long name" {
   tab.type("Dish name", "W".repeat(60))
   tab.click("Save")
   expect not tab.overflows_horizontally(css("html"))
+}
+
+test "each suggestion is in sight when Tab reaches it, even under a long list of who's short" {
+  set_time_limit(120s)
+  var order = sample_order().next_day()
+  for n in 0..14 {
+    order.put_dish(Dish { id: new_id, name: "Dish {n}", price: 99, per_tray: 12, trays: 0 })
+  }
+
+  tab = open_tab("/")
+  (width, height) = each((1366, 650), (1024, 500), (360, 640))
+  tab.resize(width, height)
+  tab.store(:local, "order", json.encode(order))
+  tab.focus("Edit the production")
+  for _ in 0..3 {
+    tab.press("tab")
+    focused = tab.bounding_box(css(".suggestion:focus"))
+    expect 0.0 <= focused.y < F64(height)
+  }
 }
 
 test "clicking and typing at random never breaks the page" {
