@@ -14,6 +14,9 @@ main { display: grid; grid-template-columns: minmax(0, 1fr); gap: 3rem; margin-t
 @media (width >= 62rem) {
   .planner { grid-template-columns: minmax(0, 9fr) minmax(0, 12fr) minmax(0, 8fr) }
   .rail { position: sticky; top: 1rem; grid-area: 1 / 3 }
+
+  /* Scrolling the page doesn't move the rail, so one that's taller than the window scrolls by itself. */
+  .rail { grid-auto-rows: max-content; max-height: calc(100dvh - 2rem); overflow-y: auto }
 }
 
 @media (width < 46rem) {
