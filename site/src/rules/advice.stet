@@ -158,6 +158,11 @@ pub fn missing_dishes(order: Order) -> List<Dish> {
     dish.id == new_id and people > 0 and dish.trays * dish.per_tray >= min(people, 999 * 200)
   }
 
+  // None has a tray too many.
+  claim every dish in result {
+    (dish.trays - 1) * dish.per_tray < hungry_on(now, dish.marks, now.parties.size)
+  }
+
   plan = order.plan()
   var wanted = Map<List<Need>, Int>()
   for at, party in plan.parties {
@@ -187,6 +192,7 @@ fn dish_for(needs: [Need], people: Int) -> Dish {
   require people > 0
   claim result.id == new_id and result.marks == needs
   claim result.trays * result.per_tray >= min(people, max_trays * max_tray_size)
+  claim (result.trays - 1) * result.per_tray < people
 
   least_size = min(people.ceil_div(max_trays), max_tray_size)
   per_tray = TraySize(max(min(people, usual_tray_size), least_size))

@@ -68,7 +68,13 @@ pub Order is Json
 
 pub fn Order.new() -> Order { Order {} }
 
-pub fn Order.headcount(self) -> Int { @groups.sum(group => group.count) }
+pub fn Order.headcount(self) -> Int {
+  // The cost per head is shared among just the people whom the plan has to feed.
+  claim result == crew.parties_of(@groups).sum(party => party.count)
+
+  @groups.sum(group => group.count)
+}
+
 pub fn Order.portions(self) -> Int { @dishes.sum(dish => dish.portions()) }
 
 pub fn Order.details(self) -> Details {
@@ -142,7 +148,14 @@ pub data Outdated {}
 pub fn Order.save_group(edit self, group: Group, seen: Group) {
   claim every it in old @groups { it == seen or @groups.has(it) }
   claim fails == any it in old @groups { it.id == group.id and it != seen }
-  claim if fails { self == old self } else { any it in @groups { it == Group { ..group, id: it.id } } }
+  claim if fails {
+    self == old self
+  } else {
+    any it in @groups { it == Group { ..group, id: it.id } }
+  }
+
+  claim @next_id >= old @next_id
+    and self == Order { ..old self, groups: @groups, next_id: @next_id }
 
   if @groups.any(it => it.id == group.id and it != seen) { fail Outdated {} }
   @put_group(group)
@@ -151,7 +164,14 @@ pub fn Order.save_group(edit self, group: Group, seen: Group) {
 pub fn Order.save_dish(edit self, dish: Dish, seen: Dish) {
   claim every it in old @dishes { it == seen or @dishes.has(it) }
   claim fails == any it in old @dishes { it.id == dish.id and it != seen }
-  claim if fails { self == old self } else { any it in @dishes { it == Dish { ..dish, id: it.id } } }
+  claim if fails {
+    self == old self
+  } else {
+    any it in @dishes { it == Dish { ..dish, id: it.id } }
+  }
+
+  claim @next_id >= old @next_id
+    and self == Order { ..old self, dishes: @dishes, next_id: @next_id }
 
   if @dishes.any(it => it.id == dish.id and it != seen) { fail Outdated {} }
   @put_dish(dish)
@@ -161,7 +181,7 @@ pub fn Order.save_details(edit self, details: Details, seen: Details) {
   claim old @details() == seen or self == old self
   claim fails == (old @details() != seen)
   claim if succeeds { @details() == details }
-  claim @groups == old @groups and @dishes == old @dishes
+  claim @groups == old @groups and @dishes == old @dishes and @next_id == old @next_id
 
   if @details() != seen { fail Outdated {} }
   @production = details.production
@@ -203,6 +223,10 @@ pub fn Order.replace_with(edit self, other: Order) {
 
 // The same crew and menu, with no date and nothing ordered yet.
 pub fn Order.next_day(take self) -> Order {
+  claim result == Order { ..old self, day: none, dishes: result.dishes }
+  claim result.dishes.size == (old @dishes).size
+  claim every at, dish in old @dishes { result.dishes[at] == Dish { ..dish, trays: 0 } }
+
   Order { ..self, day: none, dishes: @dishes.map(dish => Dish { ..dish, trays: 0 }) }
 }
 
