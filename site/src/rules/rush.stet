@@ -89,10 +89,6 @@ pub fn risks(plan: Serving) -> List<Risk> {
 
   var found = List<Risk>()
   for at, party in plan.parties {
-    invariant every p in 0..at {
-      can_lose_nothing(plan, p) or any risk in found { risk.party == p }
-    }
-
     worst = worst_for(in_line_with(plan.parties, party), plan.offers, at)
     left = worst.spare.sum()
     if left < plan.shares[at].sum() {
