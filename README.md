@@ -9,6 +9,13 @@ It's written in Stet, whose pages are experimental. This one has only been tried
     stet test --thorough --scripts   # runs the tests
     stet release                     # writes the site to site/dist
 
+## Questions for the owner
+
+1. **Should two dishes be allowed the same name?** They are. If only one "Lasagna" is gluten-free, the hold-back sheet says "Sound (gluten-free) 2 Lasagna", and a server could box the wrong one. The form could refuse the name, or the sheet could print each dish's marks.
+2. **Should more work outlast a reload?** Only the current order does. One that's been cleared can't be put back afterward, and a half-filled form goes without a question, as it does at Escape. The page could keep past orders, and ask first.
+3. **Should the hold-back be the least that would do?** It's chosen in one pass down the list, so a party stays held even if its only rival is held after it. Nobody goes hungry for that, but one lunch can need 11 boxes or 1, by the order of its groups. A second pass could release those.
+4. **Should a suggestion mix dishes?** Each is about one. For 25 people, it offers 25 boxes at $15 or two trays of 24 at $200, where a tray and a box would cost $215.
+
 ## Using it
 
 The first visit shows a sample that's one vegan lunch short. **New order** clears it.
@@ -33,23 +40,25 @@ These are proved for every order, in site/src/rules. A *party* is the people of 
 | Nobody goes short for the sake of someone who chooses after them: no way of serving the trays feeds more of a party and those ahead of it. | matching.stet, order.stet |
 | Each party that's left short is in just one shortage. A shortage lists just the dishes on order that suit its people, and they outnumber its portions by exactly as many as go hungry. | shortage.stet |
 | Trays that are suggested can be ordered, cost and feed just what's said, and one fewer would feed less. Every dish that could help is among them, from the one that feeds most, and then the cheapest. | advice.stet |
-| For anyone who's short, there's a suggestion that suits them. A new dish has a portion for all who are short on its diet, up to the 199,800 that a dish can hold. | advice.stet |
+| For anyone who's short, one of the suggestions that the verdict is given suits them. A new dish has a portion for all who are short on its diet, up to the 199,800 that a dish can hold, and no tray too many. | advice.stet |
 | Dropping the tray that's pointed out still feeds everyone. It's the dearest that can go, and one is found whenever a tray that isn't free can go. | advice.stet |
 | A dish's portions come from a whole number of trays. | order.stet |
 | Splitting a group by its "of whom" lines keeps its headcount, its name and its id, and gives each person just the needs that were entered. | crew.stet |
 | No two groups share an id, nor do two dishes, and one that's added gets an id that hasn't been used. Saving or removing one, or setting its trays, changes no other. | order.stet |
+| Saving a form replaces nothing but what the form opened on. It's refused just when that has been changed since. | order.stet |
+| The next day's order has the same crew, menu and charges, with no date and no trays. | order.stet |
 | The portions matched to those who eat last are always held back, and no portion is both held and put out. | hold_back.stet |
-| With the held portions set aside, everyone else who was matched finds something that suits them, in whatever order they come and whatever they choose. | hold_back.stet, rush.stet |
-| Portions are held for a party that doesn't eat last only if some order of arrival would strand it, with just the latecomers' portions held. Choosing them always ends. | hold_back.stet |
+| With the held portions set aside, every other party finds as many suitable lunches as it was matched to, in whatever order people come and whatever they choose. That holds even if some are short, and join the line anyway. | hold_back.stet, rush.stet |
+| Portions are held for a party that doesn't eat last only if some order of arrival would cost it a matched lunch, with just the latecomers' portions held. Choosing them always ends. | hold_back.stet |
 | With nothing held back, every party that could lose a lunch is found. Its worst case can really happen, and no order of arrival is worse. | rush.stet |
 | The bill has a line for each dish that's ordered, with its name and tray size, at its price times its trays. The tax and the cost per head are right to the nearest cent, and the total is the food, the tax and the delivery. | bill.stet |
 
-The promise about the line supposes that each person takes one portion, of a dish that suits them, and that those who have a held portion eat that. It doesn't cover an unmatched person joining the line, so the page only makes it when nobody is short.
+The promise about the line supposes that each person takes one portion, of a dish that suits them, that those who have a held portion eat that, and that those who eat last come after the rest.
 
 The proofs stop at these points:
 
-- Each suggestion is about one dish, so a mix of dishes may be cheaper.
-- The hold-back isn't always the least that would do. A party stays held even if its only rival, further down the list, is then held too.
+- They don't say that a suggestion is the cheapest fix, or that the hold-back is the least.
+- They cover how many go without in the worst case, but not who is pictured eating their food.
 - They cover the values that the views are given, and not what's drawn.
 - Apart from the matching's, they don't rule out a panic, such as a sum that overflows. They rely on Stet's library working as it says.
 
@@ -60,7 +69,7 @@ An order that's read back from the browser is checked for whole trays, the limit
 ## What's only tested
 
 - **All that's on the screen or the paper:** the forms, the wording, the figures, the pictures, and that a suggestion's button orders what it says. Page tests read these back.
-- **Saving, undo and two tabs,** including that an undo or a new order doesn't free an id to be used again.
+- **Saving, undo and two tabs,** including that an undo never erases another tab's change, and that neither it nor a new order frees an id to be used again.
 - **That parties are listed in their groups' order,** which settles ties over who goes short.
 
 The matching is also compared with Hall's theorem, and the worst case and the hold-back with playing out every order of arrival, on small lunches.
@@ -70,12 +79,12 @@ The matching is also compared with Hall's theorem, and the worst case and the ho
 - No mark implies another. A dish that's only marked vegan isn't given to a vegetarian, and its form warns of that.
 - There are eight needs, in the table in diets.stet.
 - A group's "of whom" lines are different people. Someone with two extra needs goes on one line, with both ticked.
-- Portions are also held for any diet whose dishes others could empty, and not just for the camera crew.
+- Portions are also held for any diet whose dishes others could empty, and not just for the camera crew. While the order is short, that can include people with no restrictions.
 - When groups compete for too few portions, those with more needs choose first, then those who eat last, and then those higher on the list. So who is named as short is partly a choice, though how many is not.
-- The verdict shows only the best three suggestions from the menu.
+- The verdict shows the best three suggestions from the menu, and then the best for anyone short whom none of those suits.
 - Money is in dollars. Tax is on the food and not the delivery, and a suggestion's cost is before tax.
 - A group has up to 999 people, and a dish up to 999 trays of up to 200 portions.
-- If two tabs edit the same group or dish, the later save wins. If it has been removed meanwhile, saving adds it again.
+- If another tab changes a group, a dish or the details while its form is open, the form says so and isn't saved. If it has been removed meanwhile, saving adds it again. Outside a form, the later number of trays wins.
 
 ## The code
 
