@@ -1,4 +1,4 @@
-import test_tabs { css, open_tab }
+import test_tabs { BrowserTab, css, open_tab, wait }
 
 with test_tabs
 
@@ -52,4 +52,79 @@ test "every dish can be removed" {
 
   expect tab.count(css(".group .hungry")) == 58
   expect tab.is_visible("No trays yet. Add a dish, with its price and the diets that it suits.")
+}
+
+fn fill_in_new_dish(tab: BrowserTab, name: Str) {
+  tab.click("Add dish")
+  tab.type("Dish name", name)
+  tab.type("Price per tray ($)", "20")
+}
+
+fn refusal(tab: BrowserTab) -> List<Text> { tab.texts(css("dialog [role=alert]")) }
+
+fn taken(name: Str) -> Text {
+  "Not saved, because there's already a dish named “{name}”. Give this one another name."
+}
+
+test "a new dish can't have another's name, even in other capitals or with extra spaces" {
+  tab = open_tab("/")
+  fill_in_new_dish(tab, "  spinach   LASAGNA ")
+  tab.click(css("dialog label", text: "Vegan"))
+  tab.click("Save")
+  expect refusal(tab) == [taken("Spinach lasagna")]
+  expect (tab.value("Dish name"), tab.value("Price per tray ($)")) == ("  spinach   LASAGNA ", "20")
+  expect tab.count(css(".dish")) == 4 and tab.stored(:local, "order") is none
+
+  tab.type("Dish name", "Spinach lasagna, half tray")
+  tab.click("Save")
+  expect tab.texts(css(".dish h3"))[4..] == ["Spinach lasagna, half tray"]
+  expect tab.texts(css("[aria-label='Spinach lasagna, half tray'] .marks li")) == ["Vegan"]
+}
+
+test "a dish can't be renamed as another, but can change its own capitals" {
+  tab = open_tab("/")
+  tab.click("Edit Chickpea curry")
+  tab.type("Dish name", "Beef short ribs")
+  tab.click("Save")
+  expect refusal(tab) == [taken("Beef short ribs")]
+  tab.type("Dish name", "Chickpea Curry")
+  tab.click("Save")
+  expect tab.texts(css(".dish h3"))
+    == ["Beef short ribs", "Chicken shawarma", "Spinach lasagna", "Chickpea Curry"]
+}
+
+test "of two tabs that add the same name, the second is refused" {
+  (first, second) = (open_tab("/"), open_tab("/"))
+  fill_in_new_dish(first, "Tofu bowls")
+  fill_in_new_dish(second, "Tofu bowls")
+  first.click("Save")
+  second.click("Save")
+  wait(1s)
+  expect refusal(second) == [taken("Tofu bowls")] and first.count(css("dialog")) == 0
+  expect (first.count(css(".dish")), second.count(css(".dish"))) == (5, 5)
+}
+
+test "a name that another tab took is refused, even if this tab hadn't heard" {
+  (tab, other) = (open_tab("/"), open_tab("/", browser: "other"))
+  tab.click(each("Add dish", "Edit Chickpea curry"))
+  tab.type("Dish name", "tofu bowls")
+  tab.type("Price per tray ($)", "21")
+  fill_in_new_dish(other, "Tofu bowls")
+  other.click("Save")
+  tab.store(:local, "order", other.stored(:local, "order"), is_heard: false)
+  tab.click("Save")
+  expect refusal(tab) == [taken("Tofu bowls")]
+  expect tab.stored(:local, "order") == other.stored(:local, "order")
+}
+
+test "a removed dish's name is free, and undoing brings back just the original" {
+  tab = open_tab("/")
+  tab.click("Edit Chickpea curry")
+  tab.click("Remove")
+  fill_in_new_dish(tab, "Chickpea curry")
+  tab.click("Save")
+  expect tab.texts(css("[aria-label='Chickpea curry'] .title small")) == ["$20.00 a tray of 12"]
+  tab.click("Undo")
+  tab.click("Undo")
+  expect tab.texts(css("[aria-label='Chickpea curry'] .title small")) == ["$54.00 a tray of 6"]
 }

@@ -69,6 +69,26 @@ test "groups and dishes that share a name are still counted apart" {
   ]
 }
 
+// The page saved this while two dishes could still share a name.
+const two_lasagnas = `{"production":"","caterer":"","groups":[`
+  + `{"id":10,"name":"Grips","count":10,"needs":[],"of_whom":[],"eats_last":false},`
+  + `{"id":11,"name":"Sound","count":2,"needs":["gluten_free"],"of_whom":[],"eats_last":false}],`
+  + `"dishes":[{"id":12,"name":"Lasagna","price":98.00,"per_tray":12,"trays":1,"marks":[]},`
+  + `{"id":13,"name":"Lasagna","price":40.00,"per_tray":2,"trays":1,"marks":["gluten_free"]}],`
+  + `"delivery":0.00,"tax_rate":0.000,"next_id":14}`
+
+test "the sheet says which is meant, of two dishes that were saved with the same name" {
+  tab = open_tab("/")
+  tab.store(:local, "order", two_lasagnas)
+  for _ in 0..2 {
+    expect tab.texts(css(".verdict h2, #bill .total dd")) == ["Everyone eats", "$138.00"]
+    expect tab.texts(css("#hold-back li")) == ["Sound (gluten-free) 2 Lasagna #2"]
+    expect tab.texts(css("#hold-back td")).chunks(4).map(row => row.join(" | "))
+      == ["Lasagna | 12 | 0 | 12", "Lasagna #2 | 2 | 2 | 0"]
+    tab.reload()
+  }
+}
+
 test "the hold-back sheet makes no promise while the order is short" {
   tab = open_tab("/")
   warning = "This order leaves 1 person without lunch: 1 of Hair and makeup (vegan)."
