@@ -5,6 +5,7 @@ import ./bottleneck
 import ./crew { Group }
 import ./diets { Need }
 import ./matching
+import ./names { name_key }
 import ./serving { Offer, Serving }
 
 pub const max_trays = 999
@@ -63,6 +64,10 @@ pub type Order {
   claim every group in @groups { new_id < group.id < @next_id }
   claim every dish in @dishes { new_id < dish.id < @next_id }
   claim new_id < @next_id
+  // Each name on the page or the paper means just one dish.
+  claim every later, dish in @dishes {
+    every earlier in 0..later { name_key(@dishes[earlier].name) != name_key(dish.name) }
+  }
 
 pub Order is Json
 
