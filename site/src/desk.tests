@@ -223,3 +223,24 @@ test "a saved order is refused if an id is repeated, or could be given out again
   tab.reload()
   expect tab.is_visible("Your saved order couldn't be read, so this is the sample.")
 }
+
+fn dish_names(tab: BrowserTab) -> List<Text> { tab.texts(css(".dish h3")) }
+
+test "dishes that were saved with the same name are numbered, and keep those names" {
+  tab = open_tab("/")
+  saved = saved_order([1], [2, 3, 4, 5], 6)
+    .replace(`"id":3,"name":"Soup"`, `"id":3,"name":"soup"`)
+    .replace(`"id":4,"name":"Soup"`, `"id":4,"name":"Soup #2"`)
+  tab.store(:local, "order", saved)
+  tab.reload()
+  expect dish_names(tab) == ["Soup", "soup #3", "Soup #2", "Soup #4"]
+  expect slate(tab) == "Untitled | 3 | 16 | $36.00"
+
+  tab.click("Edit Soup")
+  tab.click("Remove")
+  tab.click("Undo")
+  expect dish_names(tab) == ["Soup", "soup #3", "Soup #2", "Soup #4"]
+  tab.click("Redo")
+  tab.reload()
+  expect dish_names(tab) == ["soup #3", "Soup #2", "Soup #4"]
+}

@@ -8,6 +8,8 @@ import ./matching
 import ./names { name_key }
 import ./serving { Offer, Serving }
 
+part order_saved
+
 pub const max_trays = 999
 pub const max_tray_size = 200
 
@@ -52,12 +54,10 @@ pub type Order {
   pub tax_rate: Percent = 0,
   pub readonly next_id: Int = 1,
 }
-  // Every edit finds its group or dish by id. A saved order is tested against these as it's read.
-  // allow(slow-guard): groups are typed in by hand, so there are only tens of them.
+  // Every edit finds its group or dish by id.
   claim every later, group in @groups {
     every earlier in 0..later { @groups[earlier].id != group.id }
   }
-  // allow(slow-guard): so are dishes.
   claim every later, dish in @dishes {
     every earlier in 0..later { @dishes[earlier].id != dish.id }
   }
@@ -68,8 +68,6 @@ pub type Order {
   claim every later, dish in @dishes {
     every earlier in 0..later { name_key(@dishes[earlier].name) != name_key(dish.name) }
   }
-
-pub Order is Json
 
 pub fn Order.new() -> Order { Order {} }
 

@@ -17,3 +17,17 @@ test "a dish is replaced by its id, and a new one never gets the id of one that 
 }
 
 expect json.decode<Order>(json.encode(sample_order())) == sample_order()
+
+test "a saved order opens with nothing changed but a repeated name" (dishes: List<Dish>) {
+  var saved = sample_order().stand_in()
+  for at, dish in dishes {
+    name = if at % 2 == 0 { "chickpea curry" } else { copy dish.name }
+    saved.dishes.push(Dish { ..dish, id: saved.next_id, name })
+    saved.next_id += 1
+  }
+
+  var opened = json.decode<Order>(json.encode(saved)).stand_in()
+  expect opened.dishes.map(dish => dish.name) == names.told_apart(saved.dishes.map(it => it.name))
+  for at, dish in saved.dishes { opened.dishes[at].name = dish.name }
+  expect opened == saved
+}

@@ -1,0 +1,57 @@
+// How an order is saved, and read back.
+part of order
+
+// An Order, but for the rule on names. Its dishes may share one, if an older page saved it.
+type SavedOrder {
+  production: Text = "",
+  caterer: Text = "",
+  day: time.Date? = none,
+  groups: List<Group> = [],
+  dishes: List<Dish> = [],
+  delivery: Price = 0,
+  tax_rate: Percent = 0,
+  next_id: Int = 1,
+}
+  // One that breaks Order's rules on ids is refused as it's read.
+  // allow(slow-guard): groups are typed in by hand, so there are only tens of them.
+  claim every later, group in @groups {
+    every earlier in 0..later { @groups[earlier].id != group.id }
+  }
+  // allow(slow-guard): so are dishes.
+  claim every later, dish in @dishes {
+    every earlier in 0..later { @dishes[earlier].id != dish.id }
+  }
+  claim every group in @groups { new_id < group.id < @next_id }
+  claim every dish in @dishes { new_id < dish.id < @next_id }
+  claim new_id < @next_id
+
+pub SavedOrder is Json
+
+pub Order is StandIn {
+  fn stand_in(self) -> SavedOrder {
+    SavedOrder {
+      production: @production,
+      caterer: @caterer,
+      day: @day,
+      groups: @groups,
+      dishes: @dishes,
+      delivery: @delivery,
+      tax_rate: @tax_rate,
+      next_id: @next_id,
+    }
+  }
+
+  fn from_stand_in(take saved: SavedOrder) -> Order? {
+    renamed = names.told_apart(saved.dishes.map(dish => dish.name))
+    Order {
+      production: saved.production,
+      caterer: saved.caterer,
+      day: saved.day,
+      groups: saved.groups,
+      dishes: List.filled_by(renamed.size, at => Dish { ..saved.dishes[at], name: renamed[at] }),
+      delivery: saved.delivery,
+      tax_rate: saved.tax_rate,
+      next_id: saved.next_id,
+    }
+  }
+}
