@@ -63,10 +63,10 @@ test "a top-up feeds as many as it says, and one tray fewer wouldn't" (lunch: Sm
     order.put_group(Group { id: new_id, name: "", count: it.count * 3, needs: it.needs })
   }
 
-  for it in lunch.food() {
+  for at, it in lunch.food() {
     order.put_dish(Dish {
       id: new_id,
-      name: "",
+      name: "Dish {at}",
       price: 1,
       per_tray: 2,
       trays: it.portions,

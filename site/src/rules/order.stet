@@ -125,7 +125,14 @@ pub fn Order.put_group(edit self, group: Group) {
   }
 }
 
+// Another dish that has this one's name.
+fn Order.namesake_of(self, dish: Dish) -> read Dish? {
+  wanted = name_key(dish.name)
+  @dishes.first_where(it => it.id != dish.id and name_key(it.name) == wanted)
+}
+
 pub fn Order.put_dish(edit self, dish: Dish) {
+  require @namesake_of(dish) is none
   claim if (old @dishes).any(it => it.id == dish.id) {
     @dishes == (old @dishes).map(it => if it.id == dish.id { dish } else { it })
   } else {
@@ -147,6 +154,9 @@ pub fn Order.put_dish(edit self, dish: Dish) {
 // What a form was opened on has been changed since, by another tab.
 pub data Outdated {}
 
+// Another dish has the name already, and spells it like this.
+pub data NameTaken { name: Text }
+
 // These three save a form. `seen` is what it showed when it opened, and nothing else is replaced.
 pub fn Order.save_group(edit self, group: Group, seen: Group) {
   claim every it in old @groups { it == seen or @groups.has(it) }
@@ -165,8 +175,21 @@ pub fn Order.save_group(edit self, group: Group, seen: Group) {
 }
 
 pub fn Order.save_dish(edit self, dish: Dish, seen: Dish) {
+  spec is_outdated = any it in old @dishes { it.id == dish.id and it != seen }
+  spec is_taken = any it in old @dishes {
+    it.id != dish.id and name_key(it.name) == name_key(dish.name)
+  }
+
   claim every it in old @dishes { it == seen or @dishes.has(it) }
-  claim fails == any it in old @dishes { it.id == dish.id and it != seen }
+  claim fails == (is_outdated or is_taken)
+
+  // A dish can always keep its name, or change its capitals.
+  claim if (old @dishes).has(seen)
+      and dish.id == seen.id
+      and name_key(dish.name) == name_key(seen.name) {
+    succeeds
+  }
+
   claim if fails {
     self == old self
   } else {
@@ -177,6 +200,7 @@ pub fn Order.save_dish(edit self, dish: Dish, seen: Dish) {
     and self == Order { ..old self, dishes: @dishes, next_id: @next_id }
 
   if @dishes.any(it => it.id == dish.id and it != seen) { fail Outdated {} }
+  if @namesake_of(dish) is some(other) { fail NameTaken { name: other.name } }
   @put_dish(dish)
 }
 

@@ -9,11 +9,11 @@ test "a dish is replaced by its id, and a new one never gets the id of one that 
   var order = Order()
   soup = Dish { id: new_id, name: "Soup", price: 30, per_tray: 10, trays: 1 }
   order.put_dish(soup)
-  order.put_dish(soup)
+  order.put_dish(Dish { ..soup, name: "Broth" })
   order.remove_dish(2)
-  order.put_dish(soup)
+  order.put_dish(Dish { ..soup, name: "Broth" })
   order.put_dish(Dish { ..soup, id: 1, name: "Stew" })
-  expect order.dishes.map(dish => "{dish.id} {dish.name}") == ["1 Stew", "3 Soup"]
+  expect order.dishes.map(dish => "{dish.id} {dish.name}") == ["1 Stew", "3 Broth"]
 }
 
 expect json.decode<Order>(json.encode(sample_order())) == sample_order()

@@ -1,6 +1,6 @@
 import unicode
 import ../desk
-import ../rules/order { Dish, Outdated, Price, Trays, TraySize, new_id }
+import ../rules/order { Dish, NameTaken, Outdated, Price, Trays, TraySize, new_id }
 import ./forms { FormButtons, FormDialog, NeedPicker, OutdatedAlert }
 
 // The dish as it was when its form opened.
@@ -23,6 +23,10 @@ pub view DishDialog() {
   }
 }
 
+const max_name_length = 60
+
+type Refusal = outdated | name_taken(Text)
+
 view DishForm(dish: Dish, on.close) {
   var name = dish.name
 
@@ -31,7 +35,10 @@ view DishForm(dish: Dish, on.close) {
   var per_tray: TraySize? = dish.per_tray
   var trays: Trays? = dish.trays
   var marks = dish.marks
-  var is_outdated = false
+  var refusal: Refusal? = none
+
+  // A name may be over the limit by the number that it was given, and must still be editable.
+  name_length = max(max_name_length, dish.name.utf16_size())
 
   fn save() {
     if (@price, @per_tray, @trays) is (some(price), some(per_tray), some(trays)) {
@@ -44,8 +51,12 @@ view DishForm(dish: Dish, on.close) {
         marks: @marks,
       }
 
-      desk.save_dish(edited, dish) catch Outdated(_) {
-        @is_outdated = true
+      desk.save_dish(edited, dish) catch e {
+        @refusal = match e {
+          Outdated(_) => Refusal.outdated
+          NameTaken(other) => Refusal.name_taken(other.name)
+        }
+
         return
       }
 
@@ -60,7 +71,8 @@ view DishForm(dish: Dish, on.close) {
 
   <form on.submit={save()}>
     <label>
-      "Dish name" <input value={edit @name} required pattern=".*\\S.*" maxlength="60" autofocus/>
+      "Dish name"
+      <input value={edit @name} required pattern=".*\\S.*" maxlength={name_length} autofocus/>
     </label>
     <div class="fields">
       <label>"Price per tray ($)" <input inputmode="decimal" value={edit @price} required/></label>
@@ -78,7 +90,13 @@ view DishForm(dish: Dish, on.close) {
         "Vegetarians won't be matched to it unless you tick Vegetarian too."
       </p>
     }
-    if @is_outdated { <OutdatedAlert/> }
+    match @refusal {
+      some(:outdated) => <OutdatedAlert/>
+      some(:name_taken(other)) => <p class="alert danger taken" role="alert">
+        "Not saved, because there's already a dish named “{other}”. Give this one another name."
+      </p>
+      none => {}
+    }
     <FormButtons can_remove={dish.id != new_id} on.remove={remove()} on.close={on.close()}/>
   </form>
 }

@@ -1,4 +1,5 @@
 import test_tabs { BrowserTab, css, open_tab, wait }
+import ./orders { open_lunch }
 
 with test_tabs
 
@@ -127,4 +128,24 @@ test "a removed dish's name is free, and undoing brings back just the original" 
   tab.click("Undo")
   tab.click("Undo")
   expect tab.texts(css("[aria-label='Chickpea curry'] .title small")) == ["$54.00 a tray of 6"]
+}
+
+test "a name that its number has taken past the limit can be kept, or change its capitals" {
+  set_time_limit(120s)
+  (upper, lower) = ("W".repeat(60), "w".repeat(60))
+  tab = open_lunch([], [(upper, 4, []), ("Other", 4, [])])
+  tab.resize(360, 800)
+  tab.store(:local, "order", tab.stored(:local, "order")?.replace("Other", upper))
+  tab.click("Edit {upper} #2")
+  tab.type("Trays to order", "3")
+  tab.click("Save")
+  tab.click("Edit {upper} #2")
+  expect tab.attribute("Dish name", "maxlength") == "63"
+  tab.type("Dish name", lower)
+  tab.click("Save")
+  expect refusal(tab) == [taken(upper)]
+  expect not tab.overflows_horizontally(css("dialog, dialog [role=alert]"))
+  tab.type("Dish name", "{lower} #2")
+  tab.click("Save")
+  expect tab.value("Trays of {lower} #2") == "3"
 }

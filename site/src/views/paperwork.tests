@@ -52,21 +52,14 @@ test "the hold-back sheet says what to box for whom, and what's left to put out"
   ]
 }
 
-test "groups and dishes that share a name are still counted apart" {
+test "groups that share a name are still counted apart" {
   tab = open_tab("/")
   tab.click("Edit Cast and directors")
   tab.type("Group name", "Camera crew")
   tab.click("They eat last, so hold their portions back")
   tab.click("Save")
-  tab.click("Edit Chickpea curry")
-  tab.type("Dish name", "Spinach lasagna")
-  tab.click("Save")
   expect tab.texts(css(".summary p"))[..2]
     == ["14 for Camera crew, who eat last", "6 for Camera crew, who eat last"]
-  expect tab.texts(css("#bill td")).chunks(4).map(row => row.join(" | "))[2..] == [
-    "Spinach lasagna (serves 12) | 1 | $98.00 | $98.00",
-    "Spinach lasagna (serves 6) | 1 | $54.00 | $54.00",
-  ]
 }
 
 // The page saved this while two dishes could still share a name.
@@ -82,6 +75,10 @@ test "the sheet says which is meant, of two dishes that were saved with the same
   tab.store(:local, "order", two_lasagnas)
   for _ in 0..2 {
     expect tab.texts(css(".verdict h2, #bill .total dd")) == ["Everyone eats", "$138.00"]
+    expect tab.texts(css("#bill td")).chunks(4).map(row => row.join(" | ")) == [
+      "Lasagna (serves 12) | 1 | $98.00 | $98.00",
+      "Lasagna #2 (serves 2) | 1 | $40.00 | $40.00",
+    ]
     expect tab.texts(css("#hold-back li")) == ["Sound (gluten-free) 2 Lasagna #2"]
     expect tab.texts(css("#hold-back td")).chunks(4).map(row => row.join(" | "))
       == ["Lasagna | 12 | 0 | 12", "Lasagna #2 | 2 | 2 | 0"]

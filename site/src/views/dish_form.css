@@ -1,0 +1,1 @@
+.taken { overflow-wrap: anywhere }
