@@ -8,3 +8,5 @@ h4 { font-family: var(--font-sans); font-size: 0.9375rem }
 
 /* This is a box to tick with a pen. */
 .labels li::before { content: ""; flex: none; width: 0.75rem; height: 0.75rem; border: 1px solid }
+
+.marks { display: block }

@@ -12,7 +12,7 @@ import ./words
 // The portions that are boxed for one party.
 data Hold { key at: Int, party: Party, portions: Int, contents: Text }
 
-data DishCount { id: Int, name: Text, ordered: Int, held: Int, put_out: Int }
+data DishCount { id: Int, name: Text, marks: Text, ordered: Int, held: Int, put_out: Int }
 DishCount is fields.Fields
 
 live holds = positions(desk.held.size)
@@ -37,6 +37,7 @@ fn dish_counts() -> List<DishCount> {
     counts.push(DishCount {
       id: dish.id,
       name: dish.name,
+      marks: if dish.marks.is_empty() { "no special diets" } else { diets.describe(dish.marks) },
       ordered,
       held: ordered - put_out,
       put_out,
@@ -128,5 +129,14 @@ view DishCounts() {
     label="Portions by dish"
     empty="Nothing is ordered yet."
     cards={false}
-  />
+  >
+    view cell(count, field) {
+      // The marks go under the name, since a column of their own would crowd out the counts.
+      if field == "name" {
+        <span>"{count.name} " <small class="muted marks">"({count.marks})"</small></span>
+      } else {
+        "{@table.cell_text(count, field)}"
+      }
+    }
+  </data_table.Table>
 }

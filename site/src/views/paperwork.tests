@@ -1,4 +1,8 @@
 import test_tabs { css, open_tab }
+import ../rules/crew { Group }
+import ../rules/diets { Need }
+import ../rules/order { new_id }
+import ./orders { open_lunch }
 
 with test_tabs
 
@@ -45,10 +49,10 @@ test "the hold-back sheet says what to box for whom, and what's left to put out"
     "Hair and makeup (vegan) 5 Chickpea curry",
   ]
   expect tab.texts(css("#hold-back td")).chunks(4).map(row => row.join(" | ")) == [
-    "Beef short ribs | 24 | 5 | 19",
-    "Chicken shawarma | 24 | 4 | 20",
-    "Spinach lasagna | 12 | 11 | 1",
-    "Chickpea curry | 12 | 7 | 5",
+    "Beef short ribs (no special diets) | 24 | 5 | 19",
+    "Chicken shawarma (gluten-free, nut-free, halal) | 24 | 4 | 20",
+    "Spinach lasagna (vegetarian, nut-free, shellfish-free) | 12 | 11 | 1",
+    "Chickpea curry (vegetarian, vegan, gluten-free, dairy-free) | 12 | 7 | 5",
   ]
 }
 
@@ -81,7 +85,7 @@ test "the sheet says which is meant, of two dishes that were saved with the same
     ]
     expect tab.texts(css("#hold-back li")) == ["Sound (gluten-free) 2 Lasagna #2"]
     expect tab.texts(css("#hold-back td")).chunks(4).map(row => row.join(" | "))
-      == ["Lasagna | 12 | 0 | 12", "Lasagna #2 | 2 | 2 | 0"]
+      == ["Lasagna (no special diets) | 12 | 0 | 12", "Lasagna #2 (gluten-free) | 2 | 2 | 0"]
     tab.reload()
   }
 }
@@ -100,6 +104,37 @@ test "a printout has the two sheets, and none of the planner" {
   tab.set_printing(true)
   expect tab.is_visible("Catering bill") and tab.is_visible("Hold-back sheet")
   expect not tab.is_visible("Add dish") and not tab.is_visible("Edit details")
+}
+
+test "the printed table gives the diets that each dish is marked for" {
+  set_time_limit(120s)
+  tab = open_tab("/")
+  tab.set_printing(true)
+  expect tab.texts(css("#hold-back td:first-child"))[..2]
+    == ["Beef short ribs (no special diets)", "Chicken shawarma (gluten-free, nut-free, halal)"]
+  tab.set_printing(false)
+  tab.click("Edit Chicken shawarma")
+  tab.click(css("dialog label", text: "Nut-free"))
+  tab.click("Save")
+  tab.set_printing(true)
+  expect tab.texts(css("#hold-back td:first-child"))[1] == "Chicken shawarma (gluten-free, halal)"
+}
+
+test "with a long name and all eight marks, the table's counts are still on the paper" {
+  set_time_limit(120s)
+  name = each("W".repeat(60), "Slow braised short ribs with smoked paprika and winter roots")
+  tab = open_lunch(
+    [Group { id: new_id, name: "Camera", count: 999, eats_last: true }],
+    [(name, 200, Need.all.list())],
+  )
+  tab.type("Trays of {name}", "999")
+  tab.press("tab")
+  tab.resize(700, 1000)
+  tab.set_printing(true)
+  marks = "vegetarian, vegan, gluten-free, dairy-free, nut-free, shellfish-free, halal, kosher"
+  expect tab.texts(css("#hold-back td")) == ["{name} ({marks})", "199800", "999", "198801"]
+  expect tab.bounding_boxes(css("#hold-back :is(th, td)")).all(it => it.x + it.width <= 700.0)
+  expect not tab.overflows_horizontally(css("#hold-back td"))
 }
 
 test "with the longest names, every figure is still on the paper" {
