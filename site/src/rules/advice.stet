@@ -152,6 +152,16 @@ pub fn missing_dishes(order: Order) -> List<Dish> {
     }
   }
 
+  // None is for a diet that a dish on the menu suits, unless no more of that can be ordered.
+  claim every dish in result {
+    every it in order.dishes { it.trays == max_trays or not diets.suits(it.marks, dish.marks) }
+  }
+
+  // No diet gets two.
+  claim every later, dish in result {
+    every earlier in 0..later { result[earlier].marks != dish.marks }
+  }
+
   // Each has a portion for all who are short on its diet, or else is as large as a dish can be.
   claim every dish in result {
     people = hungry_on(now, dish.marks, now.parties.size)

@@ -1,6 +1,7 @@
+import json
 import test_tabs { css, open_tab }
 import ../rules/crew { Group }
-import ../rules/order { new_id }
+import ../rules/order { Dish, Order, new_id }
 import ./orders { open_lunch }
 
 with test_tabs
@@ -88,6 +89,24 @@ test "when nothing on the menu suits, a new dish is suggested with its diets tic
   tab.click("Save")
   expect tab.texts(css(".shortage li, .shortage p"))
     == ["Vegetarians: 2 short (vegetarian, gluten-free)", "Nothing on order suits them."]
+}
+
+test "a dish with no trays yet is on the menu, so no new one is suggested" {
+  tab = open_tab("/")
+  var order = Order()
+  order.put_group(Group { id: new_id, name: "Art", count: 5, needs: [:vegan] })
+  order.put_dish(Dish {
+    id: new_id,
+    name: "Curry",
+    price: 54,
+    per_tray: 6,
+    trays: 0,
+    marks: [:vegan],
+  })
+
+  tab.store(:local, "order", json.encode(order))
+  expect tab.texts(css(".suggestion strong, .suggestion small"))
+    == ["Add 1 tray of Curry", "Feeds everyone, for $54.00"]
 }
 
 test "a double click takes one suggestion, and not the one that replaces it" {
