@@ -109,6 +109,35 @@ test "a dish with no trays yet is on the menu, so no new one is suggested" {
     == ["Add 1 tray of Curry", "Feeds everyone, for $54.00"]
 }
 
+test "no new dish is suggested if more of another would free the portions that suit" {
+  tab = open_tab("/")
+  var order = Order()
+  order.put_group(Group { id: new_id, name: "Extras", count: 999, needs: [:vegetarian] })
+  order.put_group(Group { id: new_id, name: "Art", count: 5, needs: [:vegan] })
+  order.put_dish(Dish {
+    id: new_id,
+    name: "Boxes",
+    price: 9,
+    per_tray: 1,
+    trays: 999,
+    marks: [:vegetarian, :vegan],
+  })
+
+  order.put_dish(Dish {
+    id: new_id,
+    name: "Lasagna",
+    price: 98,
+    per_tray: 12,
+    trays: 0,
+    marks: [:vegetarian],
+  })
+
+  tab.store(:local, "order", json.encode(order))
+  expect tab.texts(css(".shortage li")) == ["Art: 5 short (vegan)"]
+  expect tab.texts(css(".suggestion strong, .suggestion small"))
+    == ["Add 1 tray of Lasagna", "Feeds everyone, for $98.00"]
+}
+
 test "a double click takes one suggestion, and not the one that replaces it" {
   tab = open_tab("/")
   tab.click("One tray fewer of Chickpea curry")
