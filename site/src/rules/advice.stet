@@ -142,6 +142,26 @@ pub spec fn hungry_on(plan: Serving, needs: [Need], count: Int) -> Int {
   range_list(0, count).sum(at => if plan.parties[at].needs == needs { plan.hungry[at] } else { 0 })
 }
 
+// The same people and the same menu, with any trays that can be ordered, served in any way.
+pub spec fn is_from_menu(order: Order, plan: Serving) -> Bool {
+  plan.parties == crew.parties_of(order.groups)
+    and plan.offers.size == order.dishes.size
+    and every at, dish in order.dishes {
+      plan.offers[at].marks == dish.marks and plan.offers[at].portions <= max_trays * dish.per_tray
+    }
+}
+
+// Whatever is ordered from the menu, no more of this party eat unless someone else goes without.
+pub spec fn is_beyond_the_menu(order: Order, now: Serving, party: Int) -> Bool {
+  require is_from_menu(order, now) and 0 <= party < now.parties.size
+
+  every then: Serving {
+    if is_from_menu(order, then) and then.hungry[party] < now.hungry[party] {
+      any other, hungry in then.hungry { hungry > now.hungry[other] }
+    }
+  }
+}
+
 // A dish to add for each hungry diet that more of the menu can't feed. The caterer still has to
 // name it and price it.
 pub fn missing_dishes(order: Order) -> List<Dish> {
@@ -154,7 +174,16 @@ pub fn missing_dishes(order: Order) -> List<Dish> {
 
   // None is for a diet that a dish on the menu suits, unless no more of that can be ordered.
   claim every dish in result {
-    every it in order.dishes { it.trays == max_trays or not diets.suits(it.marks, dish.marks) }
+    every it in order.dishes {
+      it.trays == max_trays or not diets.suits(it.marks, dish.marks)
+    }
+  }
+
+  // Nor could more trays of any dishes feed one more on its diet, except with another's lunch.
+  claim every dish in result {
+    every at, party in now.parties {
+      if party.needs == dish.marks { is_beyond_the_menu(order, now, at) }
+    }
   }
 
   // No diet gets two.

@@ -1,5 +1,5 @@
-import ./crew { Group }
-import ./lunches { SmallLunch }
+import ./crew { Group, Party }
+import ./lunches { SmallLunch, tight_lunches }
 import ./sample { sample_order }
 
 fn summary(order: Order) -> List<Text> {
@@ -79,5 +79,56 @@ test "a top-up feeds as many as it says, and one tray fewer wouldn't" (lunch: Sm
   for it in top_ups(order) {
     expect hungry_with(order, it.dish.id, it.dish.trays + it.extra) == hungry - it.feeds
     expect hungry_with(order, it.dish.id, it.dish.trays + it.extra - 1) > hungry - it.feeds
+  }
+}
+
+// Each person stands for 333, and a tray is one portion. So a dish at its limit can still run out.
+fn crowded_order(parties: [Party], offers: [Offer]) -> Order {
+  var order = Order()
+  for it in parties.filter(it => it.count > 0) {
+    order.put_group(Group {
+      id: new_id,
+      name: "",
+      count: it.count * 333,
+      needs: it.needs,
+      eats_last: it.eats_last,
+    })
+  }
+
+  for at, it in offers {
+    trays = Trays(if it.portions < 2 { it.portions } else { max_trays })
+    order.put_dish(Dish {
+      id: new_id,
+      name: "Dish {at}",
+      price: 1,
+      per_tray: 1,
+      trays,
+      marks: it.marks,
+    })
+  }
+
+  order
+}
+
+fn short_on(order: Order, needs: [Need]) -> Int {
+  plan = order.plan()
+  positions(plan.parties.size)
+    .filter(at => plan.parties[at].needs == needs)
+    .sum(at => plan.hungry[at])
+}
+
+test "no more trays of the menu would feed a diet that a new dish is suggested for" (seed: u32) {
+  for (parties, offers) in tight_lunches(seed) {
+    order = crowded_order(parties, offers)
+    for wanted in missing_dishes(order) {
+      var fullest = copy order
+      for dish in order.dishes {
+        var fuller = copy order
+        fuller.set_trays(dish.id, max_trays)
+        fullest.set_trays(dish.id, max_trays)
+        expect short_on(fuller, wanted.marks) == short_on(order, wanted.marks)
+        expect short_on(fullest, wanted.marks) == short_on(order, wanted.marks)
+      }
+    }
   }
 }
