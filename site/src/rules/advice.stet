@@ -6,6 +6,7 @@ import ./diets { Need }
 import ./matching { positions }
 import ./order { Dish, Order, Trays, TraySize, Usd, max_tray_size, max_trays, new_id }
 import ./serving { Offer, Serving }
+import ./shortage
 
 part advice_proof
 
@@ -47,6 +48,13 @@ pub spec fn is_offered(order: Order, hungry: Int, dish: Dish, offered: [TopUp]) 
   could_feed <= 0 or any it in offered { it.dish == dish and it.feeds == could_feed }
 }
 
+// With the most trays of this dish, fewer go hungry.
+spec fn feeds_somebody(order: Order, now: Serving, dish: Dish) -> Bool {
+  every most: Serving {
+    if is_plan_with(order, dish.id, max_trays, most) { most.hungry.sum() < now.hungry.sum() }
+  }
+}
+
 // The dishes on the menu that would help, from the one that feeds most, and then the cheapest.
 pub fn top_ups(order: Order) -> List<TopUp> {
   claim every it in result { keeps_its_word(order, order.plan().hungry.sum(), it) }
@@ -57,6 +65,11 @@ pub fn top_ups(order: Order) -> List<TopUp> {
 
   // No dish that could help is left out, and each is offered for all whom it could feed.
   claim every dish in order.dishes { is_offered(order, order.plan().hungry.sum(), dish, result) }
+  claim every dish in order.dishes {
+    if feeds_somebody(order, order.plan(), dish) {
+      any it in result { it.dish == dish }
+    }
+  }
 
   // More of any dish that suits someone who's short does help.
   claim every at, party in order.plan().parties {
@@ -71,6 +84,12 @@ pub fn top_ups(order: Order) -> List<TopUp> {
   for at, dish in order.dishes {
     invariant every it in found { keeps_its_word(order, hungry, it) }
     invariant every done in order.dishes[..at] { is_offered(order, hungry, done, found) }
+    invariant every done in order.dishes[..at] {
+      if feeds_somebody(order, plan, done) {
+        any it in found { it.dish == done }
+      }
+    }
+
     invariant every d in 0..at {
       every p in 0..plan.parties.size {
         if plan.hungry[p] > 0 and order.dishes[d].trays < max_trays and plan.can_eat(p, d) {
@@ -85,7 +104,7 @@ pub fn top_ups(order: Order) -> List<TopUp> {
     prove every p in 0..plan.parties.size {
       if plan.hungry[p] > 0 and dish.trays < max_trays and plan.can_eat(p, at) { feeds > 0 }
     } by {
-      more_of_it_helps(plan, with_most, p, at)
+      more_of_it_helps(plan, with_most, List.filled_by(plan.parties.size, it => it == p), at)
     }
 
     if feeds <= 0 { continue }
@@ -99,37 +118,73 @@ pub fn top_ups(order: Order) -> List<TopUp> {
 }
 
 // The top-ups that the caterer is shown: the best few, and then the best for anyone short whom none
-// of those suits.
+// of those helps.
 pub fn shortlist(order: Order) -> List<TopUp> {
   spec all = top_ups(order)
   claim every it in result { all.has(it) }
   claim every rank in 0..min(usual_choices, all.size) { result.get(rank) == all[rank] }
-
-  // With the first claim of `missing_dishes`, this means that whoever is short gets a suggestion.
   claim every at, party in order.plan().parties {
     if order.plan().hungry[at] > 0 and is_on_menu(order, party.needs) {
       any it in result { diets.suits(it.dish.marks, party.needs) }
     }
   }
 
+  // With the first claim of `missing_dishes`, this means that whoever is short gets a suggestion.
+  claim every at, party in order.plan().parties {
+    if order.plan().hungry[at] > 0 and not remedies(order, order.plan(), party.needs).is_empty() {
+      any it in result { remedies(order, order.plan(), party.needs).has(it.dish) }
+    }
+  }
+
   plan = order.plan()
-  var unhelped = positions(plan.parties.size).filter(at => plan.hungry[at] > 0)
-  var shown = List<TopUp>()
-  for rank, top_up in top_ups(order) {
-    invariant every at in unhelped { 0 <= at < plan.parties.size }
-    invariant every at, party in plan.parties {
-      if unhelped.has(at) {
-        every it in all[..rank] { not diets.suits(it.dish.marks, party.needs) }
-      } else {
-        plan.hungry[at] == 0 or any it in shown { diets.suits(it.dish.marks, party.needs) }
+  ranked = top_ups(order)
+
+  // Each short party's remedies, until one of them is shown.
+  var unmet = List<List<Dish>>()
+  for at, party in plan.parties {
+    invariant every choices in unmet {
+      every dish in choices {
+        any it in ranked { it.dish == dish }
       }
     }
 
-    marks = top_up.dish.marks
-    if rank < usual_choices or unhelped.any(at => diets.suits(marks, plan.parties[at].needs)) {
-      unhelped.retain(at => not diets.suits(marks, plan.parties[at].needs))
+    invariant every p in 0..at {
+      if plan.hungry[p] > 0 { unmet.has(remedies(order, plan, plan.parties[p].needs)) }
+    }
+
+    if plan.hungry[at] > 0 { unmet.push(remedies(order, plan, party.needs)) }
+  }
+
+  spec wanted = unmet
+  var shown = List<TopUp>()
+  for rank, top_up in ranked {
+    invariant every choices in unmet {
+      every it in ranked[..rank] { not choices.has(it.dish) }
+    }
+
+    invariant every choices in unmet {
+      every dish in choices {
+        any it in ranked { it.dish == dish }
+      }
+    }
+
+    invariant every choices in wanted {
+      unmet.has(choices) or any it in shown { choices.has(it.dish) }
+    }
+
+    if rank < usual_choices or unmet.any(choices => choices.has(top_up.dish)) {
+      unmet.retain(choices => not choices.has(top_up.dish))
       shown.push(top_up)
     }
+  }
+
+  prove every choices in unmet {
+    choices.is_empty() or any it in ranked { it.dish == choices[0] }
+  }
+
+  prove every choices in unmet { choices.is_empty() }
+  prove every choices in wanted {
+    choices.is_empty() or any it in shown { choices.has(it.dish) }
   }
 
   shown
@@ -167,7 +222,7 @@ pub spec fn is_beyond_the_menu(order: Order, now: Serving, party: Int) -> Bool {
 pub fn missing_dishes(order: Order) -> List<Dish> {
   spec now = order.plan()
   claim every at, party in now.parties {
-    if now.hungry[at] > 0 and not is_on_menu(order, party.needs) {
+    if now.hungry[at] > 0 and remedies(order, now, party.needs).is_empty() {
       any dish in result { dish.marks == party.needs }
     }
   }
@@ -206,21 +261,64 @@ pub fn missing_dishes(order: Order) -> List<Dish> {
   var wanted = Map<List<Need>, Int>()
   for at, party in plan.parties {
     invariant every needs, people in wanted {
-      people > 0 and people == hungry_on(plan, needs, at) and not is_on_menu(order, needs)
+      people > 0
+        and people == hungry_on(plan, needs, at)
+        and remedies(order, plan, needs).is_empty()
+    }
+
+    invariant every needs, _ in wanted {
+      every p, it in plan.parties { it.needs != needs or is_beyond_the_menu(order, plan, p) }
     }
 
     invariant every p in 0..at {
-      if plan.hungry[p] > 0 and not is_on_menu(order, plan.parties[p].needs) {
+      if plan.hungry[p] > 0 and remedies(order, plan, plan.parties[p].needs).is_empty() {
         wanted.has(plan.parties[p].needs)
       }
     }
 
-    if plan.hungry[at] > 0 and not is_on_menu(order, party.needs) {
+    if plan.hungry[at] > 0 and remedies(order, plan, party.needs).is_empty() {
       wanted.get_or_insert(party.needs, 0) += plan.hungry[at]
     }
   }
 
   wanted.map((needs, people) => dish_for(needs, people))
+}
+
+// The dishes to order more of, for those who are short on this diet. If all that suit it are at
+// their limit, more of one that suits a rival would free a portion.
+fn remedies(order: Order, plan: Serving, needs: [Need]) -> List<Dish> {
+  proved require is_plan_with(order, new_id, 0, plan)
+  proved require any at, party in plan.parties { party.needs == needs and plan.hungry[at] > 0 }
+  claim every dish in result { order.dishes.has(dish) and feeds_somebody(order, plan, dish) }
+  claim if any dish in order.dishes { dish.trays < max_trays and diets.suits(dish.marks, needs) } {
+    not result.is_empty() and every dish in result { diets.suits(dish.marks, needs) }
+  }
+
+  claim if every dish in order.dishes { not diets.suits(dish.marks, needs) } { result.is_empty() }
+  claim every at, party in plan.parties {
+    if result.is_empty() and party.needs == needs { is_beyond_the_menu(order, plan, at) }
+  }
+
+  with_room = order.dishes.filter(dish => dish.trays < max_trays)
+  if is_on_menu(order, needs) {
+    proof remedies_feed_somebody(order, plan, plan.hungry.map(hungry => hungry > 0))
+    return with_room.filter(dish => diets.suits(dish.marks, needs))
+  }
+
+  is_rival = shortage.rivals_for(plan, needs)
+  rivals = positions(plan.parties.size).filter(at => is_rival[at])
+  found =
+    with_room.filter(dish => rivals.any(at => diets.suits(dish.marks, plan.parties[at].needs)))
+  proof remedies_feed_somebody(order, plan, is_rival)
+  prove every at, party in plan.parties {
+    if found.is_empty() and party.needs == needs and plan.hungry[at] > 0 {
+      is_beyond_the_menu(order, plan, at)
+    }
+  } by {
+    rivals_stay_hungry(order, plan, is_rival, at)
+  }
+
+  found
 }
 
 fn is_on_menu(order: Order, needs: [Need]) -> Bool {

@@ -49,6 +49,56 @@ test "a dish is topped up only to its limit, and then a new one is suggested" {
   expect summary(order) == [] and missing_dishes(order).map(dish => dish.portions()) == [4]
 }
 
+// The vegetarians have every box, and no more boxes can be ordered. So five vegans are short.
+fn out_of_boxes() -> Order {
+  var order = Order()
+  order.put_group(Group { id: new_id, name: "Extras", count: 999, needs: [:vegetarian] })
+  order.put_group(Group { id: new_id, name: "Art", count: 5, needs: [:vegan] })
+  order.put_group(Group { id: new_id, name: "Grips", count: 20, needs: [:halal] })
+  order.put_dish(Dish {
+    id: new_id,
+    name: "Boxes",
+    price: 9,
+    per_tray: 1,
+    trays: 999,
+    marks: [:vegetarian, :vegan],
+  })
+
+  for name in ["Kebabs", "Biryani", "Tagine", "Kofta"] {
+    order.put_dish(Dish { id: new_id, name, price: 50, per_tray: 10, trays: 0, marks: [:halal] })
+  }
+
+  order
+}
+
+test "a tray that frees a diet's portions takes the place of its new dish, however it ranks" {
+  var order = out_of_boxes()
+  expect missing_dishes(order).map(dish => (dish.marks, dish.portions())) == [([:vegan], 5)]
+  order.put_dish(Dish {
+    id: new_id,
+    name: "Lasagna",
+    price: 98,
+    per_tray: 12,
+    trays: 0,
+    marks: [:vegetarian],
+  })
+
+  expect missing_dishes(order) == []
+  expect shortlist(order).map(it => it.dish.name) == ["Kebabs", "Biryani", "Tagine", "Lasagna"]
+
+  // A dish that suits them is still the one that they're shown, even with no trays yet.
+  order.put_dish(Dish {
+    id: new_id,
+    name: "Curry",
+    price: 120,
+    per_tray: 6,
+    trays: 0,
+    marks: [:vegan],
+  })
+
+  expect shortlist(order).map(it => it.dish.name) == ["Kebabs", "Biryani", "Tagine", "Curry"]
+}
+
 test "the spare tray is the dearest that can go" {
   var order = sample_order()
   order.set_trays(9, 2)

@@ -113,11 +113,32 @@ proof fn rounding_up_is_enough(order: Order, at: Int, now: Serving, most: Servin
   }
 }
 
-// More of a dish that suits someone hungry always feeds somebody.
-proof fn more_of_it_helps(now: Serving, more: Serving, party: Int, dish: Int) {
+proof fn remedies_feed_somebody(order: Order, now: Serving, rivals: [Bool]) {
+  require is_plan_with(order, new_id, 0, now) and shortage.are_caught_up(now, rivals)
+  claim every at, dish in order.dishes {
+    if dish.trays < max_trays and shortage.is_wanted(now, rivals, at) {
+      feeds_somebody(order, now, dish)
+    }
+  }
+
+  prove every at, dish in order.dishes {
+    every most: Serving {
+      if dish.trays < max_trays
+          and shortage.is_wanted(now, rivals, at)
+          and is_plan_with(order, dish.id, max_trays, most) {
+        most.hungry.sum() < now.hungry.sum()
+      }
+    }
+  } by {
+    more_of_it_helps(now, most, rivals, at)
+  }
+}
+
+// More of a dish that suits someone hungry, or a rival of theirs, always feeds somebody.
+proof fn more_of_it_helps(now: Serving, more: Serving, rivals: [Bool], dish: Int) {
   require differs_in(now, more, dish) and bottleneck.is_explained(more)
   require now.offers[dish].portions < more.offers[dish].portions
-  require 0 <= party < now.parties.size and now.hungry[party] > 0 and now.can_eat(party, dish)
+  require shortage.are_caught_up(now, rivals) and shortage.is_wanted(now, rivals, dish)
   claim more.hungry.sum() < now.hungry.sum()
 
   prove every who: List<Bool> {
@@ -126,5 +147,79 @@ proof fn more_of_it_helps(now: Serving, more: Serving, party: Int, dish: Int) {
     }
   } by {
     bottleneck_carries_over(more, now, dish, who, food)
+    if not food[dish] and now.hungry.sum() == more.hungry.sum() {
+      bottleneck_was_there(now, more, dish, who, food)
+      prove shortage.is_within(rivals, who)
+    }
   }
+}
+
+// If more of a dish feeds nobody, those in the bottleneck had all its food before as well.
+proof fn bottleneck_was_there(now: Serving, more: Serving, dish: Int, who: [Bool], food: [Bool]) {
+  require differs_in(now, more, dish) and bottleneck.explains_hunger(more, who, food)
+  require not food[dish] and now.hungry.sum() == more.hungry.sum()
+  claim shortage.is_closed(now, who)
+
+  bottleneck.shortfall_goes_hungry(more, who, food)
+  prove bottleneck.total_among(more.hungry, who) == more.hungry.sum()
+  prove bottleneck.total_among(now.hungry, who) <= now.hungry.sum()
+  one_count_differs(
+    more.offers.map(offer => offer.portions),
+    now.offers.map(offer => offer.portions),
+    food,
+    dish,
+  )
+  prove bottleneck.total_among(now.hungry, who) <= bottleneck.shortfall(now, who, food)
+  prove every d in 0..food.size {
+    every p in 0..who.size {
+      if food[d] and not who[p] { now.shares[p][d] == 0 }
+    }
+  } by {
+    bottleneck.outsider_adds_to_hunger(now, who, food, p, d)
+  }
+}
+
+// A diet's rivals have all of every dish that suits any of them. If those dishes are at their
+// limit, no order leaves fewer of the rivals hungry.
+proof fn rivals_stay_hungry(order: Order, now: Serving, who: [Bool], party: Int) {
+  require is_from_menu(order, now)
+    and shortage.is_closed(now, who)
+    and shortage.has_no_spare(now, who)
+  require every at, dish in order.dishes {
+    if shortage.is_wanted(now, who, at) { now.offers[at].portions == max_trays * dish.per_tray }
+  }
+
+  require 0 <= party < now.parties.size and who[party]
+  claim is_beyond_the_menu(order, now, party)
+
+  food = List.filled_by(now.offers.size, dish => shortage.is_wanted(now, who, dish))
+  prove bottleneck.is_bottleneck(now, who, food)
+  bottleneck.shortfall_goes_hungry(now, who, food)
+  prove every then: Serving {
+    if is_from_menu(order, then) and then.hungry[party] < now.hungry[party] {
+      any other, hungry in then.hungry { hungry > now.hungry[other] }
+    }
+  } by {
+    bottleneck.shortfall_goes_hungry(then, who, food)
+    none_is_larger(
+      now.offers.map(offer => offer.portions),
+      then.offers.map(offer => offer.portions),
+      food,
+    )
+    prove bottleneck.shortfall(then, who, food) >= bottleneck.shortfall(now, who, food)
+    one_makes_up_for_it(now.hungry, then.hungry, who, party)
+  }
+}
+
+proof fn none_is_larger(a: [Size], b: [Size], chosen: [Bool]) {
+  require a.size == chosen.size and b.size == chosen.size
+  require every i in 0..chosen.size { not chosen[i] or b[i] <= a[i] }
+  claim bottleneck.total_among(b, chosen) <= bottleneck.total_among(a, chosen)
+}
+
+proof fn one_makes_up_for_it(a: [Size], b: [Size], chosen: [Bool], at: Int) {
+  require a.size == chosen.size and b.size == chosen.size and 0 <= at < chosen.size
+  require chosen[at] and b[at] < a[at]
+  require bottleneck.total_among(b, chosen) >= bottleneck.total_among(a, chosen)
+  claim any other, count in b { count > a[other] }
 }

@@ -73,6 +73,43 @@ pub proof fn shortfall_goes_hungry(plan: Serving, who: [Bool], food: [Bool]) {
   columns_add_up(plan, who, food)
 }
 
+// For each portion of their food that someone else has, one more of them goes hungry.
+pub proof fn outsider_adds_to_hunger(
+  plan: Serving,
+  who: [Bool],
+  food: [Bool],
+  party: Int,
+  dish: Int,
+) {
+  require rely_on(plan, who, food)
+  require 0 <= party < who.size and 0 <= dish < food.size and not who[party] and food[dish]
+  claim total_among(plan.hungry, who) >= shortfall(plan, who, food) + plan.shares[party][dish]
+
+  sum_by_rows_or_columns(
+    range_list(0, who.size),
+    range_list(0, food.size),
+    (p, d) => eaten(plan, who, p, d),
+    p => eaten_by(plan, who, p),
+    d => eaten_of(plan, who, d),
+  )
+  rows_add_up(plan, who)
+  share = plan.shares[party][dish]
+  prove every n in 0..=who.size {
+    range_list(0, n).sum(p => eaten(plan, who, p, dish)) + (if party < n { share } else { 0 })
+      <= serving.column_total(plan.shares[..n], dish)
+  }
+
+  prove eaten_of(plan, who, dish) + share <= plan.offers[dish].portions
+  prove every d, offer in plan.offers {
+    eaten_of(plan, who, d) <= if food[d] { offer.portions } else { 0 }
+  } by {
+    column_adds_up(plan, who, food, d)
+  }
+
+  prove range_list(0, food.size).sum(d => eaten_of(plan, who, d)) + share
+    <= total_among(plan.offers.map(offer => offer.portions), food)
+}
+
 spec fn eaten(plan: Serving, who: [Bool], party: Int, dish: Int) -> Int {
   is_in_range =
     who.size == plan.parties.size and 0 <= party < who.size and 0 <= dish < plan.offers.size

@@ -1,5 +1,6 @@
 // Why people are left short.
 import ./bottleneck
+import ./diets { Need }
 import ./matching { positions }
 import ./serving { Serving }
 
@@ -72,20 +73,53 @@ pub fn shortages(plan: Serving) -> List<Shortage> {
   found
 }
 
-spec fn is_within(inner: [Bool], outer: [Bool]) -> Bool {
+// Those who are short on this diet, whoever has a portion that they could eat, whoever has one that
+// those could eat, and so on. Another portion for any of them frees one for the diet.
+pub fn rivals_for(plan: Serving, needs: [Need]) -> List<Bool> {
+  claim is_closed(plan, result) and are_caught_up(plan, result)
+  claim every at, party in plan.parties {
+    if plan.hungry[at] > 0 and party.needs == needs { result[at] }
+  }
+
+  claim if bottleneck.is_explained(plan) { has_no_spare(plan, result) }
+
+  // If nothing suits the diet, it has no rivals.
+  claim if every offer in plan.offers { not diets.suits(offer.marks, needs) } {
+    every at, party in plan.parties { not result[at] or party.needs == needs }
+  }
+
+  size = plan.parties.size
+  short = List.filled_by(size, at => plan.hungry[at] > 0 and plan.parties[at].needs == needs)
+  prove if every offer in plan.offers { not diets.suits(offer.marks, needs) } {
+    is_closed(plan, short)
+  }
+
+  spread(plan, short, List.filled(size, false))
+}
+
+// Any spread from all who are hungry takes in these parties.
+pub spec fn are_caught_up(plan: Serving, members: [Bool]) -> Bool {
+  members.size == plan.parties.size and every wider: List<Bool> {
+    if is_closed(plan, wider) and every at, hungry in plan.hungry { hungry == 0 or wider[at] } {
+      is_within(members, wider)
+    }
+  }
+}
+
+pub spec fn is_within(inner: [Bool], outer: [Bool]) -> Bool {
   inner.size == outer.size and every at in 0..inner.size {
     if inner[at] { outer[at] }
   }
 }
 
-spec fn is_wanted(plan: Serving, members: [Bool], dish: Int) -> Bool {
+pub spec fn is_wanted(plan: Serving, members: [Bool], dish: Int) -> Bool {
   require members.size == plan.parties.size and 0 <= dish < plan.offers.size
 
   any party in 0..members.size { members[party] and plan.can_eat(party, dish) }
 }
 
 // Nobody else has a portion that one of these parties could eat.
-spec fn is_closed(plan: Serving, members: [Bool]) -> Bool {
+pub spec fn is_closed(plan: Serving, members: [Bool]) -> Bool {
   members.size == plan.parties.size and every dish in 0..plan.offers.size {
     every party in 0..members.size {
       if is_wanted(plan, members, dish) and plan.shares[party][dish] > 0 { members[party] }
@@ -93,7 +127,7 @@ spec fn is_closed(plan: Serving, members: [Bool]) -> Bool {
   }
 }
 
-spec fn has_no_spare(plan: Serving, members: [Bool]) -> Bool {
+pub spec fn has_no_spare(plan: Serving, members: [Bool]) -> Bool {
   require members.size == plan.parties.size
 
   every dish, spare in plan.spare {
