@@ -287,6 +287,7 @@ pub fn missing_dishes(order: Order) -> List<Dish> {
 // The dishes to order more of, for those who are short on this diet. If all that suit it are at
 // their limit, more of one that suits a rival would free a portion.
 fn remedies(order: Order, plan: Serving, needs: [Need]) -> List<Dish> {
+  // No dish has `new_id`, so this says that the plan is the order's own.
   proved require is_plan_with(order, new_id, 0, plan)
   proved require any at, party in plan.parties { party.needs == needs and plan.hungry[at] > 0 }
   claim every dish in result { order.dishes.has(dish) and feeds_somebody(order, plan, dish) }

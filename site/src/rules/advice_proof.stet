@@ -149,7 +149,6 @@ proof fn more_of_it_helps(now: Serving, more: Serving, rivals: [Bool], dish: Int
     bottleneck_carries_over(more, now, dish, who, food)
     if not food[dish] and now.hungry.sum() == more.hungry.sum() {
       bottleneck_was_there(now, more, dish, who, food)
-      prove shortage.is_within(rivals, who)
     }
   }
 }
@@ -161,7 +160,6 @@ proof fn bottleneck_was_there(now: Serving, more: Serving, dish: Int, who: [Bool
   claim shortage.is_closed(now, who)
 
   bottleneck.shortfall_goes_hungry(more, who, food)
-  prove bottleneck.total_among(more.hungry, who) == more.hungry.sum()
   prove bottleneck.total_among(now.hungry, who) <= now.hungry.sum()
   one_count_differs(
     more.offers.map(offer => offer.portions),
@@ -193,7 +191,6 @@ proof fn rivals_stay_hungry(order: Order, now: Serving, who: [Bool], party: Int)
   claim is_beyond_the_menu(order, now, party)
 
   food = List.filled_by(now.offers.size, dish => shortage.is_wanted(now, who, dish))
-  prove bottleneck.is_bottleneck(now, who, food)
   bottleneck.shortfall_goes_hungry(now, who, food)
   prove every then: Serving {
     if is_from_menu(order, then) and then.hungry[party] < now.hungry[party] {
@@ -206,7 +203,6 @@ proof fn rivals_stay_hungry(order: Order, now: Serving, who: [Bool], party: Int)
       then.offers.map(offer => offer.portions),
       food,
     )
-    prove bottleneck.shortfall(then, who, food) >= bottleneck.shortfall(now, who, food)
     one_makes_up_for_it(now.hungry, then.hungry, who, party)
   }
 }

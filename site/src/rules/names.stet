@@ -37,10 +37,12 @@ pub fn told_apart(names: [Text]) -> List<Text> {
       any it in names[..at] { name_key(it) == key }
     }
 
+    // A numbered name is unlike all that were given, so no later one that's kept can repeat it.
     invariant every it in apart {
       seen.has(name_key(it)) or every given in names { name_key(given) != name_key(it) }
     }
 
+    // So those that are done stay apart.
     invariant every later, it in apart {
       every earlier in 0..later { name_key(apart[earlier]) != name_key(it) }
     }

@@ -90,9 +90,6 @@ pub fn rivals_for(plan: Serving, needs: [Need]) -> List<Bool> {
 
   size = plan.parties.size
   short = List.filled_by(size, at => plan.hungry[at] > 0 and plan.parties[at].needs == needs)
-  prove if every offer in plan.offers { not diets.suits(offer.marks, needs) } {
-    is_closed(plan, short)
-  }
 
   spread(plan, short, List.filled(size, false))
 }
