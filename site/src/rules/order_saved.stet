@@ -42,6 +42,16 @@ pub Order is StandIn {
   }
 
   fn from_stand_in(take saved: SavedOrder) -> Order? {
+    // It always opens, and nothing changes but a name that an earlier dish has.
+    claim result is some(order)
+      and order.stand_in() == SavedOrder { ..old saved, dishes: order.dishes }
+      and order.dishes.size == (old saved).dishes.size
+      and every at, dish in (old saved).dishes {
+        is_repeat = any it in (old saved).dishes[..at] { name_key(it.name) == name_key(dish.name) }
+        order.dishes[at]
+          == if is_repeat { Dish { ..dish, name: order.dishes[at].name } } else { dish }
+      }
+
     renamed = names.told_apart(saved.dishes.map(dish => dish.name))
     Order {
       production: saved.production,
