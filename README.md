@@ -9,24 +9,25 @@ It's written in Stet, whose pages are experimental. This one has only been tried
     stet test --thorough --scripts   # runs the tests
     stet release                     # writes the site to site/dist
 
-## Questions for the owner
-
-1. **Should two dishes be allowed the same name?** They are. If only one "Lasagna" is gluten-free, the hold-back sheet says "Sound (gluten-free) 2 Lasagna", and a server could box the wrong one. The form could refuse the name, or the sheet could print each dish's marks.
-2. **Should more work outlast a reload?** Only the current order does. One that's been cleared can't be put back afterward, and a half-filled form goes without a question, as it does at Escape. The page could keep past orders, and ask first.
-3. **Should the hold-back be the least that would do?** It's chosen in one pass down the list, so a party stays held even if its only rival is held after it. Nobody goes hungry for that, but one lunch can need 11 boxes or 1, by the order of its groups. A second pass could release those.
-4. **Should a suggestion mix dishes?** Each is about one. For 25 people, it offers 25 boxes at $15 or two trays of 24 at $200, where a tray and a box would cost $215.
-
 ## Using it
 
 The first visit shows a sample that's one vegan lunch short. **New order** clears it.
 
 1. **Add groups,** such as twelve vegetarians, two of whom also avoid gluten. Mark any that eat last.
-2. **Add dishes,** each with its price, its portions per tray and the diets that it suits.
+2. **Add dishes,** each with a name of its own, its price, its portions per tray and the diets that it suits.
 3. **Read the verdict.** It names anyone who's short, says why, and offers trays to fix it. Once everyone eats, it points out a tray that you could do without.
 4. **See what happens if others get there first.** For each diet at risk, the page draws the worst that a free-for-all could do, beside the plan.
-5. **Print** the production's bill and the servers' hold-back sheet, each on its own page.
+5. **Print** the production's bill and the servers' hold-back sheet, each on its own page. The sheet's table gives each dish's diets, so that servers can label the trays.
 
 Changes can be undone until the page is reloaded, or another tab changes the order.
+
+## Limits
+
+- **No two dishes in an order may share a name,** whatever their marks or trays. Names that differ only in capitals or in extra spaces, at the ends or between words, are the same name. So are two ways of typing the same accented letter. Any other difference makes another name, even one that's hard to see. Groups may share a name.
+- **An order that was saved with such names still opens.** The first dish keeps its name. Each later one, from the top down, gets " #2", " #3" and so on, with the lowest number that gives a name which no other dish has. That may take it past the 60 characters that a name can otherwise have.
+- **Only the current order outlasts a reload.** A cleared order and a half-filled form don't.
+- **The hold-back needn't be the least that would do.** It's chosen in one pass down the list. On 100 drawn shoot days, with a median of 28 boxes, a second pass would have released none on 85, and never more than four.
+- **Each suggestion is about one dish,** so a mix of dishes may be cheaper.
 
 ## The rules, and what's proved
 
@@ -40,12 +41,16 @@ These are proved for every order, in site/src/rules. A *party* is the people of 
 | Nobody goes short for the sake of someone who chooses after them: no way of serving the trays feeds more of a party and those ahead of it. | matching.stet, order.stet |
 | Each party that's left short is in just one shortage. A shortage lists just the dishes on order that suit its people, and they outnumber its portions by exactly as many as go hungry. | shortage.stet |
 | Trays that are suggested can be ordered, cost and feed just what's said, and one fewer would feed less. Every dish that could help is among them, from the one that feeds most, and then the cheapest. | advice.stet |
-| For anyone who's short, one of the suggestions that the verdict is given suits them. A new dish has a portion for all who are short on its diet, up to the 199,800 that a dish can hold, and no tray too many. | advice.stet |
+| For anyone who's short, the verdict is given a suggestion that suits them. The exception is when all the dishes that suit them are at 999 trays, and then it may be given more of another dish, which feeds somebody. | advice.stet |
+| A new dish is suggested for a diet only if no more trays of the menu could feed one more on that diet, without someone else going short. A dish with no trays is on the menu. No diet gets two new dishes. | advice.stet |
+| A new dish has a portion for all who are short on its diet, up to the 199,800 that a dish can hold, and no tray too many. | advice.stet |
 | Dropping the tray that's pointed out still feeds everyone. It's the dearest that can go, and one is found whenever a tray that isn't free can go. | advice.stet |
 | A dish's portions come from a whole number of trays. | order.stet |
 | Splitting a group by its "of whom" lines keeps its headcount, its name and its id, and gives each person just the needs that were entered. | crew.stet |
 | No two groups share an id, nor do two dishes, and one that's added gets an id that hasn't been used. Saving or removing one, or setting its trays, changes no other. | order.stet |
-| Saving a form replaces nothing but what the form opened on. It's refused just when that has been changed since. | order.stet |
+| No two dishes in an order have the same name, however the order was made, changed or read back. | order.stet |
+| Saving a form replaces nothing but what the form opened on. It's refused just when that has been changed since, or another dish has the name, and then nothing changes. A dish can keep its own name. | order.stet |
+| Reading a saved order changes nothing but the name of a dish that repeats an earlier one's. | order_saved.stet, names.stet |
 | The next day's order has the same crew, menu and charges, with no date and no trays. | order.stet |
 | The portions matched to those who eat last are always held back, and no portion is both held and put out. | hold_back.stet |
 | With the held portions set aside, every other party finds as many suitable lunches as it was matched to, in whatever order people come and whatever they choose. That holds even if some are short, and join the line anyway. | hold_back.stet, rush.stet |
@@ -64,12 +69,14 @@ The proofs stop at these points:
 
 ## What's checked at run time
 
-An order that's read back from the browser is checked for whole trays, the limits below and the rule on ids. If it fails, the page says so and shows the sample.
+An order that's read back from the browser is checked for whole trays, the limits on numbers below, and the rule on ids. If it fails, the page says so and shows the sample.
 
 ## What's only tested
 
 - **All that's on the screen or the paper:** the forms, the wording, the figures, the pictures, and that a suggestion's button orders what it says. Page tests read these back.
 - **Saving, undo and two tabs,** including that an undo never erases another tab's change, and that neither it nor a new order frees an id to be used again.
+- **Which names count as the same,** since the claims on names compare them as the code does. Also that a refusal names the right dish, and that numbering a repeated name ends, with the lowest number.
+- **That a tray which doesn't suit a short diet,** and is shown in place of a new dish, is one that frees a portion for it.
 - **That parties are listed in their groups' order,** which settles ties over who goes short.
 
 The matching is also compared with Hall's theorem, and the worst case and the hold-back with playing out every order of arrival, on small lunches.
@@ -81,7 +88,7 @@ The matching is also compared with Hall's theorem, and the worst case and the ho
 - A group's "of whom" lines are different people. Someone with two extra needs goes on one line, with both ticked.
 - Portions are also held for any diet whose dishes others could empty, and not just for the camera crew. While the order is short, that can include people with no restrictions.
 - When groups compete for too few portions, those with more needs choose first, then those who eat last, and then those higher on the list. So who is named as short is partly a choice, though how many is not.
-- The verdict shows the best three suggestions from the menu, and then the best for anyone short whom none of those suits.
+- The verdict shows the best three suggestions from the menu, and then the best for anyone short whom none of those suits. If all that suits them is at 999 trays, that's a tray for whoever has those portions. A new dish is suggested only once there's no such tray.
 - Money is in dollars. Tax is on the food and not the delivery, and a suggestion's cost is before tax.
 - A group has up to 999 people, and a dish up to 999 trays of up to 200 portions.
 - If another tab changes a group, a dish or the details while its form is open, the form says so and isn't saved. If it has been removed meanwhile, saving adds it again. Outside a form, the later number of trays wins.
