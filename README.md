@@ -14,15 +14,19 @@ It's written in Stet, whose pages are experimental. This one has only been tried
 The first visit shows a sample that's one vegan lunch short. **New order** clears it.
 
 1. **Add groups,** such as twelve vegetarians, two of whom also avoid gluten. Mark any that eat last.
-2. **Add dishes,** each with a name of its own, its price, its portions per tray and the diets that it suits.
+2. **Add dishes,** each with a name of its own, its price, its portions per tray and the diets that it suits. "At least" and "At most" limit the trays that the page may choose.
 3. **Read the verdict.** It names anyone who's short, says why, and offers trays to fix it. Once everyone eats, it points out a tray that you could do without.
-4. **See what happens if others get there first.** For each diet at risk, the page draws the worst that a free-for-all could do, beside the plan.
-5. **Print** the production's bill and the servers' hold-back sheet, each on its own page. The sheet's table gives each dish's diets, so that servers can label the trays.
+4. **Work out the trays.** The page proposes the cheapest whole trays that feed everyone, within every dish's limits. Ties go to the fewest trays, and then to the most of the dish that's higher on the list. Accepting changes only the trays, in one step, and only if the order hasn't changed meanwhile.
+5. **See what happens if others get there first.** For each diet at risk, the page draws the worst that a free-for-all could do, beside the plan.
+6. **Print** the production's bill and the servers' hold-back sheet, each on its own page. The sheet lists the boxes dish by dish, and its table gives each dish's diets, so that servers can label the trays.
 
 Changes can be undone until the page is reloaded, or another tab changes the order.
 
 ## Limits
 
+- **With up to 200 people and eight dishes, in trays of six or more,** working out the trays gives the cheapest within two seconds.
+- **On other orders it may stop early,** and then says that a cheaper order may exist. What it proposes still feeds everyone within the limits, and never costs more than trays of yours that already do. It answers within five seconds, up to 20,000 people and 30 dishes.
+- **A dish's limits bind the page, and not you.** They're whole trays from 0 to 999, and a least can't be above the most. No suggestion takes a dish above its most or drops one below its least. You can set any trays by hand, and the card says if they're outside the limits.
 - **No two dishes in an order may share a name,** whatever their marks or trays. Names that differ only in capitals or in extra spaces, at the ends or between words, are the same name. So are two ways of typing the same accented letter. Any other difference makes another name, even one that's hard to see. Groups may share a name.
 - **An order that was saved with such names still opens.** The first dish keeps its name. Each later one, from the top down, gets " #2", " #3" and so on, with the lowest number that gives a name which no other dish has. That may take it past the 60 characters that a name can otherwise have.
 - **Only the current order outlasts a reload.** A cleared order and a half-filled form don't.
