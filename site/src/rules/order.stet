@@ -21,6 +21,10 @@ pub type TraySize = Int where 1 <= it <= max_tray_size, "Enter a whole number fr
 // Orders are always in whole trays. There's no other way to write a quantity.
 pub type Trays = Int where 0 <= it <= max_trays, "Order whole trays, from 0 to 999."
 
+// The fewest and the most trays of a dish that the page may choose. The caterer can set any.
+pub data Limits { least: Trays? = none, most: Trays? = none }
+  where (least else 0) <= (most else max_trays)
+
 pub data Dish {
   key id: Int,
   name: Text,
@@ -28,9 +32,12 @@ pub data Dish {
   per_tray: TraySize,
   trays: Trays,
   marks: List<Need> = [],
+  limits: Limits = Limits {},
 }
 
 pub fn Dish.portions(self) -> Size { @trays * @per_tray }
+pub fn Dish.least(self) -> Trays { @limits.least else 0 }
+pub fn Dish.most(self) -> Trays { @limits.most else max_trays }
 
 // The parts of the bill that aren't food.
 pub data Details {

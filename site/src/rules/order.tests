@@ -31,3 +31,11 @@ test "a saved order opens with nothing changed but a repeated name" (dishes: Lis
   for at, dish in saved.dishes { opened.dishes[at].name = dish.name }
   expect opened == saved
 }
+
+test "an older order opens with no limits, and a saved least can't be above the most" {
+  saved = `{"dishes":[{"id":1,"name":"Soup","price":9,"per_tray":4,"trays":1}],"next_id":2}`
+  expect json.decode<Order>(saved).dishes[0].limits == Limits { least: none, most: none }
+  with_limits = saved.replace(`"trays":1`, `"trays":1,"limits":{"least":2,"most":2}`)
+  expect json.decode<Order>(with_limits).dishes[0].limits == Limits { least: 2, most: 2 }
+  expect json.try_decode<Order>(with_limits.replace(`"least":2`, `"least":3`)) is none
+}

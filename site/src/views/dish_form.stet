@@ -1,6 +1,6 @@
 import unicode
 import ../desk
-import ../rules/order { Dish, NameTaken, Outdated, Price, Trays, TraySize, new_id }
+import ../rules/order { Dish, Limits, NameTaken, Outdated, Price, Trays, TraySize, new_id }
 import ./forms { FormButtons, FormDialog, NeedPicker, OutdatedAlert }
 
 // The dish as it was when its form opened.
@@ -25,7 +25,7 @@ pub view DishDialog() {
 
 const max_name_length = 60
 
-type Refusal = outdated | name_taken(Text)
+type Refusal = outdated | name_taken(Text) | least_above_most
 
 view DishForm(dish: Dish, on.close) {
   var name = dish.name
@@ -34,6 +34,8 @@ view DishForm(dish: Dish, on.close) {
   var price: Price? = if dish.id == new_id { none } else { dish.price }
   var per_tray: TraySize? = dish.per_tray
   var trays: Trays? = dish.trays
+  var least = dish.limits.least
+  var most = dish.limits.most
   var marks = dish.marks
   var refusal: Refusal? = none
 
@@ -41,6 +43,11 @@ view DishForm(dish: Dish, on.close) {
   name_length = max(max_name_length, dish.name.utf16_size())
 
   fn save() {
+    if (@least, @most) is (some(least), some(most)) and least > most {
+      @refusal = :least_above_most
+      return
+    }
+
     if (@price, @per_tray, @trays) is (some(price), some(per_tray), some(trays)) {
       edited = Dish {
         id: dish.id,
@@ -49,6 +56,7 @@ view DishForm(dish: Dish, on.close) {
         per_tray,
         trays,
         marks: @marks,
+        limits: Limits { least: @least, most: @most },
       }
 
       desk.save_dish(edited, dish) catch e {
@@ -81,6 +89,13 @@ view DishForm(dish: Dish, on.close) {
       </label>
       <label>"Trays to order" <input inputmode="numeric" value={edit @trays} required/></label>
     </div>
+    <div class="fields">
+      <label>"At least" <input inputmode="numeric" value={edit @least}/></label>
+      <label>"At most" <input inputmode="numeric" value={edit @most}/></label>
+    </div>
+    <small class="muted">
+      "In trays, for suggestions and for working out the trays. Blank means no limit."
+    </small>
     <NeedPicker legend="Diets that it suits" needs={edit @marks}/>
     <small class="muted">
       "Tick every one that applies. Nobody gets this dish unless all their needs are ticked."
@@ -94,6 +109,9 @@ view DishForm(dish: Dish, on.close) {
       some(:outdated) => <OutdatedAlert/>
       some(:name_taken(other)) => <p class="alert danger taken" role="alert">
         "Not saved, because there's already a dish named “{other}”. Give this one another name."
+      </p>
+      some(:least_above_most) => <p class="alert danger" role="alert">
+        "Not saved, because “At least” is above “At most”."
       </p>
       none => {}
     }

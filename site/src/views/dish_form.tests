@@ -1,5 +1,5 @@
 import test_tabs { BrowserTab, css, open_tab, wait }
-import ./orders { open_lunch }
+import ./orders { open_lunch, set_limits, trays_on }
 
 with test_tabs
 
@@ -36,6 +36,10 @@ test "a dish that's half filled in, or in part trays, isn't saved" {
     ("Price per tray ($)", "-5"),
     ("Portions per tray", "0"),
     ("Trays to order", "1.5"),
+    ("At least", "1.5"),
+    ("At least", "-1"),
+    ("At most", "1000"),
+    ("At most", "two"),
   )
   tab.type(field, text)
   tab.click("Save")
@@ -148,4 +152,42 @@ test "a name that its number has taken past the limit can be kept, or change its
   tab.type("Dish name", "{lower} #2")
   tab.click("Save")
   expect tab.value("Trays of {lower} #2") == "3"
+}
+
+test "a least above the most is refused" {
+  tab = open_tab("/")
+  set_limits(tab, "Beef short ribs", least: "3", most: "2")
+  expect refusal(tab) == ["Not saved, because “At least” is above “At most”."]
+  expect tab.stored(:local, "order") is none
+  tab.type("At least", "2")
+  tab.click("Save")
+  expect tab.texts(css(".dish .limits")) == ["At least 2 and at most 2 trays"]
+}
+
+test "limits change no trays and no paperwork, and the card says when the trays are outside them" {
+  tab = open_tab("/")
+  papers = tab.texts(css(".paper"))
+  set_limits(tab, "Beef short ribs", least: "3")
+  set_limits(tab, "Chickpea curry", most: "0")
+  expect trays_on(tab) == "2, 2, 1, 1" and tab.texts(css(".paper")) == papers
+  expect tab.texts(css(".dish .limits"))
+    == ["At least 3 trays · Below its least", "At most 0 trays · Above its most"]
+  tab.click("One tray more of Chickpea curry")
+  tab.click("One tray more of Beef short ribs")
+  expect trays_on(tab) == "3, 2, 1, 2"
+  expect tab.texts(css(".dish .limits")) == ["At least 3 trays", "At most 0 trays · Above its most"]
+}
+
+test "limits outlast a reload and the next day, and a blank takes one off" {
+  tab = open_tab("/")
+  set_limits(tab, "Spinach lasagna", least: "0", most: "999")
+  tab.click("New order")
+  tab.click("Same crew and menu, no trays")
+  tab.reload()
+  expect tab.texts(css(".dish .limits")) == ["At least 0 and at most 999 trays"]
+  tab.click("Edit Spinach lasagna")
+  expect (tab.value("At least"), tab.value("At most")) == ("0", "999")
+  tab.click("Cancel")
+  set_limits(tab, "Spinach lasagna")
+  expect tab.count(css(".dish .limits")) == 0
 }

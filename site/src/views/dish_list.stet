@@ -41,12 +41,28 @@ view DishCard(dish: Dish, at: Int) {
       for mark in dish.marks { <li class="badge success">{mark.label}</li> }
       if dish.marks.is_empty() { <li class="badge">"No special diets"</li> }
     </ul>
+    <LimitsNote dish={dish}/>
     if dish.trays == 0 {
       <small class="muted">"On the menu, but not ordered."</small>
     } else {
       <TrayPicture plan={desk.plan} dish={at} per_tray={dish.per_tray} held={desk.held}/>
     }
   </article>
+}
+
+view LimitsNote(dish: Dish) {
+  limits = match (dish.limits.least, dish.limits.most) {
+    (some(least), some(most)) => "At least {least} and at most {words.trays(most)}"
+    (some(least), none) => "At least {words.trays(least)}"
+    (none, some(most)) => "At most {words.trays(most)}"
+    (none, none) => return
+  }
+
+  <small class="limits">
+    {limits}
+    if dish.trays < dish.least() { <strong class="warning">" · Below its least"</strong> }
+    if dish.trays > dish.most() { <strong class="warning">" · Above its most"</strong> }
+  </small>
 }
 
 view TrayStepper(dish: Dish) {

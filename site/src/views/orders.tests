@@ -1,6 +1,6 @@
 // Small orders for the tests of the views.
 import json
-import test_tabs { BrowserTab, open_tab }
+import test_tabs { BrowserTab, css, open_tab }
 import ../rules/crew { Group }
 import ../rules/diets { Need }
 import ../rules/order { Dish, Order, TraySize, new_id }
@@ -16,4 +16,16 @@ pub fn open_lunch(groups: [Group], dishes: [(Str, TraySize, List<Need>)]) -> Bro
   tab = open_tab("/")
   tab.store(:local, "order", json.encode(order))
   tab
+}
+
+pub fn set_limits(tab: BrowserTab, dish: Str, least: Str = "", most: Str = "") {
+  tab.click("Edit {dish}")
+  tab.type("At least", least)
+  tab.type("At most", most)
+  tab.click("Save")
+}
+
+// The trays of each dish, from the top of the list.
+pub fn trays_on(tab: BrowserTab) -> Text {
+  tab.texts(css(".dish h3")).map(name => tab.value("Trays of {name}")).join(", ")
 }
