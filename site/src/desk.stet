@@ -21,6 +21,7 @@ pub live can_undo = @history.can_undo()
 pub live can_redo = @history.can_redo()
 
 pub fn set_trays(dish_id: Int, trays: Trays) { change(it => it.set_trays(dish_id, trays)) }
+pub fn take_suggestion(seen: Dish, trays: Trays) { change(it => it.take_suggestion(seen, trays)) }
 pub fn save_dish(dish: Dish, seen: Dish) { change(it => it.save_dish(dish, seen)) }
 pub fn save_group(group: Group, seen: Group) { change(it => it.save_group(group, seen)) }
 

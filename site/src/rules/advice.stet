@@ -28,12 +28,13 @@ pub spec fn is_plan_with(order: Order, dish_id: Int, trays: Int, plan: Serving) 
     }
 }
 
-// The top-up can be ordered, costs and feeds just what it says, and has no tray too many.
+// The top-up is within the dish's most, costs and feeds just what it says, and has no tray too
+// many.
 pub spec fn keeps_its_word(order: Order, hungry: Int, it: TopUp) -> Bool {
   trays = it.dish.trays + it.extra
   order.dishes.has(it.dish)
     and it.feeds > 0
-    and it.dish.trays < trays <= max_trays
+    and it.dish.trays < trays <= it.dish.most()
     and it.cost.units == it.dish.price.units * it.extra
     and (every plan: Serving {
       if is_plan_with(order, it.dish.id, trays, plan) { plan.hungry.sum() == hungry - it.feeds }
@@ -44,14 +45,14 @@ pub spec fn keeps_its_word(order: Order, hungry: Int, it: TopUp) -> Bool {
 }
 
 pub spec fn is_offered(order: Order, hungry: Int, dish: Dish, offered: [TopUp]) -> Bool {
-  could_feed = hungry - plan_with(order, dish.id, max_trays).hungry.sum()
+  could_feed = hungry - plan_with(order, dish.id, dish.ceiling()).hungry.sum()
   could_feed <= 0 or any it in offered { it.dish == dish and it.feeds == could_feed }
 }
 
 // With the most trays of this dish, fewer go hungry.
 spec fn feeds_somebody(order: Order, now: Serving, dish: Dish) -> Bool {
   every most: Serving {
-    if is_plan_with(order, dish.id, max_trays, most) { most.hungry.sum() < now.hungry.sum() }
+    if is_plan_with(order, dish.id, dish.ceiling(), most) { most.hungry.sum() < now.hungry.sum() }
   }
 }
 
@@ -92,17 +93,19 @@ pub fn top_ups(order: Order) -> List<TopUp> {
 
     invariant every d in 0..at {
       every p in 0..plan.parties.size {
-        if plan.hungry[p] > 0 and order.dishes[d].trays < max_trays and plan.can_eat(p, d) {
+        if plan.hungry[p] > 0
+            and order.dishes[d].trays < order.dishes[d].most()
+            and plan.can_eat(p, d) {
           any it in found { it.dish == order.dishes[d] }
         }
       }
     }
 
     // Each added portion feeds one more person, until this dish can help nobody else.
-    with_most = plan_with(copy order, dish.id, max_trays)
+    with_most = plan_with(copy order, dish.id, dish.ceiling())
     feeds = hungry - with_most.hungry.sum()
     prove every p in 0..plan.parties.size {
-      if plan.hungry[p] > 0 and dish.trays < max_trays and plan.can_eat(p, at) { feeds > 0 }
+      if plan.hungry[p] > 0 and dish.trays < dish.most() and plan.can_eat(p, at) { feeds > 0 }
     } by {
       more_of_it_helps(plan, with_most, List.filled_by(plan.parties.size, it => it == p), at)
     }
@@ -197,12 +200,13 @@ pub spec fn hungry_on(plan: Serving, needs: [Need], count: Int) -> Int {
   range_list(0, count).sum(at => if plan.parties[at].needs == needs { plan.hungry[at] } else { 0 })
 }
 
-// The same people and the same menu, with any trays that can be ordered, served in any way.
+// The same people and the same menu, with any trays that could be suggested, served in any way.
 pub spec fn is_from_menu(order: Order, plan: Serving) -> Bool {
   plan.parties == crew.parties_of(order.groups)
     and plan.offers.size == order.dishes.size
     and every at, dish in order.dishes {
-      plan.offers[at].marks == dish.marks and plan.offers[at].portions <= max_trays * dish.per_tray
+      plan.offers[at].marks == dish.marks
+        and plan.offers[at].portions <= dish.ceiling() * dish.per_tray
     }
 }
 
@@ -227,10 +231,10 @@ pub fn missing_dishes(order: Order) -> List<Dish> {
     }
   }
 
-  // None is for a diet that a dish on the menu suits, unless no more of that can be ordered.
+  // None is for a diet that a dish on the menu suits, unless that's at or over its most.
   claim every dish in result {
     every it in order.dishes {
-      it.trays == max_trays or not diets.suits(it.marks, dish.marks)
+      it.trays >= it.most() or not diets.suits(it.marks, dish.marks)
     }
   }
 
@@ -291,7 +295,9 @@ fn remedies(order: Order, plan: Serving, needs: [Need]) -> List<Dish> {
   proved require is_plan_with(order, new_id, 0, plan)
   proved require any at, party in plan.parties { party.needs == needs and plan.hungry[at] > 0 }
   claim every dish in result { order.dishes.has(dish) and feeds_somebody(order, plan, dish) }
-  claim if any dish in order.dishes { dish.trays < max_trays and diets.suits(dish.marks, needs) } {
+  claim if any dish in order.dishes {
+    dish.trays < dish.most() and diets.suits(dish.marks, needs)
+  } {
     not result.is_empty() and every dish in result { diets.suits(dish.marks, needs) }
   }
 
@@ -300,7 +306,7 @@ fn remedies(order: Order, plan: Serving, needs: [Need]) -> List<Dish> {
     if result.is_empty() and party.needs == needs { is_beyond_the_menu(order, plan, at) }
   }
 
-  with_room = order.dishes.filter(dish => dish.trays < max_trays)
+  with_room = order.dishes.filter(dish => dish.trays < dish.most())
   if is_on_menu(order, needs) {
     proof remedies_feed_somebody(order, plan, plan.hungry.map(hungry => hungry > 0))
     return with_room.filter(dish => diets.suits(dish.marks, needs))
@@ -323,7 +329,7 @@ fn remedies(order: Order, plan: Serving, needs: [Need]) -> List<Dish> {
 }
 
 fn is_on_menu(order: Order, needs: [Need]) -> Bool {
-  order.dishes.any(dish => dish.trays < max_trays and diets.suits(dish.marks, needs))
+  order.dishes.any(dish => dish.trays < dish.most() and diets.suits(dish.marks, needs))
 }
 
 fn dish_for(needs: [Need], people: Int) -> Dish {
@@ -338,9 +344,11 @@ fn dish_for(needs: [Need], people: Int) -> Dish {
   Dish { id: new_id, name: "", price: 0, per_tray, trays, marks: needs }
 }
 
-// With a tray less of this dish, the order costs less and still feeds everyone.
+// With a tray less of this dish, the order costs less, keeps the dish's least and feeds everyone.
 pub spec fn can_lose_a_tray(order: Order, dish: Dish) -> Bool {
-  dish.price > 0 and dish.trays > 0 and plan_with(order, dish.id, dish.trays - 1).hungry.sum() == 0
+  dish.price > 0
+    and dish.trays > dish.least()
+    and plan_with(order, dish.id, dish.trays - 1).hungry.sum() == 0
 }
 
 // The dearest dish that could lose a tray, with everyone still fed.
@@ -352,7 +360,7 @@ pub fn spare_tray(order: Order) -> Dish? {
 
   order.dishes
     .filter(
-      dish => dish.trays > 0
+      dish => dish.trays > dish.least()
         and dish.price > 0
         and hungry_with(copy order, dish.id, dish.trays - 1) == 0
     )

@@ -1,5 +1,6 @@
 import ./crew { Group, Party }
 import ./lunches { SmallLunch, tight_lunches }
+import ./order { Limits }
 import ./sample { sample_order }
 
 fn summary(order: Order) -> List<Text> {
@@ -181,4 +182,30 @@ test "no more trays of the menu would feed a diet that a new dish is suggested f
       }
     }
   }
+}
+
+fn limited(take order: Order, at: Int, limits: Limits) -> Order {
+  order.put_dish(Dish { ..order.dishes[at], limits })
+  order
+}
+
+test "a dish is topped up only to its most, and one that's over it isn't topped up at all" {
+  var order = sample_order()
+  order.set_trays(6, 0)
+  expect summary(limited(order, 3, Limits { most: 2 })).last()
+    == "1 Chickpea curry feeds 6 for 54.00"
+  order = limited(order, 3, Limits { most: each(0, 1) })
+  expect summary(order).size == 3 and not summary(order).any(it => it.contains("curry"))
+  expect missing_dishes(order).map(dish => dish.marks) == [[:vegan]]
+}
+
+test "a tray that frees a diet's portions is suggested when its own dish is at its most" {
+  var order = Order()
+  order.put_group(Group { id: new_id, name: "Cast", count: 6, needs: [:vegetarian] })
+  order.put_group(Group { id: new_id, name: "Art", count: 5, needs: [:vegan] })
+  curry = Dish { id: new_id, name: "Curry", price: 54, per_tray: 6, trays: 1 }
+  order.put_dish(Dish { ..curry, marks: [:vegetarian, :vegan], limits: Limits { most: 1 } })
+  order.put_dish(Dish { ..curry, name: "Lasagna", trays: 0, marks: [:vegetarian] })
+  expect summary(order) == ["1 Lasagna feeds 5 for 54.00"] and missing_dishes(order) == []
+  expect missing_dishes(limited(order, 1, Limits { most: 0 })).map(it => it.marks) == [[:vegan]]
 }

@@ -90,7 +90,7 @@ proof fn each_portion_feeds_one(now: Serving, then: Serving, most: Serving, dish
 proof fn rounding_up_is_enough(order: Order, at: Int, now: Serving, most: Serving, it: TopUp) {
   require 0 <= at < order.dishes.size and it.dish == order.dishes[at]
   require is_plan_with(order, it.dish.id, it.dish.trays, now)
-  require is_plan_with(order, it.dish.id, max_trays, most)
+  require is_plan_with(order, it.dish.id, it.dish.ceiling(), most)
   require it.feeds == now.hungry.sum() - most.hungry.sum()
   require it.feeds > 0 and it.extra == it.feeds.ceil_div(it.dish.per_tray)
   require it.cost.units == it.dish.price.units * it.extra
@@ -99,7 +99,7 @@ proof fn rounding_up_is_enough(order: Order, at: Int, now: Serving, most: Servin
   trays = it.dish.trays + it.extra
   each_portion_feeds_one(now, most, most, at)
   prove (it.extra - 1) * it.dish.per_tray < it.feeds <= it.extra * it.dish.per_tray
-  prove it.dish.trays < trays <= max_trays
+  prove it.dish.trays < trays <= it.dish.most()
   prove every then: Serving {
     if is_plan_with(order, it.dish.id, trays, then) { then.hungry.sum() == most.hungry.sum() }
   } by {
@@ -116,16 +116,16 @@ proof fn rounding_up_is_enough(order: Order, at: Int, now: Serving, most: Servin
 proof fn remedies_feed_somebody(order: Order, now: Serving, rivals: [Bool]) {
   require is_plan_with(order, new_id, 0, now) and shortage.are_caught_up(now, rivals)
   claim every at, dish in order.dishes {
-    if dish.trays < max_trays and shortage.is_wanted(now, rivals, at) {
+    if dish.trays < dish.most() and shortage.is_wanted(now, rivals, at) {
       feeds_somebody(order, now, dish)
     }
   }
 
   prove every at, dish in order.dishes {
     every most: Serving {
-      if dish.trays < max_trays
+      if dish.trays < dish.most()
           and shortage.is_wanted(now, rivals, at)
-          and is_plan_with(order, dish.id, max_trays, most) {
+          and is_plan_with(order, dish.id, dish.ceiling(), most) {
         most.hungry.sum() < now.hungry.sum()
       }
     }
@@ -184,7 +184,9 @@ proof fn rivals_stay_hungry(order: Order, now: Serving, who: [Bool], party: Int)
     and shortage.is_closed(now, who)
     and shortage.has_no_spare(now, who)
   require every at, dish in order.dishes {
-    if shortage.is_wanted(now, who, at) { now.offers[at].portions == max_trays * dish.per_tray }
+    if shortage.is_wanted(now, who, at) {
+      now.offers[at].portions == dish.ceiling() * dish.per_tray
+    }
   }
 
   require 0 <= party < now.parties.size and who[party]

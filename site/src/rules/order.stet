@@ -39,6 +39,9 @@ pub fn Dish.portions(self) -> Size { @trays * @per_tray }
 pub fn Dish.least(self) -> Trays { @limits.least else 0 }
 pub fn Dish.most(self) -> Trays { @limits.most else max_trays }
 
+// Suggestions add trays only up to this. A dish that's over its most keeps what it has.
+pub fn Dish.ceiling(self) -> Trays { max(@trays, @most()) }
+
 // The parts of the bill that aren't food.
 pub data Details {
   production: Text,
@@ -245,6 +248,17 @@ pub fn Order.set_trays(edit self, dish_id: Int, trays: Trays) {
   for edit dish in @dishes {
     if dish.id == dish_id { dish.trays = trays }
   }
+}
+
+// Takes a suggestion that was made for `seen`, unless that dish's limits have changed since.
+pub fn Order.take_suggestion(edit self, seen: Dish, trays: Trays) {
+  claim @dishes == (old @dishes).map(dish => {
+    if dish.id == seen.id and dish.limits == seen.limits { Dish { ..dish, trays } } else { dish }
+  })
+
+  claim self == Order { ..old self, dishes: @dishes }
+
+  if @dishes.any(it => it.id == seen.id and it.limits == seen.limits) { @set_trays(seen.id, trays) }
 }
 
 // For an undo or a new order. No id is given out again, since another tab may still have a form

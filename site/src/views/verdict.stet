@@ -55,7 +55,7 @@ view AllFed() {
     <p>"Hold back the portions below, and it won't matter who gets there first."</p>
   }
   if advice.spare_tray(desk.current) is some(dish) {
-    <Suggestion on.accept={desk.set_trays(dish.id, dish.trays - 1)}>
+    <Suggestion on.accept={desk.take_suggestion(dish, dish.trays - 1)}>
       <Icon name={icons.minus}/>
       <strong>"Drop 1 tray of {dish.name}"</strong>
       <small>"Saves {words.dollars(dish.price)}, and still feeds everyone"</small>
@@ -111,7 +111,7 @@ view TopUpButton(top_up: TopUp, is_best: Bool) {
   dish = top_up.dish
   who = if top_up.feeds == @hungry { "everyone" } else { "{top_up.feeds} more" }
 
-  <Suggestion is_best={is_best} on.accept={desk.set_trays(dish.id, dish.trays + top_up.extra)}>
+  <Suggestion is_best={is_best} on.accept={desk.take_suggestion(dish, dish.trays + top_up.extra)}>
     <Icon name={icons.plus}/>
     <strong>"Add {words.trays(top_up.extra)} of {dish.name}"</strong>
     <small>"Feeds {who}, for {words.dollars(top_up.cost)}"</small>

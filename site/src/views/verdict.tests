@@ -2,7 +2,7 @@ import json
 import test_tabs { css, open_tab }
 import ../rules/crew { Group }
 import ../rules/order { Dish, Order, new_id }
-import ./orders { open_lunch }
+import ./orders { open_lunch, set_limits, trays_on }
 
 with test_tabs
 
@@ -184,4 +184,27 @@ test "a short group gets a suggestion, even if three other dishes would feed mor
   ]
   tab.click(css(".suggestion:last-child"))
   expect tab.texts(css(".shortage li")) == ["Grips: 8 short (halal)"]
+}
+
+test "a dish at its most isn't offered, so a new one is" {
+  tab = open_tab("/")
+  set_limits(tab, "Chickpea curry", most: "1")
+  expect tab.texts(css(".suggestion strong")) == ["Add a dish that's vegan"]
+}
+
+test "a dish at its least keeps its trays, so the next dearest loses one" {
+  tab = open_tab("/")
+  tab.click("One tray more of Chickpea curry")
+  expect tab.texts(css(".suggestion strong")) == ["Drop 1 tray of Beef short ribs"]
+  set_limits(tab, "Beef short ribs", least: "2")
+  expect tab.texts(css(".suggestion strong")) == ["Drop 1 tray of Chicken shawarma"]
+}
+
+test "a suggestion keeps to a most that another tab has set, even if this tab hadn't heard" {
+  (tab, other) = (open_tab("/"), open_tab("/", browser: "other"))
+  set_limits(other, "Chickpea curry", most: "1")
+  tab.store(:local, "order", other.stored(:local, "order"), is_heard: false)
+  tab.click(css(".suggestion strong", text: "Add 1 tray of Chickpea curry"))
+  expect trays_on(tab) == "2, 2, 1, 1"
+  expect tab.texts(css(".suggestion strong")) == ["Add a dish that's vegan"]
 }
