@@ -55,7 +55,7 @@ h3 { font-family: var(--font-sans); font-size: 1rem; overflow-wrap: anywhere }
 .bare > li { margin: 0 }
 
 .fields { display: grid; grid-template-columns: repeat(auto-fit, minmax(8rem, 1fr)); gap: 0.75rem; align-items: start }
-.fields > label { margin: 0 }
+.fields label { margin: 0 }
 
 @media print {
   :root { color-scheme: light }

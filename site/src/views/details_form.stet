@@ -2,7 +2,7 @@
 import unicode
 import ../desk
 import ../rules/order { Details, Outdated, Percent, Price }
-import ./forms { FormButtons, FormDialog, OutdatedAlert }
+import ./forms { AmountField, Field, FormButtons, FormDialog, OutdatedAlert }
 
 // The details as they were when their form opened.
 var opened: Details? = none
@@ -21,17 +21,15 @@ view DetailsForm(details: Details, on.close) {
   var production = details.production
   var caterer = details.caterer
   var day = details.day
-  var delivery: Price? = details.delivery
-  var tax_rate: Percent? = details.tax_rate
   var is_outdated = false
 
-  fn save() {
+  fn save(delivery: Price?, tax_rate: Percent?) {
     edited = Details {
       production: unicode.trim(@production),
       caterer: unicode.trim(@caterer),
       day: @day,
-      delivery: @delivery else 0,
-      tax_rate: @tax_rate else 0,
+      delivery: delivery else 0,
+      tax_rate: tax_rate else 0,
     }
 
     desk.save_details(edited, details) catch Outdated(_) {
@@ -42,13 +40,13 @@ view DetailsForm(details: Details, on.close) {
     on.close()
   }
 
-  <form on.submit={save()}>
+  <form on.submit={save(form)}>
     <label>"Production" <input value={edit @production} maxlength="80" autofocus/></label>
     <label>"Caterer" <input value={edit @caterer} maxlength="80"/></label>
     <div class="fields">
-      <label>"Shoot date" <input type="date" value={edit @day}/></label>
-      <label>"Delivery ($)" <input inputmode="decimal" value={edit @delivery}/></label>
-      <label>"Tax on food (%)" <input inputmode="decimal" value={edit @tax_rate}/></label>
+      <Field label="Shoot date"><input type="date" value={edit @day}/></Field>
+      <AmountField label="Delivery ($)" name="delivery" start="{details.delivery}" prefix="$"/>
+      <AmountField label="Tax on food (%)" name="tax_rate" start="{details.tax_rate}" suffix="%"/>
     </div>
     if @is_outdated { <OutdatedAlert/> }
     <FormButtons on.close={on.close()}/>

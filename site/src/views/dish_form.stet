@@ -1,7 +1,7 @@
 import unicode
 import ../desk
 import ../rules/order { Dish, Limits, NameTaken, Outdated, Price, Trays, TraySize, new_id }
-import ./forms { FormButtons, FormDialog, NeedPicker, OutdatedAlert }
+import ./forms { AmountField, CountField, FormButtons, FormDialog, NeedPicker, OutdatedAlert }
 
 // The dish as it was when its form opened.
 var opened: Dish? = none
@@ -29,47 +29,41 @@ type Refusal = outdated | name_taken(Text) | least_above_most
 
 view DishForm(dish: Dish, on.close) {
   var name = dish.name
-
-  // A new dish's price starts blank, so that it can't reach the bill as free by an oversight.
-  var price: Price? = if dish.id == new_id { none } else { dish.price }
-  var per_tray: TraySize? = dish.per_tray
-  var trays: Trays? = dish.trays
-  var least = dish.limits.least
-  var most = dish.limits.most
   var marks = dish.marks
   var refusal: Refusal? = none
+
+  // A new dish's price starts blank, so that it can't reach the bill as free by an oversight.
+  first_price = if dish.id == new_id { "" } else { "{dish.price}" }
 
   // A name may be over the limit by the number that it was given, and must still be editable.
   name_length = max(max_name_length, dish.name.utf16_size())
 
-  fn save() {
-    if (@least, @most) is (some(least), some(most)) and least > most {
+  fn save(price: Price, per_tray: TraySize, trays: Trays, least: Trays?, most: Trays?) {
+    if (least, most) is (some(low), some(high)) and low > high {
       @refusal = :least_above_most
       return
     }
 
-    if (@price, @per_tray, @trays) is (some(price), some(per_tray), some(trays)) {
-      edited = Dish {
-        id: dish.id,
-        name: unicode.trim(@name),
-        price,
-        per_tray,
-        trays,
-        marks: @marks,
-        limits: Limits { least: @least, most: @most },
-      }
-
-      desk.save_dish(edited, dish) catch e {
-        @refusal = match e {
-          Outdated(_) => Refusal.outdated
-          NameTaken(other) => Refusal.name_taken(other.name)
-        }
-
-        return
-      }
-
-      on.close()
+    edited = Dish {
+      id: dish.id,
+      name: unicode.trim(@name),
+      price,
+      per_tray,
+      trays,
+      marks: @marks,
+      limits: Limits { least, most },
     }
+
+    desk.save_dish(edited, dish) catch e {
+      @refusal = match e {
+        Outdated(_) => Refusal.outdated
+        NameTaken(other) => Refusal.name_taken(other.name)
+      }
+
+      return
+    }
+
+    on.close()
   }
 
   fn remove() {
@@ -77,21 +71,20 @@ view DishForm(dish: Dish, on.close) {
     on.close()
   }
 
-  <form on.submit={save()}>
+  // allow(unchecked-edit): `save_dish` refuses a dish that has changed since the form opened.
+  <form on.submit={save(form)}>
     <label>
       "Dish name"
       <input value={edit @name} required pattern=".*\\S.*" maxlength={name_length} autofocus/>
     </label>
     <div class="fields">
-      <label>"Price per tray ($)" <input inputmode="decimal" value={edit @price} required/></label>
-      <label>
-        "Portions per tray" <input inputmode="numeric" value={edit @per_tray} required/>
-      </label>
-      <label>"Trays to order" <input inputmode="numeric" value={edit @trays} required/></label>
+      <AmountField label="Price per tray ($)" name="price" start={first_price} prefix="$" required/>
+      <CountField label="Portions per tray" name="per_tray" value={dish.per_tray} required/>
+      <CountField label="Trays to order" name="trays" value={dish.trays} required/>
     </div>
     <div class="fields">
-      <label>"At least" <input inputmode="numeric" value={edit @least}/></label>
-      <label>"At most" <input inputmode="numeric" value={edit @most}/></label>
+      <CountField label="At least" name="least" value={dish.limits.least}/>
+      <CountField label="At most" name="most" value={dish.limits.most}/>
     </div>
     <small class="muted">
       "In trays, for suggestions and for working out the trays. Blank means no limit."

@@ -28,12 +28,15 @@ test "taking a mark off a dish takes it from those who need that" {
 }
 
 test "a dish that's half filled in, or in part trays, isn't saved" {
+  set_time_limit(120s)
   tab = open_tab("/")
   tab.click("Edit Chickpea curry")
   (field, text) = each(
     ("Dish name", "  "),
     ("Price per tray ($)", ""),
     ("Price per tray ($)", "-5"),
+    ("Price per tray ($)", "$"),
+    ("Price per tray ($)", "54%"),
     ("Portions per tray", "0"),
     ("Trays to order", "1.5"),
     ("At least", "1.5"),

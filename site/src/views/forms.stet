@@ -1,4 +1,5 @@
 // The parts that the forms share.
+import unicode
 import widgets/dialog
 import ../rules/diets { Need }
 
@@ -24,6 +25,39 @@ pub view NeedPicker(legend: Str, edit needs: List<Need>, shows_legend: Bool = tr
       </label>
     }
   </fieldset>
+}
+
+// A number that may be typed with its unit, as in "$54" or "9.5%". Its form reads it by name and
+// without the unit, so it can still have commas, or the decimal mark of the person's language.
+pub view AmountField(label: Str, start: Str, prefix: Str = "", suffix: Str = "", ...input) {
+  var typed: Text = start
+
+  <Field label={label}>
+    <input
+      inputmode="decimal"
+      value={edit @typed}
+      form-value={without_unit(@typed, prefix, suffix)}
+      ...
+    />
+  </Field>
+}
+
+pub view CountField(label: Str, ...input) {
+  <Field label={label}><input inputmode="numeric" .../></Field>
+}
+
+// A form puts a field's message after its label, and this keeps the two in one cell of a row.
+pub view Field(label: Str, children: view()) {
+  <div><label>{label} children()</label></div>
+}
+
+fn without_unit(typed: Str, prefix: Str, suffix: Str) -> Text {
+  entry = unicode.trim(typed)
+  rest = entry.strip_prefix(prefix) else entry
+  number = unicode.trim(rest.strip_suffix(suffix) else rest)
+
+  // A unit by itself is a mistake, and not a blank.
+  if number.is_empty() { entry } else { number }
 }
 
 pub view OutdatedAlert() {

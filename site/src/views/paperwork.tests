@@ -1,4 +1,4 @@
-import test_tabs { css, open_tab }
+import test_tabs { css, open_blank_tab, open_tab }
 import ../rules/crew { Group }
 import ../rules/diets { Need }
 import ../rules/order { new_id }
@@ -31,6 +31,43 @@ test "the names, the date and the charges reach the bill, and a blank charge is 
   expect tab.texts(css("#bill header p"))
     == ["Ana's Kitchen", "Night Shoot", "Tuesday, March 9, 2027"]
   expect tab.texts(css("#bill dd")) == ["$809.00", "$71.80", "$0.00", "$880.80"]
+}
+
+test "a price or a delivery charge can be typed with its $, and the tax with its %" {
+  tab = open_tab("/")
+  for (price, delivery, tax, total) in [
+    ("$1,054.50", " $ 40", "10 %", "$2,030.45"),
+    ("$54", "$45", "9.5%", "$930.86"),
+  ] {
+    tab.click("Edit Chickpea curry")
+    tab.type("Price per tray ($)", price)
+    tab.click("Save")
+    tab.click("Edit details")
+    tab.type("Delivery ($)", delivery)
+    tab.type("Tax on food (%)", tax)
+    tab.click("Save")
+    expect tab.count(css("dialog")) == 0 and tab.texts(css("#bill .total dd")) == [total]
+  }
+}
+
+test "a charge with the wrong unit, or with nothing else, isn't saved" {
+  tab = open_tab("/")
+  tab.click("Edit details")
+  (field, text) = each(("Delivery ($)", "45%"), ("Delivery ($)", "$"), ("Tax on food (%)", "$9"))
+  tab.type(field, text)
+  tab.click("Save")
+  expect tab.count(css("dialog .field-error")) == 1 and tab.stored(:local, "order") is none
+}
+
+test "where decimals follow a comma, a charge can be typed that way, or left as it's shown" {
+  tab = open_blank_tab()
+  tab.set_language("de")
+  tab.visit("/")
+  tab.click("Edit details")
+  tab.type("Delivery ($)", "$45,5")
+  tab.click("Save")
+  tab.click("Edit details")
+  expect (tab.value("Delivery ($)"), tab.value("Tax on food (%)")) == ("45.50", "9.500")
 }
 
 test "the hold-back sheet says what to box for whom, and what's left to put out" {
