@@ -9,8 +9,8 @@ import ../rules/matching { positions }
 import ./bill_sheet { every_row }
 import ./words
 
-// The portions that are boxed for one party.
-data Hold { key at: Int, party: Party, portions: Int, contents: Text }
+// The portions that are boxed for one party, with its share of each dish.
+data Hold { key at: Int, party: Party, portions: Int, shares: List<Size> }
 
 data DishCount { id: Int, name: Text, marks: Text, ordered: Int, held: Int, put_out: Int }
 DishCount is fields.Fields
@@ -18,8 +18,7 @@ DishCount is fields.Fields
 live holds = positions(desk.held.size)
   .map(at => {
     shares = desk.plan.shares[at]
-    contents = words.helpings(shares, desk.current.dishes)
-    Hold { at, party: desk.plan.parties[at], portions: shares.sum(), contents }
+    Hold { at, party: desk.plan.parties[at], portions: shares.sum(), shares }
   })
   .filter(hold => desk.held[hold.at] and hold.portions > 0)
 
@@ -101,17 +100,23 @@ view Labels(title: Str, holds: [Hold]) {
   if holds.is_empty() { return }
   <div>
     <h4>"{title}: {words.portions(total(holds))}"</h4>
-    <ul class="bare labels">
-      for hold in holds {
-        <li>
-          <span>
-            "{hold.party.name} "
-            <small class="muted">"({diets.describe(hold.party.needs)}) "</small>
-          </span>
-          <strong>{hold.contents}</strong>
-        </li>
-      }
-    </ul>
+    for at, dish in desk.current.dishes {
+      portions = holds.sum(hold => hold.shares[at])
+      if portions == 0 { continue }
+      <h5>"{portions} {dish.name}"</h5>
+      <ul class="bare labels">
+        for hold in holds {
+          if hold.shares[at] == 0 { continue }
+          <li>
+            <span>
+              <strong>"{hold.shares[at]}"</strong>
+              " for {hold.party.name} "
+              <small class="muted">"({diets.describe(hold.party.needs)})"</small>
+            </span>
+          </li>
+        }
+      </ul>
+    }
   </div>
 }
 

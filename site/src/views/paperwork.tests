@@ -74,22 +74,53 @@ test "the hold-back sheet says what to box for whom, and what's left to put out"
   tab = open_tab("/")
   tab.click("One tray more of Chickpea curry")
   expect tab.texts(css(".summary b")) == ["6", "21"]
-  expect tab.texts(css("#hold-back h4, #hold-back li")) == [
+  expect tab.texts(css("#hold-back :is(h4, h5, li)")) == [
     "For those who eat last: 6 portions",
-    "Camera crew (no restrictions) 5 Beef short ribs",
-    "Camera crew (vegetarian) 1 Spinach lasagna",
+    "5 Beef short ribs",
+    "5 for Camera crew (no restrictions)",
+    "1 Spinach lasagna",
+    "1 for Camera crew (vegetarian)",
     "For diets that could run out: 21 portions",
-    "Grips and electrics (halal) 3 Chicken shawarma",
-    "Cast and directors (nut-free) 1 Chicken shawarma",
-    "Vegetarians (vegetarian) 10 Spinach lasagna",
-    "Vegetarians (vegetarian, gluten-free) 2 Chickpea curry",
-    "Hair and makeup (vegan) 5 Chickpea curry",
+    "4 Chicken shawarma",
+    "3 for Grips and electrics (halal)",
+    "1 for Cast and directors (nut-free)",
+    "10 Spinach lasagna",
+    "10 for Vegetarians (vegetarian)",
+    "7 Chickpea curry",
+    "2 for Vegetarians (vegetarian, gluten-free)",
+    "5 for Hair and makeup (vegan)",
   ]
   expect tab.texts(css("#hold-back td")).chunks(4).map(row => row.join(" | ")) == [
     "Beef short ribs (no special diets) | 24 | 5 | 19",
     "Chicken shawarma (gluten-free, nut-free, halal) | 24 | 4 | 20",
     "Spinach lasagna (vegetarian, nut-free, shellfish-free) | 12 | 11 | 1",
     "Chickpea curry (vegetarian, vegan, gluten-free, dairy-free) | 12 | 7 | 5",
+  ]
+}
+
+test "the sample's boxes are totaled by dish" {
+  expect open_tab("/").texts(css("#hold-back :is(h4, h5)"))[3..] == [
+    "For diets that could run out: 20 portions",
+    "4 Chicken shawarma",
+    "10 Spinach lasagna",
+    "6 Chickpea curry",
+  ]
+}
+
+test "boxes go in menu order, and a party that has two dishes is under both" {
+  tab = open_lunch(
+    [
+      Group { id: new_id, name: "Camera", count: 5, eats_last: true },
+      Group { id: new_id, name: "Sound", count: 2, needs: [:vegan], eats_last: true },
+    ],
+    [("Curry", 4, [:vegan]), ("Ribs", 3, [])],
+  )
+  expect tab.texts(css("#hold-back :is(h5, li)")) == [
+    "4 Curry",
+    "2 for Camera (no restrictions)",
+    "2 for Sound (vegan)",
+    "3 Ribs",
+    "3 for Camera (no restrictions)",
   ]
 }
 
@@ -120,7 +151,7 @@ test "the sheet says which is meant, of two dishes that were saved with the same
       "Lasagna (serves 12) | 1 | $98.00 | $98.00",
       "Lasagna #2 (serves 2) | 1 | $40.00 | $40.00",
     ]
-    expect tab.texts(css("#hold-back li")) == ["Sound (gluten-free) 2 Lasagna #2"]
+    expect tab.texts(css("#hold-back :is(h5, li)")) == ["2 Lasagna #2", "2 for Sound (gluten-free)"]
     expect tab.texts(css("#hold-back td")).chunks(4).map(row => row.join(" | "))
       == ["Lasagna (no special diets) | 12 | 0 | 12", "Lasagna #2 (gluten-free) | 2 | 2 | 0"]
     tab.reload()
@@ -192,7 +223,7 @@ test "with the longest names, every figure is still on the paper" {
   // This is about the width of A4, inside its margins.
   tab.resize(700, 1000)
   tab.set_printing(true)
-  expect tab.bounding_boxes(css(".paper :is(td, dd, p, strong)"))
+  expect tab.bounding_boxes(css(".paper :is(td, dd, p, strong, h5)"))
     .all(it => it.x + it.width <= 700.0)
-  expect not tab.overflows_horizontally(css(".paper :is(header, td, dl, p, li)"))
+  expect not tab.overflows_horizontally(css(".paper :is(header, td, dl, p, li, h5)"))
 }
