@@ -40,6 +40,7 @@ view DetailsForm(details: Details, on.close) {
     on.close()
   }
 
+  // allow(unchecked-edit): `save_details` refuses details that have changed since the form opened.
   <form on.submit={save(form)}>
     <label>"Production" <input value={edit @production} maxlength="80" autofocus/></label>
     <label>"Caterer" <input value={edit @caterer} maxlength="80"/></label>

@@ -5,6 +5,9 @@
 h2 { display: flex; align-items: center; gap: 0.6rem; margin-inline: -1rem; padding: 0.875rem 1rem; background: var(--wash); color: var(--tone) }
 h3 { margin-block: 0.25rem -0.25rem; font-size: 0.875rem }
 
+.shortages { display: grid; gap: 0.75rem; max-height: max(7rem, 28dvh); overflow-y: auto }
+.unsuited p { position: sticky; bottom: 0; background: var(--card) }
+
 .suggestion {
   display: grid;
   grid-template-columns: auto minmax(0, 1fr);

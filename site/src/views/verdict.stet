@@ -36,7 +36,7 @@ pub view Verdict() {
     } else if @hungry == 0 {
       <AllFed/>
     } else {
-      for i, shortage in shortages(desk.plan) key i { <ShortageNote shortage={shortage}/> }
+      <WhoIsShort/>
       <Fixes/>
     }
   </section>
@@ -63,10 +63,26 @@ view AllFed() {
   }
 }
 
-view ShortageNote(shortage: Shortage) {
-  <div class="shortage">
+// However many are short, this list scrolls by itself and leaves the fixes in sight.
+view WhoIsShort() {
+  all = shortages(desk.plan)
+  unsuited = all.filter(it => it.dishes.is_empty()).flat_map(it => it.parties)
+
+  <div class="shortages" role="group" aria-label="Who's short" tabindex="0">
+    if not unsuited.is_empty() {
+      <ShortageNote class="unsuited" parties={unsuited} reason="Nothing on order suits them."/>
+    }
+    for i, shortage in all key i {
+      if shortage.dishes.is_empty() { continue }
+      <ShortageNote parties={shortage.parties} reason={reason_for(shortage)}/>
+    }
+  </div>
+}
+
+view ShortageNote(parties: [Int], reason: Str, ...div) {
+  <div class="shortage" ...>
     <ul class="bare">
-      for at in shortage.parties {
+      for at in parties {
         if desk.plan.hungry[at] == 0 { continue }
         party = desk.plan.parties[at]
         <li>
@@ -75,12 +91,11 @@ view ShortageNote(shortage: Shortage) {
         </li>
       }
     </ul>
-    <p class="muted">{reason_for(shortage)}</p>
+    <p class="muted">{reason}</p>
   </div>
 }
 
 fn reason_for(shortage: Shortage) -> Text {
-  if shortage.dishes.is_empty() { return "Nothing on order suits them." }
   names = shortage.dishes.map(at => desk.current.dishes[at].name)
   is_everything = names.size > 1 and shortage.portions == desk.current.portions()
   food = if is_everything { "in the whole order" } else { "of {names.join(" and ")}" }

@@ -2,6 +2,7 @@ import json
 import test_tabs { css, open_tab }
 import ../rules/crew { Group }
 import ../rules/order { Dish, Order, new_id }
+import ../rules/sample { sample_order }
 import ./orders { open_lunch, set_limits, trays_on }
 
 with test_tabs
@@ -207,4 +208,24 @@ test "a suggestion keeps to a most that another tab has set, even if this tab ha
   tab.click(css(".suggestion strong", text: "Add 1 tray of Chickpea curry"))
   expect trays_on(tab) == "2, 2, 1, 1"
   expect tab.texts(css(".suggestion strong")) == ["Add a dish that's vegan"]
+}
+
+test "however many are short, the reason is given once, and the fixes stay in sight" {
+  set_time_limit(120s)
+  var order = sample_order()
+  for n in 0..25 {
+    order.put_group(Group { id: new_id, name: "Vegan {n}", count: 1, needs: [:vegan] })
+  }
+
+  tab = open_tab("/")
+  tab.resize(1280, 800)
+  tab.store(:local, "order", json.encode(order))
+  tab.click("New order")
+  tab.click("Same crew and menu, no trays")
+  expect tab.count(css(".shortage li")) == 34
+  expect tab.texts(css(".shortage p")) == ["Nothing on order suits them."]
+  for target in [css(".shortage p"), css(".suggestion.best")] {
+    box = tab.bounding_box(target)
+    expect box.y >= 0.0 and box.y + box.height <= 800.0
+  }
 }
