@@ -16,7 +16,7 @@ pub data Demand { items: List<Bool>, portions: Int }
 pub data Choice { cost: Int, count: Int, trays: List<Int> }
 
 // A search that's complete has missed nothing within its budget.
-pub data Found { best: Choice?, is_complete: Bool }
+pub data Found { best: Choice?, is_complete: Bool, steps: Int }
 
 // Ties go to the fewest trays, and then to the most of the dish that's higher on the menu.
 pub fn Choice.beats(self, other: Choice) -> Bool {
@@ -42,11 +42,12 @@ pub fn search(items: [Item], demands: [Demand], budget: Int, effort: Int) -> Fou
   // Each part order is kept under the portions that each row still lacks.
   var partials = Map<List<Int>, Partial>()
   partials[demands.map(demand => demand.portions)] = Partial { choice: nothing, floor: 0 }
-  var is_complete = true
+  var is_complete = true, steps = 0
   for last in reverse 0..items.size {
     stage = Stage(items[..last + 1], rows)
     var next = Map<List<Int>, Partial>()
-    var tries = effort / stage.steps_per_try()
+    allowed = effort / stage.steps_per_try()
+    var tries = allowed
     for lacking in partials.keys().sorted_by(it => partials[it].floor) {
       if not stage.extend(lacking, partials[lacking].choice, budget, edit tries, edit next) {
         is_complete = false
@@ -54,6 +55,7 @@ pub fn search(items: [Item], demands: [Demand], budget: Int, effort: Int) -> Fou
       }
     }
 
+    steps += (allowed - tries) * stage.steps_per_try()
     rows = stage.rows
     partials = next
   }
@@ -66,7 +68,7 @@ pub fn search(items: [Item], demands: [Demand], budget: Int, effort: Int) -> Fou
     }
   }
 
-  Found { best, is_complete }
+  Found { best, is_complete, steps }
 }
 
 // The step that settles `item`, and leaves the `rest`. Rows that differed only in that item become

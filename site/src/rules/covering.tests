@@ -41,7 +41,8 @@ fn drawn(seed: u32) -> (List<Item>, List<Demand>) {
 test "it finds what trying every order finds, ties included" (seed: u32) {
   (items, demands) = drawn(seed)
   best = best_by_trying_all(items, demands)
-  expect search(items, demands, plenty, plenty) == Found { best, is_complete: true }
+  found = search(items, demands, plenty, plenty)
+  expect found.is_complete and found.best == best
   if best is some(choice) {
     expect search(items, demands, choice.cost, plenty).best == best
     expect items.is_empty() or search(items, demands, choice.cost - 1, plenty).best is none

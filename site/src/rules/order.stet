@@ -250,6 +250,18 @@ pub fn Order.set_trays(edit self, dish_id: Int, trays: Trays) {
   }
 }
 
+// The same order, with these trays of its dishes.
+pub fn Order.with_trays(self, trays: [Trays]) -> Order {
+  require trays.size == @dishes.size
+  claim result == Order { ..self, dishes: result.dishes } and result.dishes.size == @dishes.size
+  claim every at, dish in @dishes { result.dishes[at] == Dish { ..dish, trays: trays[at] } }
+
+  Order {
+    ..self,
+    dishes: List.filled_by(trays.size, at => Dish { ..@dishes[at], trays: trays[at] }),
+  }
+}
+
 // Takes a suggestion that was made for `seen`, unless that dish's limits have changed since.
 pub fn Order.take_suggestion(edit self, seen: Dish, trays: Trays) {
   claim @dishes == (old @dishes).map(dish => {

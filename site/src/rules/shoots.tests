@@ -1,0 +1,69 @@
+// Orders for the tests of working out the trays.
+import random
+import ./crew { Group }
+import ./diets { Need }
+import ./order { Dish, Limits, Order, Price, Usd, new_id }
+
+pub fn order_of(groups: [(Int, List<Need>)], dishes: [Dish]) -> Order {
+  var order = Order()
+  for at, (count, needs) in groups {
+    order.put_group(Group { id: new_id, name: "Group {at}", count, needs })
+  }
+
+  for dish in dishes { order.put_dish(dish) }
+  order
+}
+
+pub fn dish(name: Str, price: Price, per_tray: Int, marks: List<Need> = [], limits: Limits = Limits {}) -> Dish {
+  Dish { id: new_id, name, price, per_tray, trays: 0, marks, limits }
+}
+
+pub fn two_hundred() -> Order {
+  order_of(
+    [
+      (140, []),
+      (24, [:vegetarian]),
+      (9, [:vegan]),
+      (11, [:gluten_free]),
+      (13, [:halal]),
+      (3, [:vegetarian, :gluten_free]),
+    ],
+    [
+      dish("Ribs", 186, 12, [:gluten_free], Limits { least: 3 }),
+      dish("Shawarma", 142.50, 12, [:gluten_free, :halal]),
+      dish("Salmon", 210, 10, [:gluten_free]),
+      dish("Ziti", 130, 20, [], Limits { most: 3 }),
+      dish("Lasagna", 98, 12, [:vegetarian], Limits { most: 4 }),
+      dish("Peppers", 88, 8, [:vegetarian, :gluten_free]),
+      dish("Noodles", 105, 10, [:vegetarian, :vegan]),
+      dish("Curry", 78, 6, [:vegetarian, :vegan, :gluten_free, :halal]),
+    ],
+  )
+}
+
+// A shoot that's hard to search. Its trays are nearly the same size, and its portions cost within
+// `spread` cents of each other. Each of the first eight dishes lacks a different mark, so people
+// can rely on any set of them.
+pub fn hard_shoot(seed: u32, people: Int, dishes: Int, spread: Int) -> Order {
+  var rng = random.new(seed)
+  (diets, fussiness, sizes) = (1 + rng.below(200), 1 + rng.below(7), 1 + rng.below(3))
+  var groups = List.filled_by(diets, _ => {
+    spared = Need.all[rng.below(8)]
+    (people / diets, Need.all.filter(need => need != spared and rng.below(8) < fussiness))
+  })
+
+  groups.push((people % diets, []))
+  menu = List.filled_by(dishes, at => {
+    per_tray = 6 + rng.below(sizes)
+    marks = Need.all.filter(need => if at < 8 { Int(need) != at } else { rng.below(4) > 0 })
+    dish("Dish {at}", Usd.units(per_tray * 800 + rng.below(per_tray * spread + 1)), per_tray, marks)
+  })
+
+  // A group has at most 999 people.
+  order_of(
+    groups.flat_map(((count, needs)) => {
+      List.filled_by(count.ceil_div(999), at => (min(count - at * 999, 999), needs))
+    }),
+    menu,
+  )
+}
