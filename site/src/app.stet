@@ -12,6 +12,7 @@ import ./views/paperwork { Paperwork }
 import ./views/rehearsal { Rehearsal }
 import ./views/slate { Slate }
 import ./views/verdict { Verdict }
+import ./views/work_out { WorkOutDialog }
 
 type Shortcut = undo | redo
 
@@ -50,6 +51,7 @@ view Page() {
     <DetailsDialog/>
     <GroupDialog/>
     <DishDialog/>
+    <WorkOutDialog/>
     <tooltips.Tooltips/>
     <toasts.ToastList class="screen-only"/>
   </div>

@@ -115,7 +115,7 @@ test "each suggestion is in sight when Tab reaches it, even under a long list of
   tab.resize(width, height)
   tab.store(:local, "order", json.encode(order))
   tab.focus("Edit the production")
-  for stop in [".shortages", ".suggestion", ".suggestion", ".suggestion"] {
+  for stop in [".shortages", ".verdict > button", ".suggestion", ".suggestion", ".suggestion"] {
     tab.press("tab")
     focused = tab.bounding_box(css("{stop}:focus"))
     expect 0.0 <= focused.y < F64(height)

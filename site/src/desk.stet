@@ -3,6 +3,7 @@ import storage
 import extra/undo { History }
 import widgets/toasts
 import ./rules/bill { bill_for }
+import ./rules/cheapest { Proposal }
 import ./rules/crew { Group }
 import ./rules/hold_back
 import ./rules/order { Details, Dish, Order, Trays }
@@ -22,6 +23,7 @@ pub live can_redo = @history.can_redo()
 
 pub fn set_trays(dish_id: Int, trays: Trays) { change(it => it.set_trays(dish_id, trays)) }
 pub fn take_suggestion(seen: Dish, trays: Trays) { change(it => it.take_suggestion(seen, trays)) }
+pub fn accept(proposal: Proposal) { change(it => proposal.apply(edit it)) }
 pub fn save_dish(dish: Dish, seen: Dish) { change(it => it.save_dish(dish, seen)) }
 pub fn save_group(group: Group, seen: Group) { change(it => it.save_group(group, seen)) }
 

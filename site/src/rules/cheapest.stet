@@ -16,12 +16,13 @@ import ./shortage
 pub type Answer =
   | change(proposal: Proposal, is_cheapest: Bool)
   | keep(is_cheapest: Bool)
-  | cannot_feed(List<Obstacle>)
+  | cannot_feed(Obstacles)
 
 pub type Proposal { pub readonly before: Order, pub readonly after: Order }
 
-// With every dish at its most, these people are short, and these dishes are all that could help.
-pub data Obstacle { short: List<Short>, dishes: List<Dish> }
+// Who's short with every dish at its most. Nothing on the menu suits the `unsuited`, and more of
+// any of the `dishes` would help the `limited`.
+pub data Obstacles { unsuited: List<Short>, limited: List<Short>, dishes: List<Dish> }
 pub data Short { party: Party, count: Int }
 
 // The search of a large order stops after this many steps, so that every device gives one answer.
@@ -47,15 +48,22 @@ pub fn Proposal.apply(self, edit order: Order) {
   order = @after
 }
 
-fn obstacles(order: Order, fullest: Serving) -> List<Obstacle> {
-  shortage.shortages(fullest).map(it => Obstacle {
-    short: it.parties
-      .filter(at => fullest.hungry[at] > 0)
-      .map(at => Short { party: fullest.parties[at], count: fullest.hungry[at] }),
+fn obstacles(order: Order, fullest: Serving) -> Obstacles {
+  short = positions(fullest.parties.size)
+    .filter(at => fullest.hungry[at] > 0)
+    .map(at => Short { party: fullest.parties[at], count: fullest.hungry[at] })
+  caught_up = shortage.shortages(fullest).flat_map(it => it.parties)
+  Obstacles {
+    unsuited: short.filter(it => not is_on_menu(order, it.party)),
+    limited: short.filter(it => is_on_menu(order, it.party)),
     dishes: order.dishes.filter(dish => {
-      it.parties.any(at => diets.suits(dish.marks, fullest.parties[at].needs))
+      caught_up.any(at => diets.suits(dish.marks, fullest.parties[at].needs))
     }),
-  })
+  }
+}
+
+fn is_on_menu(order: Order, party: Party) -> Bool {
+  order.dishes.any(dish => diets.suits(dish.marks, party.needs))
 }
 
 // These trays are within the limits, and feed everyone.

@@ -92,11 +92,11 @@ test "a dish is named as in the way just if more of it would feed someone" (seed
   :cannot_feed(found) = work_out(order) else return
   fullest = order.with_trays(order.dishes.map(it => it.most()))
   hungry = fullest.plan().hungry.sum()
-  expect found.sum(it => it.short.sum(short => short.count)) == hungry
+  expect (found.unsuited + found.limited).sum(it => it.count) == hungry
   for it in order.dishes {
     var more = copy fullest
     more.set_trays(it.id, 999)
-    expect found.any(obstacle => obstacle.dishes.has(it)) == (more.plan().hungry.sum() < hungry)
+    expect found.dishes.has(it) == (more.plan().hungry.sum() < hungry)
   }
 }
 

@@ -6,6 +6,7 @@ import ../rules/diets
 import ../rules/shortage { Shortage, shortages }
 import ./dish_form
 import ./words
+import ./work_out
 
 live hungry = desk.plan.hungry.sum()
 live headcount = desk.current.headcount()
@@ -33,11 +34,13 @@ pub view Verdict() {
     </h2>
     if @headcount == 0 {
       <p>"Add the groups from the call sheet, and then some trays."</p>
-    } else if @hungry == 0 {
-      <AllFed/>
     } else {
-      <WhoIsShort/>
-      <Fixes/>
+      if @hungry == 0 { <AllFed/> } else { <WhoIsShort/> }
+      // Taking a suggestion can move this under the pointer, in the middle of a double click.
+      <button on.click={if event.click_count < 2 { work_out.open() }}>
+        <Icon name={icons.calculator}/>"Work out the trays"
+      </button>
+      if @hungry == 0 { <SpareTray/> } else { <Fixes/> }
     }
   </section>
 }
@@ -54,6 +57,9 @@ view AllFed() {
   if desk.held.has(true) {
     <p>"Hold back the portions below, and it won't matter who gets there first."</p>
   }
+}
+
+view SpareTray() {
   if advice.spare_tray(desk.current) is some(dish) {
     <Suggestion on.accept={desk.take_suggestion(dish, dish.trays - 1)}>
       <Icon name={icons.minus}/>

@@ -224,8 +224,11 @@ test "however many are short, the reason is given once, and the fixes stay in si
   tab.click("Same crew and menu, no trays")
   expect tab.count(css(".shortage li")) == 34
   expect tab.texts(css(".shortage p")) == ["Nothing on order suits them."]
-  for target in [css(".shortage p"), css(".suggestion.best")] {
-    box = tab.bounding_box(target)
+  for box in [
+    tab.bounding_box(css(".shortage p")),
+    tab.bounding_box("Work out the trays"),
+    tab.bounding_box(css(".suggestion.best")),
+  ] {
     expect box.y >= 0.0 and box.y + box.height <= 800.0
   }
 }
