@@ -6,6 +6,11 @@ h2 { display: flex; align-items: center; gap: 0.6rem; margin-inline: -1rem; padd
 h3 { margin-block: 0.25rem -0.25rem; font-size: 0.875rem }
 
 .shortages { display: grid; gap: 0.75rem; max-height: max(7rem, 28dvh); overflow-y: auto }
+
+/* A styled scrollbar is always drawn, which shows that there are more names. */
+.shortages::-webkit-scrollbar { width: 0.5rem }
+.shortages::-webkit-scrollbar-thumb { border-radius: 0.25rem; background: var(--input) }
+
 .unsuited p { position: sticky; bottom: 0; background: var(--card) }
 
 .suggestion {
