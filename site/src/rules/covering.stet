@@ -5,9 +5,12 @@
 // the same demands unmet can be finished in the same ways, so only the best of them is kept.
 import ./order { Trays, TraySize }
 
-// A dish of which up to `room` trays can be bought, at `price` cents. `rank` is its place on the
-// menu.
-pub data Item { rank: Int, price: Size, per_tray: TraySize, room: Trays }
+part covering_proof
+
+pub type Cents = Int where 0 <= it <= 9_999_999
+
+// A dish of which up to `room` trays can be bought. `rank` is its place on the menu.
+pub data Item { rank: Int, price: Cents, per_tray: TraySize, room: Trays }
 
 // It has a Bool for each item.
 pub data Demand { items: List<Bool>, portions: Int }
@@ -30,148 +33,332 @@ const rate_scale = 1000
 // What a portion costs in thousandths of a cent, rounded down.
 pub fn Item.rate(self) -> Int { @price * rate_scale / @per_tray }
 
+// In the claims, `trays` is any order at all, with a number for each item.
+pub spec fn fits(items: [Item], trays: [Int]) -> Bool {
+  trays.size == items.size and every at, item in items { 0 <= trays[at] <= item.room }
+}
+
+// What the trays of the first `count` items cost.
+pub spec fn price_of(items: [Item], count: Int, trays: [Int]) -> Int {
+  require 0 <= count <= items.size and trays.size == items.size
+
+  range_list(0, count).sum(at => items[at].price * trays[at])
+}
+
+// The portions of the first `count` items that are in this row.
+pub spec fn supply(items: [Item], count: Int, row: [Bool], trays: [Int]) -> Int {
+  require 0 <= count <= items.size and count <= row.size and trays.size == items.size
+
+  range_list(0, count).sum(at => if row[at] { items[at].per_tray * trays[at] } else { 0 })
+}
+
+pub spec fn meets_all(items: [Item], demands: [Demand], trays: [Int]) -> Bool {
+  fits(items, trays) and every it in demands {
+    it.items.size == items.size and supply(items, items.size, it.items, trays) >= it.portions
+  }
+}
+
+pub spec fn is_by_rate(items: [Item]) -> Bool {
+  every later in 0..items.size {
+    every earlier in 0..later { items[earlier].rate() <= items[later].rate() }
+  }
+}
+
 // A part order. No way of finishing it comes to less than `floor`.
 data Partial { choice: Choice, floor: Int }
 
-// The items go from the lowest rate to the highest. It passes over any order that costs more than
-// `budget`, and gives up on the least promising once it has spent `effort` steps on an item.
+// Each is kept under the portions that each row still lacks.
+type Partials = Map<List<Int>, Partial>
+
+// It passes over any order that costs more than `budget`, and gives up on the least promising once
+// it has spent `effort` steps on an item.
 pub fn search(items: [Item], demands: [Demand], budget: Int, effort: Int) -> Found {
+  proved require is_by_rate(items) and every it in demands { it.items.size == items.size }
+  claim every trays: List<Int> {
+    if result.is_complete
+        and meets_all(items, demands, trays)
+        and price_of(items, items.size, trays) <= budget {
+      result.best is some(best) and best.cost <= price_of(items, items.size, trays)
+    }
+  }
+
   nothing = Choice { cost: 0, count: 0, trays: List.filled(items.size, 0) }
   var rows = demands.map(demand => demand.items)
-
-  // Each part order is kept under the portions that each row still lacks.
   var partials = Map<List<Int>, Partial>()
-  partials[demands.map(demand => demand.portions)] = Partial { choice: nothing, floor: 0 }
+  wanted = demands.map(demand => demand.portions)
+  partials[wanted] = Partial { choice: nothing, floor: 0 }
+  prove every trays: List<Int> {
+    if meets_all(items, demands, trays) { meets(items, items.size, rows, wanted, trays, 0) }
+  }
+
   var is_complete = true, steps = 0
   for last in reverse 0..items.size {
-    stage = Stage(items[..last + 1], rows)
-    var next = Map<List<Int>, Partial>()
-    allowed = effort / stage.steps_per_try()
-    var tries = allowed
-    for lacking in partials.keys().sorted_by(it => partials[it].floor) {
-      if not stage.extend(lacking, partials[lacking].choice, budget, edit tries, edit next) {
-        is_complete = false
-        break
+    invariant every row in rows { row.size == last }
+    invariant every lacking, _ in partials { lacking.size == rows.size }
+    invariant every trays: List<Int> {
+      if is_complete
+          and meets_all(items, demands, trays)
+          and price_of(items, items.size, trays) <= budget {
+        leads_to(items, last, rows, partials, trays, price_of(items, items.size, trays))
       }
     }
 
+    stage = Stage(items, last, rows)
+    allowed = effort / stage.steps_per_try()
+    var tries = allowed
+    var next = Map<List<Int>, Partial>()
+    if not stage.extend_all(partials, budget, edit tries, edit next) { is_complete = false }
     steps += (allowed - tries) * stage.steps_per_try()
     rows = stage.rows
     partials = next
   }
 
-  var best: Choice? = none
-  for lacking, partial in partials {
-    if lacking.any(portions => portions > 0) { continue }
-    if best is none or (best is some(other) and partial.choice.beats(other)) {
-      best = partial.choice
+  Found { best: best_finished(partials), is_complete, steps }
+}
+
+fn best_finished(partials: Partials) -> Choice? {
+  claim every lacking, partial in partials {
+    if every portions in lacking { portions <= 0 } {
+      result is some(best) and best.cost <= partial.choice.cost
     }
   }
 
-  Found { best, is_complete, steps }
+  var best: Choice? = none
+  for lacking, partial in partials {
+    if lacking.any(portions => portions > 0) { continue }
+    if best is some(other) and not partial.choice.beats(other) { continue }
+    best = partial.choice
+  }
+
+  best
 }
 
-// The step that settles `item`, and leaves the `rest`. Rows that differed only in that item become
-// one, and `moves` says where each has gone.
-data Stage { item: Item, rest: List<Item>, rows: List<List<Bool>>, moves: List<Move> }
-data Move { to: Size, has_item: Bool }
+// The step that settles the item at `last`, and leaves those before it. Rows that differed only in
+// that item become one, and `moves` says where each has gone.
+type Stage {
+  items: List<Item>,
+  last: Size,
+  old_rows: List<List<Bool>>,
+  rows: List<List<Bool>>,
+  moves: List<Size>,
+}
+  claim is_by_rate(@items) and @last < @items.size and @moves.size == @old_rows.size
+  claim every row in @rows { row.size == @last }
+  claim every at, row in @old_rows {
+    row.size == @last + 1 and @moves[at] < @rows.size and @rows[@moves[at]] == row[..@last]
+  }
 
-fn Stage.new(items: [Item], old_rows: [List<Bool>]) -> Stage {
-  last = items.size - 1
-  var rows = List<List<Bool>>(), moves = List<Move>()
+fn Stage.new(items: [Item], last: Size, old_rows: [List<Bool>]) -> Stage {
+  proved require is_by_rate(items) and last < items.size
+  proved require every row in old_rows { row.size == last + 1 }
+  claim identical(result.items, items)
+    and result.last == last
+    and identical(result.old_rows, old_rows)
+
+  var rows = List<List<Bool>>(), moves = List<Size>()
   var places = Map<List<Bool>, Size>()
-  for row in old_rows {
+  for at, row in old_rows {
+    invariant moves.size == at and every it in rows { it.size == last }
+    invariant every it, place in places { place < rows.size and rows[place] == it }
+    invariant every done, place in moves {
+      place < rows.size and rows[place] == old_rows[done][..last]
+    }
+
     shorter = row[..last].list()
     if not places.has(shorter) {
       places[shorter] = rows.size
       rows.push(shorter)
     }
 
-    moves.push(Move { to: places[shorter], has_item: row[last] })
+    moves.push(places[shorter])
   }
 
-  Stage { item: items[last], rest: items[..last], rows, moves }
+  Stage { items, last, old_rows, rows, moves }
 }
 
 // Keeping a part order takes about as long as this many steps of arithmetic.
 const steps_to_keep = 200
 
-fn Stage.steps_per_try(self) -> Int { steps_to_keep + @moves.size + @rows.size * @rest.size }
+fn Stage.steps_per_try(self) -> Int { steps_to_keep + @moves.size + @rows.size * @last }
 
-// Adds each useful number of the item's trays to a part order. Returns false if it runs out of
-// tries first.
+// Extends each part order, from the most promising. Returns false if it runs out of tries first.
+fn Stage.extend_all(
+  self,
+  partials: Partials,
+  budget: Int,
+  edit tries: Int,
+  edit next: Partials,
+) -> Bool {
+  proved require next.is_empty() and every lacking, _ in partials { lacking.size == @moves.size }
+  claim every lacking, _ in next { lacking.size == @rows.size }
+  claim every lacking, partial in partials {
+    if result { @is_extended(lacking, partial.choice.cost, budget, next) }
+  }
+
+  queue = partials.keys().sorted_by(lacking => partials[lacking].floor)
+  for at, lacking in queue {
+    invariant every it, _ in next { it.size == @rows.size }
+    invariant every done in queue[..at] {
+      @is_extended(done, partials[done].choice.cost, budget, next)
+    }
+
+    spec before = next
+    if not @extend(lacking, partials[lacking].choice, budget, edit tries, edit next) {
+      return false
+    }
+
+    prove every done in queue[..at] {
+      @is_extended(done, partials[done].choice.cost, budget, next)
+    } by {
+      stays_extended(
+        self,
+        @items[@last].room + 1,
+        done,
+        partials[done].choice.cost,
+        budget,
+        before,
+        next,
+      )
+    }
+  }
+
+  true
+}
+
+// Adds each useful number of the item's trays to a part order.
 fn Stage.extend(
   self,
   lacking: [Int],
   choice: Choice,
   budget: Int,
   edit tries: Int,
-  edit next: Map<List<Int>, Partial>,
+  edit next: Partials,
 ) -> Bool {
-  with_most = @after(lacking, @item.room)
-  var trays = 0
-  while trays <= @item.room {
+  proved require lacking.size == @moves.size and every it, _ in next { it.size == @rows.size }
+  claim every it, _ in next { it.size == @rows.size }
+  claim is_no_worse(next, old next)
+  claim if result { @is_extended(lacking, choice.cost, budget, next) }
+
+  item = @items[@last]
+  with_most = @after(lacking, item.room)
+  var added = 0
+  while added <= item.room {
+    invariant added >= 0 and is_no_worse(next, old next)
+    invariant every it, _ in next { it.size == @rows.size }
+    invariant @is_extended_below(added, lacking, choice.cost, budget, next)
+
     if tries <= 0 { return false }
     tries -= 1
-    left = @after(lacking, trays)
-    outlook = outlook_for(@rest, @rows, left)
-    cost = choice.cost + trays * @item.price
+    left = @after(lacking, added)
+    outlook = @outlook_for(left)
+    cost = choice.cost + added * item.price
 
     // This item is the dearest that's left, so more of it can only raise the floor.
     floor = cost + outlook.floor
-    if floor > budget { break }
+    if floor > budget {
+      proof the_rest_are_too_dear(self, added, lacking, left, outlook, choice.cost, budget, next)
+      return true
+    }
+
     if outlook.unmet > 0 {
-      trays += outlook.unmet.ceil_div(@item.per_tray)
+      proof fewer_fall_short(self, added, lacking, left, outlook, choice.cost, budget, next)
+      added += outlook.unmet.ceil_div(item.per_tray)
       continue
     }
 
     is_enough = left == with_most
-    var longer = Choice { cost, count: choice.count + trays, trays: choice.trays }
-    longer.trays[@item.rank] = trays
+    var longer = Choice { cost, count: choice.count + added, trays: choice.trays }
+    longer.trays[item.rank] = added
+    spec before = next
+    spec kept = left
     keep_best(edit next, left, Partial { choice: longer, floor })
-    if is_enough { break }
-    trays += 1
+    proof stays_extended(self, added, lacking, choice.cost, budget, before, next)
+    proof stands_for_more(self, added, added, lacking, kept, choice.cost, budget, next)
+    if is_enough {
+      proof stands_for_more(self, added, item.room, lacking, kept, choice.cost, budget, next)
+      return true
+    }
+
+    added += 1
   }
 
   true
 }
 
-fn keep_best(edit kept: Map<List<Int>, Partial>, take lacking: List<Int>, take partial: Partial) {
+fn keep_best(edit kept: Partials, take lacking: List<Int>, take partial: Partial) {
+  claim is_no_worse(kept, old kept)
+  claim kept.get(old lacking) is some(it) and it.choice.cost <= (old partial).choice.cost
+  claim every it, _ in kept { it == old lacking or (old kept).has(it) }
+
   if kept.get(lacking) is some(other) and not partial.choice.beats(other.choice) { return }
   kept[lacking] = partial
 }
 
-// What each of the new rows lacks, once so many trays of the item are bought.
-fn Stage.after(self, lacking: [Int], trays: Int) -> List<Int> {
-  portions = trays * @item.per_tray
+// What each of the new rows lacks, once so many trays of the item are added.
+fn Stage.after(self, lacking: [Int], added: Int) -> List<Int> {
+  proved require lacking.size == @moves.size
+  claim @is_left(lacking, added, result)
+
+  portions = added * @items[@last].per_tray
   var left = List.filled(@rows.size, 0)
-  for at, move in @moves {
-    left[move.to] = max(left[move.to], lacking[at] - if move.has_item { portions } else { 0 })
+  for at, place in @moves {
+    invariant @is_left(lacking, added, left)
+
+    left[place] = max(left[place], lacking[at] - if @old_rows[at][@last] { portions } else { 0 })
   }
 
   left
 }
 
-// Meeting what's lacking costs at least `floor`, and `unmet` portions are beyond these items.
+// Meeting what's lacking costs at least `floor`, and `unmet` portions are beyond the items that are
+// left.
 data Outlook { floor: Int, unmet: Int }
 
 // Supposes that portions could be bought singly. All that the cheaper items couldn't supply, even
 // at their most, has to cost at least the next item's rate.
-fn outlook_for(items: [Item], rows: [List<Bool>], lacking: [Int]) -> Outlook {
+fn Stage.outlook_for(self, lacking: [Int]) -> Outlook {
+  proved require lacking.size == @rows.size
+  claim @is_sound(lacking, result)
+
   var left = lacking.list()
   var unmet = max(0, left.max() else 0)
   var total = 0, rate = 0
-  for at, item in items {
-    if unmet == 0 { break }
+  for at in 0..@last {
+    invariant left.size == lacking.size and (unmet == 0 or (unmet > 0 and left.has(unmet)))
+    invariant unmet == 0 or @is_beyond(at, lacking, left)
+    invariant 0 <= rate <= @items[at].rate() and @is_sound_so_far(at, lacking, total, rate)
+
+    item = @items[at]
+    proof next_rate_applies(self, at, lacking, left, unmet, total, rate)
     total += (item.rate() - rate) * unmet
     rate = item.rate()
-    portions = item.room * item.per_tray
-    unmet = 0
-    for r, row in rows {
-      if row[at] { left[r] -= portions }
-      unmet = max(unmet, left[r])
+    if unmet > 0 {
+      unmet = take_off(item.room * item.per_tray, at, @rows, edit left)
     }
   }
 
+  proof all_rates_apply(self, lacking, left, unmet, total, rate)
   Outlook { floor: total.ceil_div(rate_scale), unmet }
+}
+
+// Takes an item's portions off each row that has it, and returns the most that any still lacks.
+fn take_off(portions: Int, item: Size, rows: [List<Bool>], edit left: List<Int>) -> Int {
+  proved require left.size == rows.size and every row in rows { item < row.size }
+  claim left.size == rows.size and (result == 0 or (result > 0 and left.has(result)))
+  claim every at, row in rows {
+    left[at] == (old left)[at] - if row[item] { portions } else { 0 }
+  }
+
+  var most = 0
+  for at, row in rows {
+    invariant left.size == rows.size and (most == 0 or (most > 0 and left[..at].has(most)))
+    invariant every r, it in rows {
+      left[r] == (old left)[r] - if r < at and it[item] { portions } else { 0 }
+    }
+
+    if row[item] { left[at] -= portions }
+    most = max(most, left[at])
+  }
+
+  most
 }

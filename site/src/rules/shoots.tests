@@ -14,7 +14,13 @@ pub fn order_of(groups: [(Int, List<Need>)], dishes: [Dish]) -> Order {
   order
 }
 
-pub fn dish(name: Str, price: Price, per_tray: Int, marks: List<Need> = [], limits: Limits = Limits {}) -> Dish {
+pub fn dish(
+  name: Str,
+  price: Price,
+  per_tray: Int,
+  marks: List<Need> = [],
+  limits: Limits = Limits {},
+) -> Dish {
   Dish { id: new_id, name, price, per_tray, trays: 0, marks, limits }
 }
 
