@@ -5,9 +5,9 @@ import ./sample { sample_order }
 import ./shoots { dish, hard_shoot, order_of, two_hundred }
 
 fn trays_in(order: Order) -> List<Int> { order.dishes.map(it => Int(it.trays)) }
-fn food_in(order: Order) -> Int { order.dishes.sum(it => it.price.units * it.trays) }
+fn cents_for(order: Order) -> Int { order.dishes.sum(it => it.price.units * it.trays) }
 
-fn is_fine(order: Order) -> Bool {
+fn is_good(order: Order) -> Bool {
   order.plan().hungry.sum() == 0 and order.dishes.all(it => {
     (it.limits.least else 0) <= it.trays <= (it.limits.most else 999)
   })
@@ -41,8 +41,8 @@ fn best_by_trying_all(order: Order) -> Order? {
   }
 
   all
-    .sorted_by(it => (food_in(it), trays_in(it).sum(), trays_in(it).map(trays => -trays)))
-    .first_where(is_fine)
+    .sorted_by(it => (cents_for(it), trays_in(it).sum(), trays_in(it).map(trays => -trays)))
+    .first_where(is_good)
 }
 
 // Prices are small and may be nothing, so that orders often tie.
@@ -69,10 +69,10 @@ fn small_shoot(seed: u32, dishes: Int, most: Int) -> Order {
 fn agrees_with_trying_all(order: Order) -> Bool {
   match (work_out(order), best_by_trying_all(order)) {
     (:cannot_feed(_), none) => true
-    (:keep(true), some(best)) => is_fine(order) and food_in(order) == food_in(best)
+    (:keep(true), some(best)) => is_good(order) and cents_for(order) == cents_for(best)
     (:change(it, true), some(best)) => it.before == order
       and it.after == best
-      and not (is_fine(order) and food_in(order) == food_in(best))
+      and not (is_good(order) and cents_for(order) == cents_for(best))
     else => false
   }
 }
@@ -108,7 +108,9 @@ test "stopped early, it still feeds everyone, and doesn't replace trays that cos
   order = hard_shoot(1, people, dishes, spread: 500)
   :change(quick, false) = work_out(order, max_steps: 0) else panic("it should stop early")
   :change(slow, _) = work_out(order, max_steps: 20_000_000) else panic("it has no trays")
-  expect is_fine(quick.after) and is_fine(slow.after) and food_in(slow.after) < food_in(quick.after)
+  expect is_good(quick.after)
+    and is_good(slow.after)
+    and cents_for(slow.after) < cents_for(quick.after)
   expect work_out(slow.after, max_steps: 0) is :keep(false)
 }
 
@@ -126,5 +128,5 @@ test "the largest order gets trays that feed everyone, even if all its portions 
   set_time_limit(120s)
   order = hard_shoot(0, people: 20_000, dishes: 30, spread: each(0, 500))
   :change(it, _) = work_out(order) else panic("it has no trays")
-  expect is_fine(it.after) and it.after.portions() < 20_000 + 30 * 8
+  expect is_good(it.after) and it.after.portions() < 20_000 + 30 * 8
 }
