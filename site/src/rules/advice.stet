@@ -125,6 +125,10 @@ pub fn top_ups(order: Order) -> List<TopUp> {
 pub fn shortlist(order: Order) -> List<TopUp> {
   spec all = top_ups(order)
   claim every it in result { all.has(it) }
+  claim every it in result {
+    if it.dish.limits.most is some(most) { it.dish.trays + it.extra <= most }
+  }
+
   claim every rank in 0..min(usual_choices, all.size) { result.get(rank) == all[rank] }
   claim every at, party in order.plan().parties {
     if order.plan().hungry[at] > 0 and is_on_menu(order, party.needs) {
@@ -353,6 +357,7 @@ pub spec fn can_lose_a_tray(order: Order, dish: Dish) -> Bool {
 
 // The dearest dish that could lose a tray, with everyone still fed.
 pub fn spare_tray(order: Order) -> Dish? {
+  claim if result is some(dish) and dish.limits.least is some(least) { dish.trays - 1 >= least }
   claim if result is some(dish) { order.dishes.has(dish) and can_lose_a_tray(order, dish) }
   claim every dish in order.dishes {
     if can_lose_a_tray(order, dish) { result is some(dearest) and dearest.price >= dish.price }
