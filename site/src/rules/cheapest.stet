@@ -201,6 +201,9 @@ data Best { trays: List<Trays>, is_cheapest: Bool }
 
 const first_effort = 100_000
 
+// Checking whether one dish suits one party takes about this many steps.
+const steps_to_check = 4
+
 // Starts from trays that are enough. Each round checks a guess, and then searches for a better one,
 // with more demands than the last round or else with more effort.
 fn improved(order: Order, start: [Trays], max_steps: Int) -> Best {
@@ -219,16 +222,17 @@ fn improved(order: Order, start: [Trays], max_steps: Int) -> Best {
   loop {
     invariant are_fine(order, best) and every it in demands { is_needed(order, items, it) }
 
-    for food in guesser.scarce.keys()[demands.size..] {
-      invariant every it in demands { is_needed(order, items, it) }
-
-      demands.push(demand_for(order, parties, items, food))
-      steps += parties.size * items.size
-    }
-
+    newly_scarce = guesser.scarce.keys()[demands.size..].list()
+    steps += newly_scarce.size * parties.size * items.size * steps_to_check
     if not is_small(order) {
       effort = min(effort, (max_steps - steps - guesser.steps) / max(items.size, 1))
       if effort < first_effort { return Best { trays: best, is_cheapest: false } }
+    }
+
+    for food in newly_scarce {
+      invariant every it in demands { is_needed(order, items, it) }
+
+      demands.push(demand_for(order, parties, items, food))
     }
 
     budget = cost_of(order, best) - cost_of(order, least)
