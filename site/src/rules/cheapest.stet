@@ -220,6 +220,7 @@ fn improved(order: Order, start: [Trays], max_steps: Int) -> Best {
   var demands = List<Demand>()
   var effort = first_effort, steps = 0
   loop {
+    // Whatever the guesser says, the best is checked, and no demand rules out trays that would do.
     invariant are_fine(order, best) and every it in demands { is_needed(order, items, it) }
 
     newly_scarce = guesser.scarce.keys()[demands.size..].list()

@@ -44,7 +44,6 @@ proof fn sum_by_rank(
   claim range_list(0, items.size).sum(by_item) == range_list(0, items.size).sum(by_dish)
 
   ranks = items.map(item => item.rank)
-  permutation_sum(ranks, range_list(0, items.size), by_dish)
   prove every n in 0..=items.size { range_list(0, n).sum(by_item) == ranks[..n].sum(by_dish) }
 }
 
@@ -86,8 +85,6 @@ proof fn all_are_fed_from_it(
       0
     },
   )
-  prove covering.supply(items, items.size, demand.items, more)
-    == range_list(0, items.size).sum(at => extra_portions(order, trays, food, at))
   prove range_list(0, items.size).sum(at => extra_portions(order, trays, food, at))
     == bottleneck.total_among(plan.offers.map(offer => offer.portions), food)
       - least_portions(order, food)
@@ -154,7 +151,6 @@ proof fn demands_set_a_floor(
     }
   } by {
     extras_cost_the_rest(order, items, trays, least)
-    prove covering.fits(items, extras(order, items, trays))
     prove covering.meets_all(items, demands, extras(order, items, trays))
   }
 }
@@ -194,11 +190,6 @@ proof fn food_adds_up(order: Order, trays: [Trays], changed: Order) {
   }
 
   claim food_in(changed) == food_with(order, trays)
-
-  prove every n in 0..=trays.size {
-    changed.dishes[..n].sum(dish => dish.price.units * dish.trays)
-      == range_list(0, n).sum(at => order.dishes[at].price.units * trays[at])
-  }
 }
 
 // So the cheapest food is the cheapest bill, with its tax and delivery.

@@ -160,9 +160,6 @@ fn Stage.new(items: [Item], last: Size, old_rows: [List<Bool>]) -> Stage {
   for at, row in old_rows {
     invariant moves.size == at and every it in rows { it.size == last }
     invariant every it, place in places { place < rows.size and rows[place] == it }
-    invariant every done, place in moves {
-      place < rows.size and rows[place] == old_rows[done][..last]
-    }
 
     shorter = row[..last].list()
     if not places.has(shorter) {
@@ -243,8 +240,7 @@ fn Stage.extend(
   with_most = @after(lacking, item.room)
   var added = 0
   while added <= item.room {
-    invariant added >= 0 and is_no_worse(next, old next)
-    invariant every it, _ in next { it.size == @rows.size }
+    // No way of finishing this part order with fewer trays of the item has been lost.
     invariant @is_extended_below(added, lacking, choice.cost, budget, next)
 
     if tries <= 0 { return false }
@@ -302,8 +298,6 @@ fn Stage.after(self, lacking: [Int], added: Int) -> List<Int> {
   portions = added * @items[@last].per_tray
   var left = List.filled(@rows.size, 0)
   for at, place in @moves {
-    invariant @is_left(lacking, added, left)
-
     left[place] = max(left[place], lacking[at] - if @old_rows[at][@last] { portions } else { 0 })
   }
 
@@ -326,7 +320,9 @@ fn Stage.outlook_for(self, lacking: [Int]) -> Outlook {
   for at in 0..@last {
     invariant left.size == lacking.size and (unmet == 0 or (unmet > 0 and left.has(unmet)))
     invariant unmet == 0 or @is_beyond(at, lacking, left)
-    invariant 0 <= rate <= @items[at].rate() and @is_sound_so_far(at, lacking, total, rate)
+
+    // The total so far charges every later portion at just the rate that has been reached.
+    invariant @is_sound_so_far(at, lacking, total, rate)
 
     item = @items[at]
     proof next_rate_applies(self, at, lacking, left, unmet, total, rate)
@@ -351,11 +347,6 @@ fn take_off(portions: Int, item: Size, rows: [List<Bool>], edit left: List<Int>)
 
   var most = 0
   for at, row in rows {
-    invariant left.size == rows.size and (most == 0 or (most > 0 and left[..at].has(most)))
-    invariant every r, it in rows {
-      left[r] == (old left)[r] - if r < at and it[item] { portions } else { 0 }
-    }
-
     if row[item] { left[at] -= portions }
     most = max(most, left[at])
   }

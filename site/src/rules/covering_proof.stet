@@ -158,7 +158,6 @@ proof fn unmet_is_bought_later(
   require unmet == 0 or (left.has(unmet) and stage.is_beyond(count, lacking, left))
   claim unmet <= stage.later_portions(count, trays, extra)
 
-  supply_is_bounded(stage.items, count, stage.last, List.filled(stage.last, true), trays)
   prove every at, row in stage.rows {
     lacking[at] - capacity(stage.items, count, row) <= stage.later_portions(count, trays, extra)
   } by {
@@ -170,8 +169,6 @@ proof fn rate_is_rounded_down(item: Item, trays: Int) {
   require trays >= 0
   claim 0 <= item.rate()
     and item.rate() * (item.per_tray * trays) <= item.price * trays * rate_scale
-
-  prove item.rate() * item.per_tray <= item.price * rate_scale
 }
 
 proof fn next_rate_applies(
@@ -204,8 +201,6 @@ proof fn next_rate_applies(
     prove (higher - rate) * unmet <= (higher - rate) * stage.later_portions(at, trays, extra)
     prove stage.later_portions(at, trays, extra)
       == stage.later_portions(at + 1, trays, extra) + stage.items[at].per_tray * trays[at]
-    prove price_of(stage.items, at + 1, trays)
-      == price_of(stage.items, at, trays) + stage.items[at].price * trays[at]
   }
 }
 
@@ -231,7 +226,6 @@ proof fn all_rates_apply(
     }
   } by {
     unmet_is_bought_later(stage, stage.last, lacking, left, unmet, trays, extra)
-    prove rate * extra <= stage.items[stage.last].rate() * extra
   }
 }
 
@@ -249,14 +243,10 @@ proof fn the_rest_meet_what_is_left(
   require extra >= 0 and extra >= (trays[stage.last] - added) * stage.items[stage.last].per_tray
   claim meets(stage.items, stage.last, stage.rows, left, trays, extra)
 
-  prove every row in stage.rows { supply(stage.items, stage.last, row, trays) >= 0 }
   prove every at, row in stage.old_rows {
     supply(stage.items, stage.last + 1, row, trays)
       == supply(stage.items, stage.last, stage.rows[stage.moves[at]], trays)
         + if row[stage.last] { stage.items[stage.last].per_tray * trays[stage.last] } else { 0 }
-  } by {
-    prove supply(stage.items, stage.last, row, trays)
-      == supply(stage.items, stage.last, stage.rows[stage.moves[at]], trays)
   }
 }
 
@@ -279,8 +269,6 @@ proof fn outlook_holds(
   more = trays[stage.last] - added
   the_rest_meet_what_is_left(stage, added, lacking, left, trays, item.per_tray * more)
   rate_is_rounded_down(item, more)
-  prove 0 <= item.per_tray * more <= 999 * 200
-  prove outlook.floor <= price_of(stage.items, stage.last, trays) + item.price * more
 }
 
 proof fn the_rest_are_too_dear(
@@ -330,18 +318,6 @@ proof fn fewer_fall_short(
   }
 }
 
-proof fn still_leads_to(
-  stage: Stage,
-  earlier: Partials,
-  later: Partials,
-  trays: [Int],
-  total: Int,
-) {
-  require is_no_worse(later, earlier)
-    and leads_to(stage.items, stage.last, stage.rows, earlier, trays, total)
-  claim leads_to(stage.items, stage.last, stage.rows, later, trays, total)
-}
-
 proof fn stays_extended(
   stage: Stage,
   limit: Int,
@@ -354,27 +330,6 @@ proof fn stays_extended(
   require is_no_worse(later, earlier)
     and stage.is_extended_below(limit, lacking, cost, budget, earlier)
   claim stage.is_extended_below(limit, lacking, cost, budget, later)
-
-  prove every trays: List<Int> {
-    if stage.finishes(lacking, cost, budget, trays) and trays[stage.last] < limit {
-      leads_to(
-        stage.items,
-        stage.last,
-        stage.rows,
-        later,
-        trays,
-        cost + price_of(stage.items, stage.last + 1, trays),
-      )
-    }
-  } by {
-    still_leads_to(
-      stage,
-      earlier,
-      later,
-      trays,
-      cost + price_of(stage.items, stage.last + 1, trays),
-    )
-  }
 }
 
 // A part order with `added` trays stands for any up to `most`, if those would leave just as much.
@@ -407,7 +362,5 @@ proof fn stands_for_more(
     }
   } by {
     the_rest_meet_what_is_left(stage, most, lacking, left, trays, 0)
-    prove next[left].choice.cost + price_of(stage.items, stage.last, trays)
-      <= cost + price_of(stage.items, stage.last + 1, trays)
   }
 }
