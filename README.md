@@ -26,12 +26,13 @@ Changes can be undone until the page is reloaded, or another tab changes the ord
 
 - **With up to 200 people and eight dishes, in trays of six or more,** working out the trays gives the cheapest within two seconds.
 - **On other orders it may stop early,** and then says that a cheaper order may exist. What it proposes still feeds everyone within the limits, and never costs more than trays of yours that already do. It answers within five seconds, up to 20,000 people and 30 dishes.
+- **Those times were measured in Chromium.** The hardest small order that could be devised took 1.1 seconds, and ordinary ones take a few milliseconds. 20,000 people and 30 dishes took under 2.5 seconds, in up to 2,000 groups. The search counts steps and not seconds, so a slower device gives the same answer later. The page itself takes seconds to draw hundreds of groups, and minutes for several thousand. In 20,000 groups of one, which it can't draw, the answer alone takes 7 seconds.
 - **A dish's limits bind the page, and not you.** They're whole trays from 0 to 999, and a least can't be above the most. No suggestion takes a dish above its most or drops one below its least. You can set any trays by hand, and the card says if they're outside the limits.
 - **No two dishes in an order may share a name,** whatever their marks or trays. Names that differ only in capitals or in extra spaces, at the ends or between words, are the same name. So are two ways of typing the same accented letter. Any other difference makes another name, even one that's hard to see. Groups may share a name.
 - **An order that was saved with such names still opens.** The first dish keeps its name. Each later one, from the top down, gets " #2", " #3" and so on, with the lowest number that gives a name which no other dish has. That may take it past the 60 characters that a name can otherwise have.
 - **Only the current order outlasts a reload.** A cleared order and a half-filled form don't.
 - **The hold-back needn't be the least that would do.** It's chosen in one pass down the list. On 100 drawn shoot days, with a median of 28 boxes, a second pass would have released none on 85, and never more than four.
-- **Each suggestion is about one dish,** so a mix of dishes may be cheaper.
+- **Each suggestion is about one dish,** so a mix of dishes may be cheaper. Working out the trays finds that mix.
 
 ## The rules, and what's proved
 
@@ -44,18 +45,23 @@ These are proved for every order, in site/src/rules. A *party* is the people of 
 | If the trays can feed everyone, the matching does. Otherwise no way of serving them feeds more. The search always ends. | matching.stet, order.stet |
 | Nobody goes short for the sake of someone who chooses after them: no way of serving the trays feeds more of a party and those ahead of it. | matching.stet, order.stet |
 | Each party that's left short is in just one shortage. A shortage lists just the dishes on order that suit its people, and they outnumber its portions by exactly as many as go hungry. | shortage.stet |
-| Trays that are suggested can be ordered, cost and feed just what's said, and one fewer would feed less. Every dish that could help is among them, from the one that feeds most, and then the cheapest. | advice.stet |
-| For anyone who's short, the verdict is given a suggestion that suits them. The exception is when all the dishes that suit them are at 999 trays, and then it may be given more of another dish, which feeds somebody. | advice.stet |
-| A new dish is suggested for a diet only if no more trays of the menu could feed one more on that diet, without someone else going short. A dish with no trays is on the menu. No diet gets two new dishes. | advice.stet |
+| Trays that are suggested are within the dish's most, cost and feed just what's said, and one fewer would feed less. Every dish that could help is among them, from the one that feeds most, and then the cheapest. | advice.stet |
+| For anyone who's short, the verdict is given a suggestion that suits them. The exception is when all the dishes that suit them are at or over their most, which is 999 trays if none is given, and then it may be given more of another dish, which feeds somebody. | advice.stet |
+| A new dish is suggested for a diet only if no more trays of the menu, up to each dish's most, could feed one more on that diet, without someone else going short. A dish with no trays is on the menu. No diet gets two new dishes. | advice.stet |
 | A new dish has a portion for all who are short on its diet, up to the 199,800 that a dish can hold, and no tray too many. | advice.stet |
-| Dropping the tray that's pointed out still feeds everyone. It's the dearest that can go, and one is found whenever a tray that isn't free can go. | advice.stet |
+| Dropping the tray that's pointed out still feeds everyone, and keeps the dish's least. It's the dearest that can go, and one is found whenever a tray that isn't free can go. | advice.stet |
+| Proposed trays feed everyone, within every dish's limits. If yours already do, they're replaced only by trays that cost less. | cheapest.stet |
+| When trays are called the cheapest, whether yours or proposed, they feed everyone within the limits, and no whole trays that do cost less. Cheaper food never makes a dearer bill. | cheapest.stet, covering.stet |
+| It says that everyone can't be fed just when no trays within the limits feed everyone. When it says that nothing on the menu suits someone, nothing does. Every dish that suits anyone else who'd be short is named. | cheapest.stet |
+| With up to 200 people and eight dishes, in trays of six or more, the search never stops early. | cheapest.stet |
+| Accepting a proposal gives just the order that was proposed, which differs only in its trays. It's refused just when the order has changed, and then nothing changes. | cheapest.stet |
 | A dish's portions come from a whole number of trays. | order.stet |
 | Splitting a group by its "of whom" lines keeps its headcount, its name and its id, and gives each person just the needs that were entered. | crew.stet |
 | No two groups share an id, nor do two dishes, and one that's added gets an id that hasn't been used. Saving or removing one, or setting its trays, changes no other. | order.stet |
 | No two dishes in an order have the same name, however the order was made, changed or read back. | order.stet |
 | Saving a form replaces nothing but what the form opened on. It's refused just when that has been changed since, or another dish has the name, and then nothing changes. A dish can keep its own name. | order.stet |
 | Reading a saved order changes nothing but the name of a dish that repeats an earlier one's. | order_saved.stet, names.stet |
-| The next day's order has the same crew, menu and charges, with no date and no trays. | order.stet |
+| The next day's order has the same crew, menu, limits and charges, with no date and no trays. | order.stet |
 | The portions matched to those who eat last are always held back, and no portion is both held and put out. | hold_back.stet |
 | With the held portions set aside, every other party finds as many suitable lunches as it was matched to, in whatever order people come and whatever they choose. That holds even if some are short, and join the line anyway. | hold_back.stet, rush.stet |
 | Portions are held for a party that doesn't eat last only if some order of arrival would cost it a matched lunch, with just the latecomers' portions held. Choosing them always ends. | hold_back.stet |
@@ -67,23 +73,25 @@ The promise about the line supposes that each person takes one portion, of a dis
 The proofs stop at these points:
 
 - They don't say that a suggestion is the cheapest fix, or that the hold-back is the least.
+- They don't say that working out the trays ends, or how soon.
 - They cover how many go without in the worst case, but not who is pictured eating their food.
 - They cover the values that the views are given, and not what's drawn.
 - Apart from the matching's, they don't rule out a panic, such as a sum that overflows. They rely on Stet's library working as it says.
 
 ## What's checked at run time
 
-An order that's read back from the browser is checked for whole trays, the limits on numbers below, and the rule on ids. If it fails, the page says so and shows the sample.
+An order that's read back from the browser is checked for whole trays, the limits on numbers below, a least that isn't above its most, and the rule on ids. If it fails, the page says so and shows the sample.
 
 ## What's only tested
 
-- **All that's on the screen or the paper:** the forms, the wording, the figures, the pictures, and that a suggestion's button orders what it says. Page tests read these back.
+- **All that's on the screen or the paper:** the forms, the wording, the figures, the pictures, and that a suggestion's button orders what it says, and a proposal's total is what's then billed. Page tests read these back.
 - **Saving, undo and two tabs,** including that an undo never erases another tab's change, and that neither it nor a new order frees an id to be used again.
+- **How ties between the cheapest orders are settled,** how close an answer that stopped early comes, and that the people named as short and the dishes named as in the way are no more than those that are.
 - **Which names count as the same,** since the claims on names compare them as the code does. Also that a refusal names the right dish, and that numbering a repeated name ends, with the lowest number.
 - **That a tray which doesn't suit a short diet,** and is shown in place of a new dish, is one that frees a portion for it.
 - **That parties are listed in their groups' order,** which settles ties over who goes short.
 
-The matching is also compared with Hall's theorem, and the worst case and the hold-back with playing out every order of arrival, on small lunches.
+The matching is also compared with Hall's theorem, and the worst case and the hold-back with playing out every order of arrival, on small lunches. Working out the trays is compared with trying every order.
 
 ## Where the brief was silent
 
@@ -92,14 +100,17 @@ The matching is also compared with Hall's theorem, and the worst case and the ho
 - A group's "of whom" lines are different people. Someone with two extra needs goes on one line, with both ticked.
 - Portions are also held for any diet whose dishes others could empty, and not just for the camera crew. While the order is short, that can include people with no restrictions.
 - When groups compete for too few portions, those with more needs choose first, then those who eat last, and then those higher on the list. So who is named as short is partly a choice, though how many is not.
-- The verdict shows the best three suggestions from the menu, and then the best for anyone short whom none of those suits. If all that suits them is at 999 trays, that's a tray for whoever has those portions. A new dish is suggested only once there's no such tray.
-- Money is in dollars. Tax is on the food and not the delivery, and a suggestion's cost is before tax.
+- The verdict shows the best three suggestions from the menu, and then the best for anyone short whom none of those suits. If all that suits them is at its most, that's a tray for whoever has those portions. A new dish is suggested only once there's no such tray.
+- A dish that's below its least isn't topped up by a suggestion unless that feeds someone. Working out the trays raises it.
+- If another tab changes the order while an answer is showing, the page says so and works it out again at once.
+- Money is in dollars, and may be typed with its "$", as the tax may with its "%". Tax is on the food and not the delivery, and a suggestion's cost is before tax.
 - A group has up to 999 people, and a dish up to 999 trays of up to 200 portions.
-- If another tab changes a group, a dish or the details while its form is open, the form says so and isn't saved. If it has been removed meanwhile, saving adds it again. Outside a form, the later number of trays wins.
+- If another tab changes a group, a dish or the details while its form is open, the form says so and isn't saved. If it has been removed meanwhile, saving adds it again. Outside a form, the later number of trays wins, but a suggestion isn't taken if its dish's limits have changed.
 
 ## The code
 
 - site/src/rules has the rules, with no vars or views. The lemmas are in bottleneck.stet and the files that end in `_proof`.
+- Working out the trays is in cheapest.stet, which checks the guesses of guesses.stet and gives the search to covering.stet. The page runs it in a worker.
 - site/src/desk.stet has the saved order and its history.
 - site/src/views has the views, each with its styles beside it.
 
