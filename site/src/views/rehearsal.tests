@@ -51,5 +51,5 @@ test "a lunch that take 2 promises is held, if someone who's short could get to 
     [("Lasagna", 12, [:vegetarian, :nut_free]), ("Satay", 12, [])],
   )
   expect tab.texts(css(".outcome")) == ["No lunch for 4 of 12", "Lunch for 12 of 12"]
-  expect tab.texts(css("#hold-back li")) == ["Cast (vegetarian) 12 Lasagna"]
+  expect tab.texts(css("#hold-back :is(h5, li)")) == ["12 Lasagna", "12 for Cast (vegetarian)"]
 }
