@@ -26,7 +26,7 @@ Changes can be undone until the page is reloaded, or another tab changes the ord
 
 - **With up to 200 people and eight dishes, in trays of six or more,** working out the trays gives the cheapest within two seconds.
 - **On other orders it may stop early,** and then says that a cheaper order may exist. What it proposes still feeds everyone within the limits, and never costs more than trays of yours that already do. It answers within five seconds, up to 20,000 people and 30 dishes.
-- **Those times were measured in Chromium.** The hardest small order that could be devised took 1.1 seconds, and ordinary ones take a few milliseconds. 20,000 people and 30 dishes took under 2.5 seconds, in up to 2,000 groups. The search counts steps and not seconds, so a slower device gives the same answer later. The page itself takes seconds to draw hundreds of groups, and minutes for several thousand. In 20,000 groups of one, which it can't draw, the answer alone takes 7 seconds.
+- **Those times were measured in Chromium.** The hardest small order that could be devised took 1.1 seconds, and ordinary ones take a few milliseconds. 20,000 people and 30 dishes took under 2.5 seconds, in up to 2,000 groups. The search counts steps and not seconds, so a slower device gives the same answer later. The page itself takes seconds to draw hundreds of groups, and over 20 seconds for 2,000. In 20,000 groups of one, far more than that, the answer alone takes 7 seconds.
 - **A dish's limits bind the page, and not you.** They're whole trays from 0 to 999, and a least can't be above the most. No suggestion takes a dish above its most or drops one below its least. You can set any trays by hand, and the card says if they're outside the limits.
 - **No two dishes in an order may share a name,** whatever their marks or trays. Names that differ only in capitals or in extra spaces, at the ends or between words, are the same name. So are two ways of typing the same accented letter. Any other difference makes another name, even one that's hard to see. Groups may share a name.
 - **An order that was saved with such names still opens.** The first dish keeps its name. Each later one, from the top down, gets " #2", " #3" and so on, with the lowest number that gives a name which no other dish has. That may take it past the 60 characters that a name can otherwise have.
