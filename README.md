@@ -13,7 +13,7 @@ It's written in Stet, whose pages are experimental. This one has only been tried
 
 The first visit shows a sample that's one vegan lunch short. **New order** clears it.
 
-1. **Add groups,** such as twelve vegetarians, two of whom also avoid gluten. Mark any that eat last.
+1. **Add groups,** such as twelve vegetarians, two of whom also avoid gluten. Mark any that eat last, and choose what's boxed for them if you like.
 2. **Add dishes,** each with a name of its own, its price, its portions per tray and the diets that it suits. "At least" and "At most" limit the trays that the page may choose.
 3. **Read the verdict.** It names anyone who's short, says why, and offers trays to fix it. Once everyone eats, it points out a tray that you could do without.
 4. **Work out the trays.** The page proposes the cheapest whole trays that feed everyone, within every dish's limits. Ties go to the fewest trays, and then to the most of the dish that's higher on the list. Accepting changes only the trays, in one step, and only if the order hasn't changed meanwhile.
@@ -22,10 +22,19 @@ The first visit shows a sample that's one vegan lunch short. **New order** clear
 
 Changes can be undone until the page is reloaded, or another tab changes the order.
 
+## Choosing what's boxed
+
+A group that eats last has a field "Box for them", which is "Anything" or one dish on the menu, even one with no trays.
+
+- **Everyone in the group whom the dish suits gets it,** as far as its portions go. The rest get another dish that suits them. If it won't stretch, groups higher on the list get it first, and within a group, the lines higher on its card.
+- **A choice never costs anyone a lunch.** Others are moved to another dish to make way for it, but portions that they can't do without stay theirs. So if the vegans need all the curry, choosing curry boxes none. Who's short, and by how many, is the same whatever is chosen.
+- **A choice buys nothing.** It changes no trays and nothing on the bill. Suggestions and working out the trays ignore it, so use "At least" to keep a dish on order.
+- **A choice only ever means the dish that was picked.** It outlasts a reload, a new name for the dish, and "Same crew and menu, no trays". It goes back to "Anything" if the dish is removed, or the group is saved as no longer eating last. Older saved orders open with "Anything".
+
 ## Limits
 
 - **With up to 200 people and eight dishes, in trays of six or more,** working out the trays gives the cheapest within two seconds.
-- **On other orders it may stop early,** and then says that a cheaper order may exist. What it proposes still feeds everyone within the limits, and never costs more than trays of yours that already do. It answers within five seconds, up to 20,000 people and 30 dishes.
+- **On other orders it may stop early,** and then says that a cheaper order may exist. What it proposes still feeds everyone within the limits, and never costs more than trays of yours that already do. It answers within five seconds, up to 20,000 people in 2,000 groups, and 30 dishes.
 - **Those times were measured in Chromium.** The hardest small order that could be devised took 1.1 seconds, and ordinary ones take a few milliseconds. 20,000 people and 30 dishes took under 2.5 seconds, in up to 2,000 groups. The search counts steps and not seconds, so a slower device gives the same answer later. The page itself takes seconds to draw hundreds of groups, and over 20 seconds for 2,000. In 20,000 groups of one, far more than that, the answer alone takes 7 seconds.
 - **A dish's limits bind the page, and not you.** They're whole trays from 0 to 999, and a least can't be above the most. No suggestion takes a dish above its most or drops one below its least. You can set any trays by hand, and the card says if they're outside the limits.
 - **No two dishes in an order may share a name,** whatever their marks or trays. Names that differ only in capitals or in extra spaces, at the ends or between words, are the same name. So are two ways of typing the same accented letter. Any other difference makes another name, even one that's hard to see. Groups may share a name.
