@@ -13,6 +13,8 @@ pub data Group {
   needs: List<Need> = [],
   of_whom: List<Subgroup> = [],
   eats_last: Bool = false,
+  // The id of the dish to box for them, or none for anything.
+  choice: Int? = none,
 } where of_whom.sum(subgroup => subgroup.count) <= count
 
 // People of one group who all have the same needs.

@@ -78,6 +78,14 @@ pub type Order {
   claim every later, dish in @dishes {
     every earlier in 0..later { name_key(@dishes[earlier].name) != name_key(dish.name) }
   }
+  // No choice outlives its dish, so none is left to point at another.
+  claim every group in @groups { is_choice_allowed(group, @dishes) }
+
+// Only those who eat last can have a dish chosen for them, and it has to be on the menu.
+fn is_choice_allowed(group: Group, menu: [Dish]) -> Bool {
+  id = group.choice else return true
+  group.eats_last and menu.any(dish => dish.id == id)
+}
 
 pub fn Order.new() -> Order { Order {} }
 
@@ -117,6 +125,7 @@ pub fn Order.plan(self) -> Serving {
 
 // Replaces the group that has this one's id, or else adds it with an id of its own.
 pub fn Order.put_group(edit self, group: Group) {
+  require is_choice_allowed(group, @dishes)
   claim if (old @groups).any(it => it.id == group.id) {
     @groups == (old @groups).map(it => if it.id == group.id { group } else { it })
   } else {
@@ -169,19 +178,28 @@ pub data NameTaken { name: Text }
 
 // These three save a form. `seen` is what it showed when it opened, and nothing else is replaced.
 pub fn Order.save_group(edit self, group: Group, seen: Group) {
+  // Another tab may have removed the dish that was picked.
+  spec choice = if group.eats_last and any dish in old @dishes { dish.id == group.choice } {
+    group.choice
+  } else {
+    none
+  }
+
   claim every it in old @groups { it == seen or @groups.has(it) }
   claim fails == any it in old @groups { it.id == group.id and it != seen }
   claim if fails {
     self == old self
   } else {
-    any it in @groups { it == Group { ..group, id: it.id } }
+    any it in @groups { it == Group { ..group, id: it.id, choice } }
   }
 
   claim @next_id >= old @next_id
     and self == Order { ..old self, groups: @groups, next_id: @next_id }
 
   if @groups.any(it => it.id == group.id and it != seen) { fail Outdated {} }
-  @put_group(group)
+  @put_group(
+    if is_choice_allowed(group, @dishes) { group } else { Group { ..group, choice: none } }
+  )
 }
 
 pub fn Order.save_dish(edit self, dish: Dish, seen: Dish) {
@@ -235,7 +253,14 @@ pub fn Order.remove_group(edit self, id: Int) {
 }
 
 pub fn Order.remove_dish(edit self, id: Int) {
-  claim self == Order { ..old self, dishes: (old @dishes).filter(dish => dish.id != id) }
+  claim @dishes == (old @dishes).filter(dish => dish.id != id)
+  claim @groups
+    == (old @groups).map(it => if it.choice == id { Group { ..it, choice: none } } else { it })
+  claim self == Order { ..old self, groups: @groups, dishes: @dishes }
+
+  for edit group in @groups {
+    if group.choice == id { group.choice = none }
+  }
 
   @dishes.retain(dish => dish.id != id)
 }

@@ -39,3 +39,44 @@ test "an older order opens with no limits, and a saved least can't be above the 
   expect json.decode<Order>(with_limits).dishes[0].limits == Limits { least: 2, most: 2 }
   expect json.try_decode<Order>(with_limits.replace(`"least":2`, `"least":3`)) is none
 }
+
+// The sample, with this dish chosen for its camera crew. Its dishes have the ids 6 to 9.
+fn sample_choosing(dish_id: Int) -> Order {
+  var order = sample_order()
+  camera = copy order.groups[4]
+  order.save_group(Group { ..camera, choice: dish_id }, camera)
+  order
+}
+
+test "a choice outlasts saving, a new name and the next day" {
+  var order = sample_choosing(7)
+  order.put_dish(Dish { ..order.dishes[1], name: "Wraps" })
+  expect json.decode<Order>(json.encode(order.next_day())).groups[4].choice == 7
+}
+
+test "removing a dish ends the choice of it, and no other" {
+  var order = sample_choosing(7)
+  order.remove_dish(6)
+  expect order.groups[4].choice == 7
+  order.remove_dish(7)
+  expect order.groups == sample_order().groups
+}
+
+test "a choice isn't saved for a dish that's gone, or for a group that doesn't eat last" {
+  expect sample_choosing(each(1, 10)) == sample_order()
+
+  var order = sample_choosing(7)
+  camera = copy order.groups[4]
+  order.save_group(Group { ..camera, eats_last: false }, camera)
+  expect order.groups[4].choice is none
+}
+
+test "an older order opens with no choice, and a saved choice has to be on the menu" {
+  saved = `{"groups":[{"id":1,"name":"Camera","count":6,"eats_last":true}],`
+    + `"dishes":[{"id":2,"name":"Soup","price":9,"per_tray":4,"trays":1}],"next_id":3}`
+  expect json.decode<Order>(saved).groups[0].choice is none
+  chosen = saved.replace(`"count":6`, `"count":6,"choice":2`)
+  expect json.decode<Order>(chosen).groups[0].choice == 2
+  expect json.try_decode<Order>(chosen.replace(`"choice":2`, `"choice":3`)) is none
+  expect json.try_decode<Order>(chosen.replace("true", "false")) is none
+}

@@ -24,6 +24,8 @@ type SavedOrder {
   claim every group in @groups { new_id < group.id < @next_id }
   claim every dish in @dishes { new_id < dish.id < @next_id }
   claim new_id < @next_id
+  // allow(slow-guard): there are only tens of each.
+  claim every group in @groups { is_choice_allowed(group, @dishes) }
 
 pub SavedOrder is Json
 
