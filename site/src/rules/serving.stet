@@ -69,3 +69,35 @@ pub fn Serving.give(edit self, party: Int, dish: Int, portions: Int) {
   @hungry[party] -= portions
   @spare[dish] -= portions
 }
+
+// Adds a second sitting, at which some who are still hungry share what's spare.
+pub fn Serving.plus(self, rest: Serving) -> Serving {
+  proved require rest.parties.size == @parties.size and rest.offers.size == @offers.size
+  proved require every at, party in rest.parties {
+    party.needs == @parties[at].needs and party.count <= @hungry[at]
+  }
+
+  proved require every at, offer in rest.offers {
+    offer.marks == @offers[at].marks and offer.portions == @spare[at]
+  }
+
+  claim result.is_same_lunch(self)
+  claim every party in 0..@parties.size {
+    result.hungry[party] == @hungry[party] - rest.parties[party].count + rest.hungry[party]
+      and every dish in 0..@offers.size {
+        result.shares[party][dish] == @shares[party][dish] + rest.shares[party][dish]
+      }
+  }
+
+  shares = List.filled_by(@parties.size, party => {
+    List.filled_by(@offers.size, dish => Size(@shares[party][dish] + rest.shares[party][dish]))
+  })
+
+  Serving {
+    parties: @parties,
+    offers: @offers,
+    shares,
+    hungry: List.filled_by(@parties.size, party => Size(@hungry[party] - rest.shares[party].sum())),
+    spare: rest.spare,
+  }
+}
