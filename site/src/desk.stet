@@ -14,7 +14,7 @@ live store = storage.slot("order", sample_order(), on.outside_change: forget_his
 var history = History<Order>.new()
 
 pub live current = @store.value
-pub live plan = @current.plan()
+pub live plan = @current.plan_as_chosen()
 pub live held = hold_back.parties_to_hold(@plan)
 pub live charges = bill_for(@current)
 pub live is_unreadable = @store.is_unreadable

@@ -2,7 +2,8 @@
 import json { Json }
 import time
 import ./bottleneck
-import ./crew { Group }
+import ./boxes
+import ./crew { Group, Party }
 import ./diets { Need }
 import ./matching
 import ./names { name_key }
@@ -108,7 +109,7 @@ pub fn Order.details(self) -> Details {
   }
 }
 
-// Who eats what. Its dishes are in the same positions as the order's.
+// Who eats what, if nothing is chosen. Its dishes are in the same positions as the order's.
 pub fn Order.plan(self) -> Serving {
   claim result.parties == crew.parties_of(@groups)
   claim result.offers.size == @dishes.size
@@ -121,6 +122,31 @@ pub fn Order.plan(self) -> Serving {
 
   offers = @dishes.map(dish => Offer { portions: dish.portions(), marks: dish.marks })
   matching.best_serving(crew.parties_of(@groups), offers)
+}
+
+// Who eats what, with the choices. The same people eat as in `plan`, which is all that advice needs.
+pub fn Order.plan_as_chosen(self) -> Serving {
+  claim boxes.feeds_the_same(@plan(), result)
+  claim boxes.follows(result, result.parties.map(party => @choice_for(party)))
+  claim if every group in @groups { group.choice is none } { result == @plan() }
+
+  plan = @plan()
+  boxes.with_choices(plan, plan.parties.map(party => @choice_for(party)))
+}
+
+// The position of the dish that was chosen for the party's group.
+fn Order.choice_for(self, party: Party) -> Int? {
+  claim every group in @groups {
+    if group.id == party.group_id {
+      match result {
+        some(at) => 0 <= at < @dishes.size and @dishes[at].id == group.choice
+        none => group.choice is none
+      }
+    }
+  }
+
+  group = try @groups.first_where(it => it.id == party.group_id)
+  @dishes.find_where(dish => dish.id == group.choice)
 }
 
 // Replaces the group that has this one's id, or else adds it with an id of its own.

@@ -41,6 +41,9 @@ view GroupCard(group: Group) {
         <Icon name={icons.pencil}/>
       </button>
     </header>
+    if desk.current.dishes.first_where(it => it.id == group.choice) is some(dish) {
+      <small class="choice">"Box for them: " <strong>{dish.name}</strong></small>
+    }
     for at, party in desk.plan.parties key at {
       if party.group_id == group.id {
         hungry = desk.plan.hungry[at]

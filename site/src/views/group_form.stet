@@ -41,6 +41,7 @@ view GroupForm(group: Group, on.close) {
   var count: Headcount? = if group.id == new_id { none } else { group.count }
   var needs = group.needs
   var eats_last = group.eats_last
+  var picked = group.choice
   var lines = List.filled_by(group.of_whom.size, id => Line {
     id,
     count: group.of_whom[id].count,
@@ -51,6 +52,9 @@ view GroupForm(group: Group, on.close) {
   var was_refused = false
   var is_outdated = false
   live problem = problem_with(@count, @needs, @lines)
+
+  // Another tab may remove the dish while the form is open.
+  live choice: Int? = if desk.current.dishes.any(dish => dish.id == @picked) { @picked } else { none }
 
   fn add_line() {
     @lines.push(Line { id: @next_line_id, count: 1, also: [] })
@@ -69,6 +73,7 @@ view GroupForm(group: Group, on.close) {
         needs: @needs,
         of_whom,
         eats_last: @eats_last,
+        choice: @choice,
       }
 
       desk.save_group(edited, group) catch Outdated(_) {
@@ -117,6 +122,18 @@ view GroupForm(group: Group, on.close) {
       <input type="checkbox" role="switch" checked={edit @eats_last}/>
       "They eat last, so hold their portions back"
     </label>
+    if @eats_last {
+      <label>
+        "Box for them"
+        <select value={@choice} on.change={@picked = value}>
+          <option value="">"Anything"</option>
+          for dish in desk.current.dishes { <option value={dish.id}>{dish.name}</option> }
+        </select>
+      </label>
+      <small class="muted">
+        "Those whom it suits get it as far as it goes, unless that would leave someone short."
+      </small>
+    }
     if @is_outdated { <OutdatedAlert/> }
     <FormButtons can_remove={group.id != new_id} on.remove={remove()} on.close={on.close()}/>
   </form>

@@ -1,0 +1,217 @@
+// Choosing what's boxed for those who eat last, from the form through to the sheet.
+import json
+import test_tabs { BrowserTab, becomes_true, css, open_tab, wait }
+import ../rules/crew { Group }
+import ../rules/order { Dish, Order, Trays, new_id }
+import ./orders { trays_on }
+
+with test_tabs
+
+const eats_last = "They eat last, so hold their portions back"
+
+fn open_small_order(stew: Trays = 1, pie: Trays = 1) -> BrowserTab {
+  var order = Order()
+  order.put_group(Group { id: new_id, name: "Grips", count: 10 })
+  order.put_group(Group { id: new_id, name: "Camera", count: 6, eats_last: true })
+  order.put_dish(Dish { id: new_id, name: "Stew", price: 60, per_tray: 12, trays: stew })
+  order.put_dish(Dish { id: new_id, name: "Pie", price: 30, per_tray: 4, trays: pie })
+  tab = open_tab("/")
+  tab.store(:local, "order", json.encode(order))
+  tab
+}
+
+fn choose(tab: BrowserTab, group: Str, dish: Str) {
+  tab.click("Edit {group}")
+  tab.type("Box for them", dish)
+  tab.click("Save")
+}
+
+fn chosen(tab: BrowserTab) -> List<Text> { tab.texts(css(".group .choice strong")) }
+fn lunches(tab: BrowserTab) -> List<Text> { tab.texts(css(".party p")) }
+fn sheet(tab: BrowserTab) -> List<Text> { tab.texts(css("#hold-back :is(h4, h5, li)")) }
+
+test "the sample's camera crew get shawarma, for the same bill, until that's undone" {
+  tab = open_tab("/")
+  tab.click("One tray more of Chickpea curry")
+  bill = tab.texts(css("#bill :is(td, dd)"))
+  choose(tab, "Camera crew", "Chicken shawarma")
+  expect tab.texts(css(".group:last-child .choice")) == ["Box for them: Chicken shawarma"]
+  expect sheet(tab)[..6] == [
+    "For those who eat last: 6 portions",
+    "5 Chicken shawarma",
+    "5 for Camera crew (no restrictions)",
+    "1 Spinach lasagna",
+    "1 for Camera crew (vegetarian)",
+    "For diets that could run out: 21 portions",
+  ]
+  expect tab.count(css("[aria-label='Chicken shawarma'] .pan .group-4.held")) == 5
+  expect tab.count(css("[aria-label='Beef short ribs'] .group-4")) == 0
+  expect tab.texts(css("#bill :is(td, dd)")) == bill and bill.last() == "$989.99"
+  expect trays_on(tab) == "2, 2, 1, 2"
+
+  tab.click("Undo")
+  expect sheet(tab)[1] == "5 Beef short ribs" and chosen(tab).is_empty()
+}
+
+test "only a group that eats last is offered a choice, of anything or of each dish" {
+  tab = open_tab("/")
+  tab.click("Edit Grips and electrics")
+  expect not tab.is_visible("Box for them")
+  tab.click(eats_last)
+  expect tab.value("Box for them") == ""
+  expect tab.texts(css("dialog option"))
+    == ["Anything", "Beef short ribs", "Chicken shawarma", "Spinach lasagna", "Chickpea curry"]
+}
+
+test "a chosen dish goes as far as its portions do, even if it has none" {
+  tab = open_small_order()
+  choose(tab, "Camera", "Pie")
+  expect lunches(tab)[1] == "6 × no restrictions → 2 Stew, 4 Pie"
+  expect tab.texts(css("#hold-back td")).chunks(4).map(row => row.join(" | "))
+    == ["Stew (no special diets) | 12 | 2 | 10", "Pie (no special diets) | 4 | 4 | 0"]
+
+  tab.click("One tray more of Pie")
+  expect lunches(tab)[1] == "6 × no restrictions → 6 Pie"
+
+  tab.click("One tray more of Stew")
+  tab.double_click("One tray fewer of Pie")
+  expect lunches(tab)[1] == "6 × no restrictions → 6 Stew" and chosen(tab) == ["Pie"]
+}
+
+test "the higher group gets a dish first, whoever chose it first" {
+  tab = open_small_order(pie: 2)
+  tab.click("Add group")
+  tab.type("Group name", "Sound")
+  tab.type("How many people", "3")
+  tab.click(eats_last)
+  tab.type("Box for them", "Pie")
+  tab.click("Save")
+  expect lunches(tab)[2] == "3 × no restrictions → 3 Pie"
+  choose(tab, "Camera", "Pie")
+  expect lunches(tab)[1..] == ["6 × no restrictions → 6 Pie", "3 × no restrictions → 1 Stew, 2 Pie"]
+}
+
+test "the higher line on a card gets the dish first, though a lower one has more needs" {
+  tab = open_small_order()
+  for dish in ["Stew", "Pie"] {
+    tab.click("Edit {dish}")
+    tab.click(css("dialog label", text: "Halal"))
+    tab.click("Save")
+  }
+
+  tab.click("Edit Camera")
+  tab.click("Some of them have other needs")
+  tab.type("People on line 1", "2")
+  tab.click(css(".of-whom label", text: "Halal"))
+  tab.type("Box for them", "Pie")
+  tab.click("Save")
+  expect lunches(tab)[1..] == ["4 × no restrictions → 4 Pie", "2 × halal → 2 Stew"]
+}
+
+test "a choice leaves the vegans their curry, and doesn't change the verdict" {
+  tab = open_tab("/")
+  (verdict, before) = (tab.texts(css(".verdict")), lunches(tab))
+  choose(tab, "Camera crew", "Chickpea curry")
+  expect tab.texts(css(".verdict")) == verdict and lunches(tab) == before
+
+  // Seven people need curry, so a second tray of six leaves five to spare.
+  tab.click("One tray more of Chickpea curry")
+  expect lunches(tab)[6..] == [
+    "5 × vegan → 5 Chickpea curry",
+    "5 × no restrictions → 5 Chickpea curry",
+    "1 × vegetarian → 1 Spinach lasagna",
+  ]
+}
+
+test "a choice outlasts a new name, the next day and a reload, and buys nothing" {
+  tab = open_small_order()
+  choose(tab, "Camera", "Pie")
+  tab.click("Edit Pie")
+  tab.type("Dish name", "Fish pie")
+  tab.type("Price per tray ($)", "70")
+  tab.click("Save")
+  tab.click("New order")
+  tab.click("Same crew and menu, no trays")
+  tab.reload()
+  expect chosen(tab) == ["Fish pie"]
+
+  tab.click("Work out the trays")
+  expect becomes_true(5s, () => not tab.is_visible("Working it out…"))
+  expect tab.texts(css(".answer td:last-child")) == ["2", "0"]
+  expect tab.has_text(css(".answer"), "would be $120.00")
+}
+
+test "a form opens on its group's choice, and can set it back to anything" {
+  tab = open_small_order()
+  choose(tab, "Camera", "Pie")
+  tab.click("Edit Camera")
+  tab.type("Group name", "Cameras")
+  tab.click("Save")
+  expect chosen(tab) == ["Pie"]
+  choose(tab, "Cameras", "Anything")
+  expect chosen(tab).is_empty() and lunches(tab)[1] == "6 × no restrictions → 6 Stew"
+}
+
+fn add_dish(tab: BrowserTab, name: Str, per_tray: Str) {
+  tab.click("Add dish")
+  tab.type("Dish name", name)
+  tab.type("Price per tray ($)", "30")
+  tab.type("Portions per tray", per_tray)
+  tab.click("Save")
+}
+
+fn remove(tab: BrowserTab, name: Str) {
+  tab.click("Edit {name}")
+  tab.click("Remove")
+}
+
+test "a choice ends with its dish, or with eating last, and only an undo brings it back" {
+  tab = open_small_order(stew: 2)
+  choose(tab, "Camera", "Pie")
+  remove(tab, "Pie")
+  expect chosen(tab).is_empty()
+  add_dish(tab, "Pie", "6")
+  expect chosen(tab).is_empty() and trays_on(tab) == "2, 1"
+
+  for _ in 0..2 { tab.click("Undo") }
+  expect chosen(tab) == ["Pie"] and lunches(tab)[1] == "6 × no restrictions → 2 Stew, 4 Pie"
+
+  for _ in 0..2 {
+    tab.click("Edit Camera")
+    tab.click(eats_last)
+    tab.click("Save")
+    expect chosen(tab).is_empty()
+  }
+
+  for _ in 0..2 { tab.click("Undo") }
+  expect chosen(tab) == ["Pie"]
+}
+
+test "a dish that another tab removes isn't chosen, and nor is the one in its place" {
+  (tab, other) = (open_small_order(stew: 2), open_tab("/", browser: "other"))
+  other.store(:local, "order", tab.stored(:local, "order"))
+  tab.click("Edit Camera")
+  tab.type("Box for them", "Pie")
+  remove(other, "Pie")
+  add_dish(other, "Soup", "6")
+  is_heard = each(true, false)
+  tab.store(:local, "order", other.stored(:local, "order"), is_heard: is_heard)
+  expect (tab.value("Box for them") == "") == is_heard
+  tab.click("Save")
+  expect tab.count(css("dialog")) == 0 and chosen(tab).is_empty()
+  expect tab.texts(css(".dish h3")) == ["Stew", "Soup"]
+}
+
+test "a dish that another tab renames and moves up is still the one that's chosen" {
+  (tab, other) = (open_small_order(), open_tab("/"))
+  tab.click("Edit Camera")
+  tab.type("Box for them", "Pie")
+  remove(other, "Stew")
+  other.click("Edit Pie")
+  other.type("Dish name", "Fish pie")
+  other.click("Save")
+  add_dish(other, "Pie", "6")
+  wait(1s)
+  tab.click("Save")
+  expect chosen(tab) == ["Fish pie"]
+}
