@@ -37,7 +37,7 @@ pub fn remove_group(id: Int) { change(it => it.remove_group(id), notice: "Group 
 
 const cleared = "The last order was cleared"
 
-pub fn start_over(fresh: Order) { change(it => it.replace_with(fresh), notice: cleared) }
+pub fn start_over(fresh: Order) { change(it => it.start_over(fresh), notice: cleared) }
 pub fn start_next_day() { change(it => it = it.next_day(), notice: cleared) }
 
 pub fn undo_change() {

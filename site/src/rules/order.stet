@@ -124,7 +124,8 @@ pub fn Order.plan(self) -> Serving {
   matching.best_serving(crew.parties_of(@groups), offers)
 }
 
-// Who eats what, with the choices. The same people eat as in `plan`, which is all that advice needs.
+// Who eats what, with the choices. The same people eat as in `plan`, which is all that advice
+// needs.
 pub fn Order.plan_as_chosen(self) -> Serving {
   claim boxes.feeds_the_same(@plan(), result)
   claim boxes.follows(result, result.parties.map(party => @choice_for(party)))
@@ -330,6 +331,28 @@ pub fn Order.replace_with(edit self, other: Order) {
   claim @next_id >= old @next_id and self == Order { ..other, next_id: @next_id }
 
   self = Order { ..other, next_id: max(@next_id, other.next_id) }
+}
+
+// The ids in `fresh` may have been given out here already. So its dishes get new ones, and a choice
+// in a form that's still open can't come to mean one of them. A dish that's here now keeps its id.
+pub fn Order.start_over(edit self, fresh: Order) {
+  require every group in fresh.groups { group.choice is none }
+  claim every dish in @dishes {
+    dish.id >= old @next_id or any it in old @dishes { it.id == dish.id and it.name == dish.name }
+  }
+
+  claim @next_id >= old @next_id and self == Order { ..fresh, dishes: @dishes, next_id: @next_id }
+  claim @dishes.size == fresh.dishes.size
+  claim every at, dish in fresh.dishes { @dishes[at] == Dish { ..dish, id: @dishes[at].id } }
+
+  menu = copy @dishes
+  @replace_with(fresh)
+  for at, dish in fresh.dishes {
+    if not menu.any(it => it.id == dish.id and it.name == dish.name) {
+      id = @take_id()
+      @dishes[at].id = id
+    }
+  }
 }
 
 // The same crew and menu, with no date and nothing ordered yet.

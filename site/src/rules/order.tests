@@ -80,3 +80,14 @@ test "an older order opens with no choice, and a saved choice has to be on the m
   expect json.try_decode<Order>(chosen.replace(`"choice":2`, `"choice":3`)) is none
   expect json.try_decode<Order>(chosen.replace("true", "false")) is none
 }
+
+test "starting over gives a new id to each dish but those that are there already" {
+  var order = sample_order()
+  order.start_over(sample_order())
+  expect order == sample_order()
+
+  order.remove_dish(6)
+  order.put_dish(Dish { ..order.dishes[0], name: "Wraps" })
+  order.start_over(sample_order())
+  expect order.dishes.map(dish => dish.id) == [10, 11, 8, 9]
+}

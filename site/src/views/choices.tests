@@ -215,3 +215,17 @@ test "a dish that another tab renames and moves up is still the one that's chose
   tab.click("Save")
   expect chosen(tab) == ["Fish pie"]
 }
+
+test "a dish that was picked doesn't become one of the sample's, if another tab loads that" {
+  (tab, other) = (open_tab("/"), open_tab("/"))
+  tab.click("Edit Beef short ribs")
+  tab.type("Dish name", "Nut roast")
+  tab.click("Save")
+  tab.click("Edit Camera crew")
+  tab.type("Box for them", "Nut roast")
+  other.click("New order")
+  other.click("Sample order")
+  wait(1s)
+  tab.click("Save")
+  expect tab.count(css("dialog")) == 0 and chosen(tab) == []
+}
