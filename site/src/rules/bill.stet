@@ -1,5 +1,6 @@
 // What the production pays.
 import fields
+import ./crew { Group }
 import ./order { Order, Price, Trays, TraySize, Usd }
 
 pub data Line {
@@ -50,6 +51,16 @@ pub fn bill_for(order: Order) -> Bill {
   food = lines.sum(line => line.amount)
   tax = food.mul_div(order.tax_rate.units, 100_000, :half_up) else panic("tax is at most 100%")
   Bill { lines, food, tax, delivery: order.delivery, total: food + tax + order.delivery }
+}
+
+// Two orders that differ only in their choices have the same bill, and the same cost per head.
+pub proof fn choices_cost_nothing(order: Order, other: Order) {
+  require other.dishes == order.dishes and other.details() == order.details()
+  require other.groups.size == order.groups.size and every at, group in order.groups {
+    other.groups[at] == Group { ..group, choice: other.groups[at].choice }
+  }
+
+  claim bill_for(other) == bill_for(order) and other.headcount() == order.headcount()
 }
 
 pub fn Bill.per_head(self, headcount: Int) -> Usd? {

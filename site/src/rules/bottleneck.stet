@@ -110,6 +110,64 @@ pub proof fn outsider_adds_to_hunger(
     <= total_among(plan.offers.map(offer => offer.portions), food)
 }
 
+// Any way of serving that leaves the same people hungry has the same bottleneck.
+pub proof fn same_hunger_is_explained(plan: Serving, other: Serving) {
+  require is_explained(plan) and other.is_same_lunch(plan) and other.hungry == plan.hungry
+  claim is_explained(other)
+
+  prove every who: List<Bool> {
+    every food: List<Bool> {
+      if explains_hunger(plan, who, food) { explains_hunger(other, who, food) }
+    }
+  } by {
+    shortfall_goes_hungry(plan, who, food)
+    prove rely_on(other, who, food)
+    prove total_among(other.hungry, who) == shortfall(other, who, food)
+    prove every dish in 0..food.size {
+      if food[dish] { other.spare[dish] == 0 }
+    } by {
+      spare_adds_to_hunger(other, who, food, dish)
+    }
+
+    prove every dish in 0..food.size {
+      every party in 0..who.size {
+        if food[dish] and not who[party] { other.shares[party][dish] == 0 }
+      }
+    } by {
+      outsider_adds_to_hunger(other, who, food, party, dish)
+    }
+  }
+}
+
+// For each portion of their food that's left over, one more of them goes hungry.
+proof fn spare_adds_to_hunger(plan: Serving, who: [Bool], food: [Bool], dish: Int) {
+  require rely_on(plan, who, food) and 0 <= dish < food.size and food[dish]
+  claim total_among(plan.hungry, who) >= shortfall(plan, who, food) + plan.spare[dish]
+
+  sum_by_rows_or_columns(
+    range_list(0, who.size),
+    range_list(0, food.size),
+    (p, d) => eaten(plan, who, p, d),
+    p => eaten_by(plan, who, p),
+    d => eaten_of(plan, who, d),
+  )
+  rows_add_up(plan, who)
+  prove every n in 0..=who.size {
+    range_list(0, n).sum(p => eaten(plan, who, p, dish))
+      <= serving.column_total(plan.shares[..n], dish)
+  }
+
+  prove eaten_of(plan, who, dish) + plan.spare[dish] <= plan.offers[dish].portions
+  prove every d, offer in plan.offers {
+    eaten_of(plan, who, d) <= if food[d] { offer.portions } else { 0 }
+  } by {
+    column_adds_up(plan, who, food, d)
+  }
+
+  prove range_list(0, food.size).sum(d => eaten_of(plan, who, d)) + plan.spare[dish]
+    <= total_among(plan.offers.map(offer => offer.portions), food)
+}
+
 spec fn eaten(plan: Serving, who: [Bool], party: Int, dish: Int) -> Int {
   is_in_range =
     who.size == plan.parties.size and 0 <= party < who.size and 0 <= dish < plan.offers.size

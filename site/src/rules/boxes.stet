@@ -51,6 +51,8 @@ pub fn with_choices(plan: Serving, choices: [Int?]) -> Serving {
   claim feeds_the_same(plan, result)
   claim follows(result, choices)
   claim if every choice in choices { choice is none } { result == plan }
+  claim terminates
+  claim never panics except ["deep recursion", prelude.Slice.sum]
 
   if choices.all(choice => choice is none) { return plan }
   var boxed = Serving(plan.parties, plan.offers)

@@ -131,8 +131,13 @@ pub fn Order.plan_as_chosen(self) -> Serving {
   claim boxes.follows(result, result.parties.map(party => @choice_for(party)))
   claim if every group in @groups { group.choice is none } { result == @plan() }
 
+  // Whatever is chosen, everyone who can be fed is, and the verdict's figures add up.
+  claim matching.is_best(result) and matching.is_fair(result) and bottleneck.is_explained(result)
+
   plan = @plan()
-  boxes.with_choices(plan, plan.parties.map(party => @choice_for(party)))
+  served = boxes.with_choices(plan, plan.parties.map(party => @choice_for(party)))
+  proof bottleneck.same_hunger_is_explained(plan, served)
+  served
 }
 
 // The position of the dish that was chosen for the party's group.

@@ -54,7 +54,11 @@ view GroupForm(group: Group, on.close) {
   live problem = problem_with(@count, @needs, @lines)
 
   // Another tab may remove the dish while the form is open.
-  live choice: Int? = if desk.current.dishes.any(dish => dish.id == @picked) { @picked } else { none }
+  live choice: Int? = if desk.current.dishes.any(dish => dish.id == @picked) {
+    @picked
+  } else {
+    none
+  }
 
   fn add_line() {
     @lines.push(Line { id: @next_line_id, count: 1, also: [] })
