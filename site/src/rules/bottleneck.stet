@@ -121,8 +121,6 @@ pub proof fn same_hunger_is_explained(plan: Serving, other: Serving) {
     }
   } by {
     shortfall_goes_hungry(plan, who, food)
-    prove rely_on(other, who, food)
-    prove total_among(other.hungry, who) == shortfall(other, who, food)
     prove every dish in 0..food.size {
       if food[dish] { other.spare[dish] == 0 }
     } by {
@@ -157,7 +155,6 @@ proof fn spare_adds_to_hunger(plan: Serving, who: [Bool], food: [Bool], dish: In
       <= serving.column_total(plan.shares[..n], dish)
   }
 
-  prove eaten_of(plan, who, dish) + plan.spare[dish] <= plan.offers[dish].portions
   prove every d, offer in plan.offers {
     eaten_of(plan, who, d) <= if food[d] { offer.portions } else { 0 }
   } by {

@@ -66,7 +66,6 @@ pub fn with_choices(plan: Serving, choices: [Int?]) -> Serving {
   }
 
   rest = serve_the_rest(plan, boxed)
-  prove rest.hungry.sum() == 0
   prove every hungry in rest.hungry { hungry == 0 }
   served = boxed.plus(rest)
   prove feeds_the_same(plan, served)

@@ -95,7 +95,6 @@ proof fn gap_is_shortfall(plan: Serving, boxed: Serving, rest: Serving, who: [Bo
   if rely_on(plan, who, food) {
     prove total_among(rest.parties.map(party => party.count), who)
       == total_among(boxed.hungry, who) - total_among(plan.hungry, who)
-    prove rest.offers.map(offer => offer.portions) == boxed.spare
   }
 }
 
@@ -246,11 +245,10 @@ proof fn one_more_is_settled(
 
   claim is_settled(plan, after, choices, party + 1)
 
-  prove every p in 0..party { pleased(after, choices, p) == pleased(before, choices, p) }
+  // A serving that does as well for those above has all of their boxes in it.
   prove every other: Serving {
-    if feeds_the_same(plan, other) { is_no_better(other, after, choices, party) }
-  } by {
-    prove if every p in 0..party { pleased(other, choices, p) >= pleased(before, choices, p) } {
+    if feeds_the_same(plan, other)
+        and every p in 0..party { pleased(other, choices, p) >= pleased(before, choices, p) } {
       other.includes(before)
     }
   }
@@ -260,6 +258,4 @@ proof fn settled_is_followed(plan: Serving, boxed: Serving, served: Serving, cho
   require are_choices(plan, choices) and feeds_the_same(plan, served) and served.includes(boxed)
   require is_settled(plan, boxed, choices, choices.size)
   claim follows(served, choices)
-
-  prove every p in 0..choices.size { pleased(served, choices, p) >= pleased(boxed, choices, p) }
 }
