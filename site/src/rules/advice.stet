@@ -194,6 +194,18 @@ pub fn shortlist(order: Order) -> List<TopUp> {
     choices.is_empty() or any it in shown { choices.has(it.dish) }
   }
 
+  // A diet that the menu suits has remedies, so one of them is shown, and it suits the diet.
+  prove every at, party in plan.parties {
+    if plan.hungry[at] > 0 and is_on_menu(order, party.needs) {
+      any it in shown { diets.suits(it.dish.marks, party.needs) }
+    }
+  } by {
+    choices = remedies(order, plan, party.needs)
+    prove wanted.has(choices) and not choices.is_empty()
+    prove any it in shown { choices.has(it.dish) }
+    prove every dish in choices { diets.suits(dish.marks, party.needs) }
+  }
+
   shown
 }
 
