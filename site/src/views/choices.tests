@@ -229,3 +229,34 @@ test "a dish that was picked doesn't become one of the sample's, if another tab 
   tab.click("Save")
   expect tab.count(css("dialog")) == 0 and chosen(tab) == []
 }
+
+test "a form that opened on a choice is outdated once another tab has ended that choice" {
+  (tab, other) = (open_small_order(stew: 2), open_tab("/"))
+  choose(tab, "Camera", "Pie")
+  tab.click("Edit Camera")
+  remove(other, "Pie")
+  wait(1s)
+  tab.click("Save")
+  expect tab.has_text(css("dialog [role=alert]"), "Not saved") and chosen(tab).is_empty()
+}
+
+test "the suggestions are the same, even if one drops the dish that's chosen" {
+  (stew, suggestion) = each((0, "Add 1 tray of Stew"), (3, "Drop 1 tray of Stew"))
+  tab = open_small_order(stew: stew)
+  before = tab.texts(css(".suggestion"))
+  choose(tab, "Camera", each("Stew", "Pie"))
+  expect tab.texts(css(".suggestion")) == before and tab.is_visible(suggestion)
+}
+
+test "a choice with a long name fits a phone, on the form and on the card" {
+  set_time_limit(120s)
+  tab = open_small_order()
+  tab.resize(360, 800)
+  add_dish(tab, "W".repeat(60), "6")
+  tab.click("Edit Camera")
+  tab.type("Box for them", "W".repeat(60))
+  expect not tab.overflows_horizontally(css("dialog"))
+  tab.click("Save")
+  expect not tab.overflows_horizontally(css(".group:last-child"))
+  expect not tab.overflows_horizontally(css("html"))
+}
