@@ -35,7 +35,7 @@ A group that eats last has a field "Box for them", which is "Anything" or one di
 
 - **With up to 200 people and eight dishes, in trays of six or more,** working out the trays gives the cheapest within two seconds.
 - **On other orders it may stop early,** and then says that a cheaper order may exist. What it proposes still feeds everyone within the limits, and never costs more than trays of yours that already do. It answers within five seconds, up to 20,000 people in 2,000 groups, and 30 dishes.
-- **Those times were measured in Chromium.** The hardest small order that could be devised took 1.1 seconds, and ordinary ones take a few milliseconds. 20,000 people and 30 dishes took under 2.5 seconds, in up to 2,000 groups. The search counts steps and not seconds, so a slower device gives the same answer later. The page itself takes seconds to draw hundreds of groups, and over 20 seconds for 2,000. In 20,000 groups of one, far more than that, the answer alone takes 7 seconds.
+- **Those times were measured in Chromium.** The hardest small order that could be devised took 1.1 seconds, and ordinary ones take a few milliseconds. 20,000 people and 30 dishes took under 2.5 seconds, in up to 2,000 groups. The search counts steps and not seconds, so a slower device gives the same answer later. The page itself takes seconds to draw hundreds of groups, and over 20 seconds for 2,000. A choice for every group adds about a tenth to that. The five seconds needn't hold beyond 2,000 groups, and in 20,000 groups of one the answer alone takes 7 seconds.
 - **A dish's limits bind the page, and not you.** They're whole trays from 0 to 999, and a least can't be above the most. No suggestion takes a dish above its most or drops one below its least. You can set any trays by hand, and the card says if they're outside the limits.
 - **No two dishes in an order may share a name,** whatever their marks or trays. Names that differ only in capitals or in extra spaces, at the ends or between words, are the same name. So are two ways of typing the same accented letter. Any other difference makes another name, even one that's hard to see. Groups may share a name.
 - **An order that was saved with such names still opens.** The first dish keeps its name. Each later one, from the top down, gets " #2", " #3" and so on, with the lowest number that gives a name which no other dish has. That may take it past the 60 characters that a name can otherwise have.
@@ -53,6 +53,11 @@ These are proved for every order, in site/src/rules. A *party* is the people of 
 | Nobody is matched to a dish unless it's marked as suiting all their needs. | serving.stet, diets.stet |
 | If the trays can feed everyone, the matching does. Otherwise no way of serving them feeds more. The search always ends. | matching.stet, order.stet |
 | Nobody goes short for the sake of someone who chooses after them: no way of serving the trays feeds more of a party and those ahead of it. | matching.stet, order.stet |
+| Choices leave just the same number short in every party, so those two rules hold whatever is chosen. With no choices, who eats what is the matching itself. | boxes.stet, order.stet |
+| No more of a party could have its group's chosen dish, unless some party had more people short, or one listed before it had less of its own choice. | boxes.stet, order.stet |
+| A choice is always of a dish on the menu, for a group that eats last. Saving a group keeps the dish that's picked just when both are so. Removing a dish ends the choices of it, and no others. | order.stet |
+| Saving a group changes no dish or trays, and orders that differ only in their choices have the same bill. | order.stet, bill.stet |
+| Each dish of a new order gets an id that hasn't been used, unless the last order had a dish with that id and name. | order.stet |
 | Each party that's left short is in just one shortage. A shortage lists just the dishes on order that suit its people, and they outnumber its portions by exactly as many as go hungry. | shortage.stet |
 | Trays that are suggested are within the dish's most, cost and feed just what's said, and one fewer would feed less. Every dish that could help is among them, from the one that feeds most, and then the cheapest. | advice.stet |
 | For anyone who's short, the verdict is given a suggestion that suits them. The exception is when all the dishes that suit them are at or over their most, which is 999 trays if none is given, and then it may be given more of another dish, which feeds somebody. | advice.stet |
@@ -66,11 +71,11 @@ These are proved for every order, in site/src/rules. A *party* is the people of 
 | Accepting a proposal gives just the order that was proposed, which differs only in its trays. It's refused just when the order has changed, and then nothing changes. | cheapest.stet |
 | A dish's portions come from a whole number of trays. | order.stet |
 | Splitting a group by its "of whom" lines keeps its headcount, its name and its id, and gives each person just the needs that were entered. | crew.stet |
-| No two groups share an id, nor do two dishes, and one that's added gets an id that hasn't been used. Saving or removing one, or setting its trays, changes no other. | order.stet |
+| No two groups share an id, nor do two dishes, and one that's added gets an id that hasn't been used. Saving or removing one, or setting its trays, changes no other, except to end a choice of a dish that's removed. | order.stet |
 | No two dishes in an order have the same name, however the order was made, changed or read back. | order.stet |
 | Saving a form replaces nothing but what the form opened on. It's refused just when that has been changed since, or another dish has the name, and then nothing changes. A dish can keep its own name. | order.stet |
 | Reading a saved order changes nothing but the name of a dish that repeats an earlier one's. | order_saved.stet, names.stet |
-| The next day's order has the same crew, menu, limits and charges, with no date and no trays. | order.stet |
+| The next day's order has the same crew, choices, menu, limits and charges, with no date and no trays. | order.stet |
 | The portions matched to those who eat last are always held back, and no portion is both held and put out. | hold_back.stet |
 | With the held portions set aside, every other party finds as many suitable lunches as it was matched to, in whatever order people come and whatever they choose. That holds even if some are short, and join the line anyway. | hold_back.stet, rush.stet |
 | Portions are held for a party that doesn't eat last only if some order of arrival would cost it a matched lunch, with just the latecomers' portions held. Choosing them always ends. | hold_back.stet |
@@ -89,7 +94,7 @@ The proofs stop at these points:
 
 ## What's checked at run time
 
-An order that's read back from the browser is checked for whole trays, the limits on numbers below, a least that isn't above its most, and the rule on ids. If it fails, the page says so and shows the sample.
+An order that's read back from the browser is checked for whole trays, the limits on numbers below, a least that isn't above its most, the rule on ids, and that each choice is a dish on the menu, for a group that eats last. If it fails, the page says so and shows the sample.
 
 ## What's only tested
 
@@ -98,9 +103,10 @@ An order that's read back from the browser is checked for whole trays, the limit
 - **How ties between the cheapest orders are settled,** how close an answer that stopped early comes, and that the people named as short and the dishes named as in the way are no more than those that are.
 - **Which names count as the same,** since the claims on names compare them as the code does. Also that a refusal names the right dish, and that numbering a repeated name ends, with the lowest number.
 - **That a tray which doesn't suit a short diet,** and is shown in place of a new dish, is one that frees a portion for it.
-- **That parties are listed in their groups' order,** which settles ties over who goes short.
+- **That parties are listed in their groups' order,** which settles ties over who goes short, and who gets a chosen dish first.
+- **That the form saves the dish that was picked,** whatever another tab does to the menu meanwhile, and that suggestions and working out the trays ignore choices.
 
-The matching is also compared with Hall's theorem, and the worst case and the hold-back with playing out every order of arrival, on small lunches. Working out the trays is compared with trying every order.
+The matching is also compared with Hall's theorem, and the worst case and the hold-back with playing out every order of arrival, on small lunches. Working out the trays is compared with trying every order, and choices with trying every dish for each person.
 
 ## Where the brief was silent
 
@@ -110,17 +116,19 @@ The matching is also compared with Hall's theorem, and the worst case and the ho
 - Portions are also held for any diet whose dishes others could empty, and not just for the camera crew. While the order is short, that can include people with no restrictions.
 - When groups compete for too few portions, those with more needs choose first, then those who eat last, and then those higher on the list. So who is named as short is partly a choice, though how many is not.
 - The verdict shows the best three suggestions from the menu, and then the best for anyone short whom none of those suits. If all that suits them is at its most, that's a tray for whoever has those portions. A new dish is suggested only once there's no such tray.
+- Where two choices are of different dishes, and only one can be met with everyone fed, the higher group's is.
 - A dish that's below its least isn't topped up by a suggestion unless that feeds someone. Working out the trays raises it.
 - If another tab changes the order while an answer is showing, the page says so and works it out again at once.
 - Money is in dollars, and may be typed with its "$", as the tax may with its "%". Tax is on the food and not the delivery, and a suggestion's cost is before tax.
 - A group has up to 999 people, and a dish up to 999 trays of up to 200 portions.
-- If another tab changes a group, a dish or the details while its form is open, the form says so and isn't saved. If it has been removed meanwhile, saving adds it again. Outside a form, the later number of trays wins, but a suggestion isn't taken if its dish's limits have changed.
+- If another tab changes a group, a dish or the details while its form is open, the form says so and isn't saved. If it has been removed meanwhile, saving adds it again. Removing the dish that's saved as a group's choice changes that group. Outside a form, the later number of trays wins, but a suggestion isn't taken if its dish's limits have changed.
 
 ## The code
 
 - site/src/rules has the rules, with no vars or views. The lemmas are in bottleneck.stet and the files that end in `_proof`.
 - Working out the trays is in cheapest.stet, which checks the guesses of guesses.stet and gives the search to covering.stet. The page runs it in a worker.
+- Choices are met in boxes.stet, which rearranges a finished matching. The page draws `Order.plan_as_chosen`, while advice and working out the trays use `Order.plan`, which has no choices.
 - site/src/desk.stet has the saved order and its history.
 - site/src/views has the views, each with its styles beside it.
 
-It uses Stet's look, icons, dialog, menus, tabs, toasts, tooltips, shortcuts, extra/data_table and extra/undo. Needs are ticked in checkboxes and not in combobox's MultiSelect, since with all eight in sight an allergy is harder to overlook. Groups and dishes are cards and not a data table, since each is mostly a picture.
+It uses Stet's look, icons, dialog, menus, tabs, toasts, tooltips, shortcuts, extra/data_table and extra/undo. Needs are ticked in checkboxes and not in combobox's MultiSelect, since with all eight in sight an allergy is harder to overlook. "Box for them" is a plain select and not a combobox, since a menu is short and needs no search. Groups and dishes are cards and not a data table, since each is mostly a picture.
