@@ -45,51 +45,70 @@ A group that eats last has a field "Box for them", which is "Anything" or one di
 
 ## The rules, and what's proved
 
-These are proved for every order, in site/src/rules. A *party* is the people of one group who have the same needs.
+These are proved for every order, except where a rule says otherwise. The files are in site/src/rules. A *party* is the people on one line of a group's card, who all have the same needs.
 
-| Rule | Where |
+| Who eats | Where |
 |-|-|
 | No portion is counted for two people, and nobody gets two. | serving.stet |
 | Nobody is matched to a dish unless it's marked as suiting all their needs. | serving.stet, diets.stet |
-| If the trays can feed everyone, the matching does. Otherwise no way of serving them feeds more. The search always ends. | matching.stet, order.stet |
-| Nobody goes short for the sake of someone who chooses after them: no way of serving the trays feeds more of a party and those ahead of it. | matching.stet, order.stet |
-| Choices leave just the same number short in every party, so those two rules hold whatever is chosen. With no choices, who eats what is the matching itself. | boxes.stet, order.stet |
-| No more of a party could have its group's chosen dish, unless some party had more people short, or one listed before it had less of its own choice. | boxes.stet, order.stet |
-| A choice is always of a dish on the menu, for a group that eats last. Saving a group keeps the dish that's picked just when both are so. Removing a dish ends the choices of it, and no others. | order.stet |
-| Saving a group changes no dish or trays, and orders that differ only in their choices have the same bill. | order.stet, bill.stet |
-| Each dish of a new order gets an id that hasn't been used, unless the last order had a dish with that id and name. | order.stet |
-| Each party that's left short is in just one shortage. A shortage lists just the dishes on order that suit its people, and they outnumber its portions by exactly as many as go hungry. | shortage.stet |
-| Trays that are suggested are within the dish's most, cost and feed just what's said, and one fewer would feed less. Every dish that could help is among them, from the one that feeds most, and then the cheapest. | advice.stet |
-| For anyone who's short, the verdict is given a suggestion that suits them. The exception is when all the dishes that suit them are at or over their most, which is 999 trays if none is given, and then it may be given more of another dish, which feeds somebody. | advice.stet |
-| A new dish is suggested for a diet only if no more trays of the menu, up to each dish's most, could feed one more on that diet, without someone else going short. A dish with no trays is on the menu. No diet gets two new dishes. | advice.stet |
+| If the trays can feed everyone, the page finds a way. Otherwise it feeds as many as can be fed. The matching always ends. | matching.stet, order.stet |
+| When portions are too few, those with more needs come first, then those who eat last, and then those listed higher. Nobody goes short for the sake of someone who comes after them. | matching.stet, order.stet |
+| Each party that's left short is in just one of the verdict's shortages. A shortage lists just the dishes on order that suit its people. Its people outnumber its portions by exactly as many as go hungry. | shortage.stet |
+| Splitting a group by its "of whom" lines keeps its headcount, its name and its id, and gives each person just the needs that were entered. | crew.stet |
+
+| Choosing what's boxed | Where |
+|-|-|
+| Whatever is chosen, the same number are short in each party. With nothing chosen, nobody is moved to another dish. | boxes.stet, order.stet |
+| A party gets as much of its chosen dish as it can, without costing anyone a lunch, or costing a party listed higher its own choice. | boxes.stet, order.stet |
+| Only a group that eats last can have a choice, and only of a dish on the menu. Saving a group keeps any such choice. Removing a dish ends the choices of it, and no others. | order.stet |
+| Saving a group changes no dish or trays, and a choice changes nothing on the bill. | order.stet, bill.stet |
+
+| Suggestions | Where |
+|-|-|
+| Suggested trays are within the dish's most, and cost and feed just what's said. One tray fewer would feed fewer people. | advice.stet |
+| Every dish that could help is ranked, by how many it feeds and then by cost. The best three are always suggested, but the rest may not be. | advice.stet |
+| Anyone who's short gets a suggestion that suits them. If every dish that suits them has reached its most, they may instead get one for another dish, which feeds somebody. A dish with no most stops at 999 trays. | advice.stet |
+| A new dish is suggested only for a diet that more of the menu can't help, within each dish's most and without someone else going short. A dish with no trays is on the menu. No diet gets two new dishes. | advice.stet |
 | A new dish has a portion for all who are short on its diet, up to the 199,800 that a dish can hold, and no tray too many. | advice.stet |
 | Dropping the tray that's pointed out still feeds everyone, and keeps the dish's least. It's the dearest that can go, and one is found whenever a tray that isn't free can go. | advice.stet |
-| Proposed trays feed everyone, within every dish's limits. If yours already do, they're replaced only by trays that cost less. | cheapest.stet |
-| When trays are called the cheapest, whether yours or proposed, they feed everyone within the limits, and no whole trays that do cost less. Cheaper food never makes a dearer bill. | cheapest.stet, covering.stet |
-| It says that everyone can't be fed just when no trays within the limits feed everyone. When it says that nothing on the menu suits someone, nothing does. Every dish that suits anyone else who'd be short is named. | cheapest.stet |
-| With up to 200 people and eight dishes, in trays of six or more, the search never stops early. | cheapest.stet |
-| Accepting a proposal gives just the order that was proposed, which differs only in its trays. It's refused just when the order has changed, and then nothing changes. | cheapest.stet |
-| A dish's portions come from a whole number of trays. | order.stet |
-| Splitting a group by its "of whom" lines keeps its headcount, its name and its id, and gives each person just the needs that were entered. | crew.stet |
-| No two groups share an id, nor do two dishes, and one that's added gets an id that hasn't been used. Saving or removing one, or setting its trays, changes no other, except to end a choice of a dish that's removed. | order.stet |
-| No two dishes in an order have the same name, however the order was made, changed or read back. | order.stet |
-| Saving a form replaces nothing but what the form opened on. It's refused just when that has been changed since, or another dish has the name, and then nothing changes. A dish can keep its own name. | order.stet |
-| Reading a saved order changes nothing but the name of a dish that repeats an earlier one's. | order_saved.stet, names.stet |
-| The next day's order has the same crew, choices, menu, limits and charges, with no date and no trays. | order.stet |
-| The portions matched to those who eat last are always held back, and no portion is both held and put out. | hold_back.stet |
-| With the held portions set aside, every other party finds as many suitable lunches as it was matched to, in whatever order people come and whatever they choose. That holds even if some are short, and join the line anyway. | hold_back.stet, rush.stet |
-| Portions are held for a party that doesn't eat last only if some order of arrival would cost it a matched lunch, with just the latecomers' portions held. Choosing them always ends. | hold_back.stet |
-| With nothing held back, every party that could lose a lunch is found. Its worst case can really happen, and no order of arrival is worse. | rush.stet |
-| The bill has a line for each dish that's ordered, with its name and tray size, at its price times its trays. The tax and the cost per head are right to the nearest cent, and the total is the food, the tax and the delivery. | bill.stet |
 
-The promise about the line supposes that each person takes one portion, of a dish that suits them, that those who have a held portion eat that, and that those who eat last come after the rest.
+| Working out the trays | Where |
+|-|-|
+| Proposed trays feed everyone, within every dish's limits. If yours already do, they're replaced only by trays that cost less. | cheapest.stet |
+| Trays that are called the cheapest, whether yours or proposed, feed everyone within the limits, and no whole trays do that for less. Cheaper food never makes a dearer bill. | cheapest.stet, covering.stet |
+| It says that everyone can't be fed just when no trays within the limits would feed them. | cheapest.stet |
+| It then names who'd be short, which is only tested. For each one that it names, either it says truly that nothing on the menu suits them, or it names every dish that does. | cheapest.stet |
+| The search of a small order never stops early. Which orders count as small is only tested: up to 200 people and eight dishes, in trays of six or more. | cheapest.stet |
+| Accepting a proposal changes only the trays, to just those proposed. It's refused just when the order has changed, and then nothing changes. | cheapest.stet |
+
+| Holding back | Where |
+|-|-|
+| The portions matched to those who eat last are always held back, and no portion is both held and put out. | hold_back.stet |
+| A party with nothing held still finds as many lunches on the buffet as it was matched to, in whatever order people come and whatever they take. That's so even if people who are short join the line. | hold_back.stet, rush.stet |
+| A party that doesn't eat last has portions held only if the line could otherwise cost it a lunch, with just those who eat last boxed. Then all its portions are held. Deciding this always ends. | hold_back.stet |
+| Every party that could lose a lunch if nothing were held back is found. Its worst case can really happen, and no order of arrival is worse. | rush.stet |
+
+These rules about the line suppose that each person takes one portion, of a dish that suits them. Those who have a held portion eat that, and those who eat last come after the rest.
+
+| The bill and the order | Where |
+|-|-|
+| A dish's portions come from a whole number of trays. | order.stet |
+| The bill has a line for each dish that's ordered, with its name and tray size, at its price times its trays. The tax and the cost per head are right to the nearest cent, and the total is the food, the tax and the delivery. | bill.stet |
+| No two dishes in an order have the same name, however the order was made, changed or read back. | order.stet |
+| Saving or removing a group or a dish, or setting a dish's trays, changes no other, except to end a choice of a dish that's removed. | order.stet |
+| Saving a form replaces nothing but what the form opened on. Valid entries are refused just when that has been changed since, or another dish has the name, and then nothing changes. A dish can keep its own name. A form's Remove makes no such check. | order.stet |
+| Groups and dishes are told apart by hidden ids. No two groups share one, nor do two dishes, and one that you add gets an id that hasn't been used. | order.stet |
+| "Sample order" gives its dishes unused ids too, unless the same dish is there already. It doesn't do that for its groups, so a form that's open in another tab can come to mean one of them (see REVIEWS.md). | order.stet |
+| A saved order that passes the checks below opens with nothing changed but the name of a dish that repeats an earlier one's. | order_saved.stet, names.stet |
+| The next day's order has the same crew, choices, menu, limits and charges, with no date and no trays. | order.stet |
 
 The proofs stop at these points:
 
+- They cover the answers that are worked out, and not what's drawn or what a click does.
+- A suggestion is right for the order that it was worked out for. Nothing proves that the order is still the same when it's taken, and REVIEWS.md has cases where it isn't.
 - They don't say that a suggestion is the cheapest fix, or that the hold-back is the least.
 - They don't say that working out the trays ends, or how soon.
 - They cover how many go without in the worst case, but not who is pictured eating their food.
-- They cover the values that the views are given, and not what's drawn.
 - Apart from the matching's, they don't rule out a panic, such as a sum that overflows. They rely on Stet's library working as it says.
 
 ## What's checked at run time
@@ -99,8 +118,8 @@ An order that's read back from the browser is checked for whole trays, the limit
 ## What's only tested
 
 - **All that's on the screen or the paper:** the forms, the wording, the figures, the pictures, and that a suggestion's button orders what it says, and a proposal's total is what's then billed. Page tests read these back.
-- **Saving, undo and two tabs,** including that an undo never erases another tab's change, and that neither it nor a new order frees an id to be used again.
-- **How ties between the cheapest orders are settled,** how close an answer that stopped early comes, and that the people named as short and the dishes named as in the way are no more than those that are.
+- **Saving, undo and two tabs,** including that an undo never erases another tab's change, and that neither it nor a blank order frees an id to be used again.
+- **How ties between the cheapest orders are settled,** how close an answer that stopped early comes, and that when everyone can't be fed, it names all who'd be short and nobody else, and no dish that isn't in the way.
 - **Which names count as the same,** since the claims on names compare them as the code does. Also that a refusal names the right dish, and that numbering a repeated name ends, with the lowest number.
 - **That a tray which doesn't suit a short diet,** and is shown in place of a new dish, is one that frees a portion for it.
 - **That parties are listed in their groups' order,** which settles ties over who goes short, and who gets a chosen dish first.
