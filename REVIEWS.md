@@ -1,5 +1,39 @@
 # Reviews
 
+## 2027-01-08, a second review, of d560f16
+
+Two small bugs: one needs names in Arabic or Hebrew, and the other an order at the limit of 2,000 groups. I found no fault in an ordinary order. The code hasn't changed since the review below, so its two bugs are still open.
+
+### Bugs
+
+**1. With dishes named in Arabic or Hebrew, a group's card puts the counts beside the wrong dishes.**
+
+- *Input:* In the sample, rename the ribs "كباب" (kebab), and the shawarma "شاورما" (shawarma). Look at the first line of Cast and directors' card. It has to be seen on the screen, since the page's text is in the right order.
+- *Right answer:* 1 kebab and 12 shawarma, each count before its dish, as on every other line. The legends under the two dishes give those numbers.
+- *What it did:* From left to right, it draws the arrow, 1, shawarma, 12, a comma, and kebab. So it reads as 1 shawarma and 12 kebab. With Hebrew names, 2 schnitzel and 7 falafel were swapped in the same way.
+
+**2. At 2,000 groups with "of whom" lines, working out the trays takes over five seconds, or the tab crashes.**
+
+- *Input:* A saved order of 2,000 groups of 10, and 30 dishes. Counting from 0, group i has one line, of 1 person with need i mod 8. Dish j is marked for need j mod 8, and has 56 trays of 12, at $100 + j. Press "Work out the trays".
+- *Right answer:* An answer within five seconds, which TICKET.md and README.md both promise up to 2,000 groups. README.md says that 20,000 people and 30 dishes took under 2.5.
+- *What it did:* It took 7.3, 7.6 and 5.9 seconds from the click to the answer, on an idle machine. 2,000 groups with no lines took 4 seconds, and drew in 24, which is about what README.md says.
+- *It can crash too:* Give each group a second line, of 1 person with need (i + 1) mod 8. The page never draws. The tab crashed both times that I opened it, once timed at nearly two minutes and 5.8 GB, on a machine with 23. The ticket lets drawing be slow, but this order can't be opened at all. With one line each, drawing took 97 seconds.
+
+### For the owner to decide
+
+- **The worst case calls a short party's own lunches "left over".** Enter 4 Grips and 5 vegans, with 4 portions of Stew, and 6 of Curry marked vegan. Take 1 says "No lunch for 3 of 5", above curry that has "2 left over". Those are the 2 that the vegans eat. In Take 2, beside it, the same words and the same empty circles mean food that nobody needs.
+
+### What I tried
+
+All of it was on the built page, in Chromium.
+
+- **415 random steps in two tabs,** through the forms, the trays, suggestions, undo, redo and the next day. After each, the saved order agreed with a separate model, both tabs showed just what a fresh load did, and the pictures agreed with their legends.
+- **The worst cases** after each of those steps. The number of parties at risk, and the figures in 237 pairs of takes, agreed with a separate model.
+- **A search for the slowest small order,** over about 3,000 orders of 200 people and eight dishes. The worst took 1.2 to 1.7 seconds, so the two seconds held. 30 dishes in 20 to 1,000 groups, with lines and choices, took at most 4.
+- **Keys and clicks:** Enter held down on a suggestion, Ctrl+Z in a field and under a form, half trays typed on a card, double clicks on a pencil that lies under a form's boxes or its Remove, and repeated clicks on + and − at six window sizes. On narrow windows the button can move from under the pointer, but no other dish was changed.
+- **Entries:** dates in three time zones, half-filled dates, thousands marks in six locales, and names with control characters or half an emoji.
+- **Failures:** a saved order that's cut short, storage that's blocked, and working out the trays offline.
+
 ## 2027-01-08, of a2866de
 
 Two small bugs, both of which Undo takes back. I found no fault in the matching, the choices, the hold-back, the bill or the cheapest trays.
