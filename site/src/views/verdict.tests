@@ -1,5 +1,5 @@
 import json
-import test_tabs { css, open_tab }
+import test_tabs { BrowserTab, css, open_tab }
 import ../rules/crew { Group }
 import ../rules/order { Dish, Order, new_id }
 import ../rules/sample { sample_order }
@@ -231,4 +231,36 @@ test "however many are short, the reason is given once, and the fixes stay in si
   ] {
     expect box.y >= 0.0 and box.y + box.height <= 800.0
   }
+}
+
+fn take_suggestion(tab: BrowserTab, title: Str) { tab.click(css(".suggestion", showing: title)) }
+fn total(tab: BrowserTab) -> List<Text> { tab.texts(css("#bill .total dd")) }
+
+test "a typed number that ends a suggestion doesn't have another taken in its place" {
+  tab = open_tab("/")
+  for _ in 0..2 { tab.click("One tray more of Chickpea curry") }
+  tab.type("Trays of Beef short ribs", "1")
+  take_suggestion(tab, "Drop 1 tray of Beef short ribs")
+  expect trays_on(tab) == "1, 2, 1, 3" and total(tab) == ["$845.45"]
+  take_suggestion(tab, "Drop 1 tray of Chickpea curry")
+  expect trays_on(tab) == "1, 2, 1, 2" and total(tab) == ["$786.32"]
+}
+
+test "a typed number that changes a suggestion's trays doesn't have those ordered" {
+  tab = open_tab("/")
+  tab.type("Trays of Spinach lasagna", "0")
+  take_suggestion(tab, "Add 1 tray of Chickpea curry")
+  expect trays_on(tab) == "2, 2, 0, 1" and total(tab) == ["$823.55"]
+  expect tab.texts(css(".verdict h2")) == ["12 people left short"]
+  tab.click("Undo")
+  expect trays_on(tab) == "2, 2, 1, 1" and tab.is_disabled("Undo")
+}
+
+test "a suggestion that still holds after a typed number is taken, as a step of its own" {
+  tab = open_tab("/")
+  tab.type("Trays of Beef short ribs", "3")
+  take_suggestion(tab, "Add 1 tray of Chickpea curry")
+  expect trays_on(tab) == "3, 2, 1, 2" and total(tab) == ["$1,193.66"]
+  tab.click("Undo")
+  expect trays_on(tab) == "3, 2, 1, 1"
 }
