@@ -20,6 +20,8 @@ The first visit shows a sample that's one vegan lunch short. **New order** clear
 5. **See what happens if others get there first.** For each diet at risk, the page draws the worst that a free-for-all could do, beside the plan.
 6. **Print** the production's bill and the servers' hold-back sheet, each on its own page. The sheet lists the boxes dish by dish, and its table gives each dish's diets, so that servers can label the trays.
 
+A suggestion does just what it said when you pressed it, or nothing. A number that you were typing counts first, and so does another tab's change. The suggestion is then taken just if the page would still offer it, word for word.
+
 Changes can be undone until the page is reloaded, or another tab changes the order.
 
 ## Choosing what's boxed
@@ -71,6 +73,7 @@ These are proved for every order, except where a rule says otherwise. The files 
 | A new dish is suggested only for a diet that more of the menu can't help, within each dish's most and without someone else going short. A dish with no trays is on the menu. No diet gets two new dishes. | advice.stet |
 | A new dish has a portion for all who are short on its diet, up to the 199,800 that a dish can hold, and no tray too many. | advice.stet |
 | Dropping the tray that's pointed out still feeds everyone, and keeps the dish's least. It's the dearest that can go, and one is found whenever a tray that isn't free can go. | advice.stet |
+| Taking a suggestion changes the trays just if the same one is offered for the order as it then stands. It changes only the dish that it names, by the trays that it says, and costs, saves and feeds what it says. | suggestions.stet |
 
 | Working out the trays | Where |
 |-|-|
@@ -105,7 +108,6 @@ These rules about the line suppose that each person takes one portion, of a dish
 The proofs stop at these points:
 
 - They cover the answers that are worked out, and not what's drawn or what a click does.
-- A suggestion is right for the order that it was worked out for. Nothing proves that the order is still the same when it's taken, and REVIEWS.md has cases where it isn't.
 - They don't say that a suggestion is the cheapest fix, or that the hold-back is the least.
 - They don't say that working out the trays ends, or how soon.
 - They cover how many go without in the worst case, but not who is pictured eating their food.
@@ -117,7 +119,8 @@ An order that's read back from the browser is checked for whole trays, the limit
 
 ## What's only tested
 
-- **All that's on the screen or the paper:** the forms, the wording, the figures, the pictures, and that a suggestion's button orders what it says, and a proposal's total is what's then billed. Page tests read these back.
+- **All that's on the screen or the paper:** the forms, the wording, the figures, the pictures, and that a proposal's total is what's then billed. Page tests read these back.
+- **That a click takes the suggestion that was pressed,** after any number that was being typed, and that a new dish's form opens only if that's still suggested.
 - **Saving, undo and two tabs,** including that an undo never erases another tab's change, and that neither it nor a blank order frees an id to be used again.
 - **How ties between the cheapest orders are settled,** how close an answer that stopped early comes, and that when everyone can't be fed, it names all who'd be short and nobody else, and no dish that isn't in the way.
 - **Which names count as the same,** since the claims on names compare them as the code does. Also that a refusal names the right dish, and that numbering a repeated name ends, with the lowest number.
@@ -140,7 +143,7 @@ The matching is also compared with Hall's theorem, and the worst case and the ho
 - If another tab changes the order while an answer is showing, the page says so and works it out again at once.
 - Money is in dollars, and may be typed with its "$", as the tax may with its "%". Tax is on the food and not the delivery, and a suggestion's cost is before tax.
 - A group has up to 999 people, and a dish up to 999 trays of up to 200 portions.
-- If another tab changes a group, a dish or the details while its form is open, the form says so and isn't saved. If it has been removed meanwhile, saving adds it again. Removing the dish that's saved as a group's choice changes that group. Outside a form, the later number of trays wins, but a suggestion isn't taken if its dish's limits have changed.
+- If another tab changes a group, a dish or the details while its form is open, the form says so and isn't saved. If it has been removed meanwhile, saving adds it again. Removing the dish that's saved as a group's choice changes that group. Outside a form, the later number of trays wins.
 
 ## The code
 

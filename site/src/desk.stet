@@ -8,6 +8,7 @@ import ./rules/crew { Group }
 import ./rules/hold_back
 import ./rules/order { Details, Dish, Order, Trays }
 import ./rules/sample { sample_order }
+import ./rules/suggestions { Suggestion, suggestions_for }
 
 // Undoing past another tab's change would erase that tab's work.
 live store = storage.slot("order", sample_order(), on.outside_change: forget_history())
@@ -16,13 +17,14 @@ var history = History<Order>.new()
 pub live current = @store.value
 pub live plan = @current.plan_as_chosen()
 pub live held = hold_back.parties_to_hold(@plan)
+pub live offered = suggestions_for(@current)
 pub live charges = bill_for(@current)
 pub live is_unreadable = @store.is_unreadable
 pub live can_undo = @history.can_undo()
 pub live can_redo = @history.can_redo()
 
 pub fn set_trays(dish_id: Int, trays: Trays) { change(it => it.set_trays(dish_id, trays)) }
-pub fn take_suggestion(seen: Dish, trays: Trays) { change(it => it.take_suggestion(seen, trays)) }
+pub fn take_suggestion(suggestion: Suggestion) { change(it => suggestion.apply(edit it)) }
 pub fn accept(proposal: Proposal) { change(it => proposal.apply(edit it)) }
 pub fn save_dish(dish: Dish, seen: Dish) { change(it => it.save_dish(dish, seen)) }
 pub fn save_group(group: Group, seen: Group) { change(it => it.save_group(group, seen)) }

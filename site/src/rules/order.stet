@@ -319,17 +319,6 @@ pub fn Order.with_trays(self, trays: [Trays]) -> Order {
   }
 }
 
-// Takes a suggestion that was made for `seen`, unless that dish's limits have changed since.
-pub fn Order.take_suggestion(edit self, seen: Dish, trays: Trays) {
-  claim @dishes == (old @dishes).map(dish => {
-    if dish.id == seen.id and dish.limits == seen.limits { Dish { ..dish, trays } } else { dish }
-  })
-
-  claim self == Order { ..old self, dishes: @dishes }
-
-  if @dishes.any(it => it.id == seen.id and it.limits == seen.limits) { @set_trays(seen.id, trays) }
-}
-
 // For an undo or a new order. No id is given out again, since another tab may still have a form
 // open on what had it.
 pub fn Order.replace_with(edit self, other: Order) {

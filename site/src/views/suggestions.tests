@@ -13,8 +13,8 @@ type Change = typed | saved_during_the_press | saved_unheard
 // The sample with other trays. If the curry has a most, a new dish may be suggested.
 fn draw_order(edit rng: random.Rng) -> Order {
   var order = sample_order().with_trays(List.filled_by(4, _ => Trays(rng.below(4))))
-  if rng.below(3) == 0 {
-    order.put_dish(Dish { ..order.dishes[3], limits: Limits { most: 0 } })
+  if rng.below(4) == 0 {
+    order.put_dish(Dish { ..order.dishes[3], trays: 0, limits: Limits { most: 0 } })
   }
 
   order
@@ -35,9 +35,9 @@ test "a suggestion is taken just if a fresh page would offer it, word for word" 
   set_time_limit(120s)
   change = each(Change.typed, :saved_during_the_press, :saved_unheard)
   (tab, fresh) = (open_tab("/"), open_tab("/", browser: "other"))
-  tab.resize(each(1280, 800), 900)
   var rng = random.new(1), outcomes = Set<(Text, Bool)>()
-  for _ in 0..40 {
+  for _ in 0..60 {
+    tab.resize([1280, 800, 390][rng.below(3)], 900)
     var order = draw_order(edit rng)
     tab.store(:local, "order", json.encode(order))
     offered = suggestions_on(tab)

@@ -1,9 +1,10 @@
 // Whether everyone eats. If they don't, it says who is short, why, and what to add.
+import browser
 import icons { Icon }
 import ../desk
-import ../rules/advice { TopUp }
 import ../rules/diets
 import ../rules/shortage { Shortage, shortages }
+import ../rules/suggestions { Suggestion }
 import ./dish_form
 import ./words
 import ./work_out
@@ -40,7 +41,11 @@ pub view Verdict() {
       <button on.click={if event.click_count < 2 { work_out.open() }}>
         <Icon name={icons.calculator}/>"Work out the trays"
       </button>
-      if @hungry == 0 { <SpareTray/> } else { <Fixes/> }
+      if @hungry > 0 { <h3>"To fix it"</h3> }
+      // With this key, a button never comes to say something else between a press and its release.
+      for rank, suggestion in desk.offered key suggestion {
+        <SuggestionButton suggestion={suggestion} is_first={rank == 0}/>
+      }
     }
   </section>
 }
@@ -56,16 +61,6 @@ view AllFed() {
   </p>
   if desk.held.has(true) {
     <p>"Hold back the portions below, and it won't matter who gets there first."</p>
-  }
-}
-
-view SpareTray() {
-  if advice.spare_tray(desk.current) is some(dish) {
-    <Suggestion on.accept={desk.take_suggestion(dish, dish.trays - 1)}>
-      <Icon name={icons.minus}/>
-      <strong>"Drop 1 tray of {dish.name}"</strong>
-      <small>"Saves {words.dollars(dish.price)}, and still feeds everyone"</small>
-    </Suggestion>
   }
 }
 
@@ -108,44 +103,69 @@ fn reason_for(shortage: Shortage) -> Text {
   "{words.people(shortage.people)} rely on the {words.portions(shortage.portions)} {food}."
 }
 
-view Fixes() {
-  <h3>"To fix it"</h3>
-  for rank, top_up in advice.shortlist(desk.current) key top_up.dish.id {
-    <TopUpButton top_up={top_up} is_best={rank == 0}/>
+// A number that's being typed counts once its field loses the focus, and may move or replace the
+// suggestions. So the press leaves the focus where it is, and the button takes it when that's over.
+view SuggestionButton(suggestion: Suggestion, is_first: Bool) {
+  var button: HTMLElement? = none
+  var is_pressed = false
+
+  fn end_press() {
+    @is_pressed = false
+    if @button is some(button) { button.focus(prevent_scroll: true) }
   }
-  for i, dish in advice.missing_dishes(desk.current) key i {
-    <Suggestion on.accept={dish_form.open(dish)}>
-      <Icon name={icons.chef_hat}/>
-      <strong>
-        if dish.marks.is_empty() {
-          "Add a main dish"
-        } else {
-          "Add a dish that's {diets.describe(dish.marks)}"
-        }
-      </strong>
-      <small>"{words.trays(dish.trays)} of {words.portions(dish.per_tray)} would do"</small>
-    </Suggestion>
-  }
-}
 
-view TopUpButton(top_up: TopUp, is_best: Bool) {
-  dish = top_up.dish
-  who = if top_up.feeds == @hungry { "everyone" } else { "{top_up.feeds} more" }
-
-  <Suggestion is_best={is_best} on.accept={desk.take_suggestion(dish, dish.trays + top_up.extra)}>
-    <Icon name={icons.plus}/>
-    <strong>"Add {words.trays(top_up.extra)} of {dish.name}"</strong>
-    <small>"Feeds {who}, for {words.dollars(top_up.cost)}"</small>
-  </Suggestion>
-}
-
-// Taking one suggestion puts another under the pointer, which a double click mustn't take too.
-view Suggestion(is_best: Bool = false, on.accept, children: view()) {
   <button
+    id={if suggestion is :drop_tray(_, _) { "drop-tray" } else { none }}
     class="plain suggestion"
-    class.best={is_best}
-    on.click={if event.click_count < 2 { on.accept() }}
+    class.best={is_first and suggestion is :add_trays(_, _, _, _)}
+    on.mount={@button = element}
+    on.mousedown.prevent={@is_pressed = true}
+    on.mouseleave={if @is_pressed { end_press() }}
+    on.click={
+      end_press()
+
+      // Taking one suggestion puts another under the pointer, which a double click mustn't take
+      // too.
+      if event.click_count < 2 { accept(suggestion) }
+    }
   >
-    children()
+    match suggestion {
+      :add_trays(name, count, feeds, cost) => {
+        who = if feeds is some(people) { "{people} more" } else { "everyone" }
+        <Icon name={icons.plus}/>
+        <strong>"Add {words.trays(count)} of {name}"</strong>
+        <small>"Feeds {who}, for {words.dollars(cost)}"</small>
+      }
+      :drop_tray(name, saving) => {
+        <Icon name={icons.minus}/>
+        <strong>"Drop 1 tray of {name}"</strong>
+        <small>"Saves {words.dollars(saving)}, and still feeds everyone"</small>
+      }
+      :add_dish(dish) => {
+        <Icon name={icons.chef_hat}/>
+        <strong>
+          if dish.marks.is_empty() {
+            "Add a main dish"
+          } else {
+            "Add a dish that's {diets.describe(dish.marks)}"
+          }
+        </strong>
+        <small>"{words.trays(dish.trays)} of {words.portions(dish.per_tray)} would do"</small>
+      }
+    }
   </button>
+}
+
+action accept(suggestion: Suggestion) {
+  queue if running
+
+  // The field's change is handled only after the click that caused it.
+  await next_draw()
+  desk.take_suggestion(suggestion)
+  match suggestion {
+    :add_trays(_, _, _, _) => {}
+    // The next tray that could go may be another dish's, with a button of its own.
+    :drop_tray(_, _) => if desk.offered is [:drop_tray(_, _)] { Window.focus("drop-tray") }
+    :add_dish(dish) => if desk.offered.has(suggestion) { dish_form.open(dish) }
+  }
 }

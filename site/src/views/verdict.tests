@@ -1,5 +1,5 @@
 import json
-import test_tabs { BrowserTab, css, open_tab }
+import test_tabs { BrowserTab, css, open_blank_tab, open_tab }
 import ../rules/crew { Group }
 import ../rules/order { Dish, Order, new_id }
 import ../rules/sample { sample_order }
@@ -263,4 +263,34 @@ test "a suggestion that still holds after a typed number is taken, as a step of 
   expect trays_on(tab) == "3, 2, 1, 2" and total(tab) == ["$1,193.66"]
   tab.click("Undo")
   expect trays_on(tab) == "3, 2, 1, 1"
+}
+
+test "a typed number counts first under a finger too" {
+  tab = open_blank_tab()
+  tab.add_touch_screen()
+  tab.visit("/")
+  (dish, trays, expected) =
+    each(("Spinach lasagna", "0", "2, 2, 0, 1"), ("Beef short ribs", "3", "3, 2, 1, 2"))
+  tab.type("Trays of {dish}", trays)
+  tab.tap(css(".suggestion"))
+  expect trays_on(tab) == expected
+}
+
+test "a press that slides off a suggestion counts the typed number, and takes nothing" {
+  tab = open_tab("/")
+  tab.type("Trays of Beef short ribs", "3")
+  tab.hover(css(".suggestion"))
+  tab.pointer_down()
+  tab.hover(css(".verdict h2"))
+  tab.pointer_up()
+  expect trays_on(tab) == "3, 2, 1, 1" and total(tab) == ["$1,134.53"]
+}
+
+test "the keyboard stays on the tray to drop, when that becomes another dish's" {
+  tab = open_tab("/")
+  for _ in 0..2 { tab.click("One tray more of Chickpea curry") }
+  tab.press_in(css(".suggestion"), "enter")
+  expect tab.texts(css(".suggestion:focus strong")) == ["Drop 1 tray of Chickpea curry"]
+  tab.press("enter")
+  expect trays_on(tab) == "1, 2, 1, 2"
 }
