@@ -156,6 +156,32 @@ test "a form that's open while another tab starts a new order doesn't save over 
   expect first.texts(css(".group h3")) == ["Sound · 4", "Grips and electrics · 21"]
 }
 
+fn load_sample(tab: BrowserTab) {
+  tab.click("New order")
+  tab.click("Sample order")
+  wait(1s)
+}
+
+fn crew_on(tab: BrowserTab) -> List<Text> { tab.texts(css(".group h3")) }
+
+test "a renamed group's form doesn't reach the sample's, once another tab has loaded that" {
+  (first, second) = (open_tab("/"), open_tab("/"))
+  sample = crew_on(first)
+  first.click("Edit Camera crew")
+  first.type("Group name", "Sound")
+  first.click("Save")
+  first.click("Edit Sound")
+  load_sample(second)
+  (button, expected, heads) = each(("Remove", sample, "58"), ("Save", sample + ["Sound · 6"], "64"))
+  first.click(button)
+  wait(1s)
+  for tab in [first, second] {
+    expect crew_on(tab) == expected and tab.texts(css(".slate dd"))[1] == heads
+  }
+
+  expect first.count(css("dialog")) == 0 and not first.is_visible("Put it back")
+}
+
 test "a form whose group is undone in another tab doesn't save over the next one" {
   (first, second) = (open_tab("/"), open_tab("/"))
   add_group(second, "Sound")
