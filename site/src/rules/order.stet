@@ -331,6 +331,11 @@ pub fn Order.replace_with(edit self, other: Order) {
 // in a form that's still open can't come to mean one of them. A dish that's here now keeps its id.
 pub fn Order.start_over(edit self, fresh: Order) {
   require every group in fresh.groups { group.choice is none }
+  claim every group in @groups {
+    group.id >= old @next_id
+      or any it in old @groups { it.id == group.id and it.name == group.name }
+  }
+
   claim every dish in @dishes {
     dish.id >= old @next_id or any it in old @dishes { it.id == dish.id and it.name == dish.name }
   }

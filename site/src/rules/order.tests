@@ -1,3 +1,4 @@
+import random
 import ./sample { sample_order }
 
 test "the sample has portions to spare, and still leaves someone hungry" {
@@ -90,4 +91,76 @@ test "starting over gives a new id to each dish but those that are there already
   order.put_dish(Dish { ..order.dishes[0], name: "Wraps" })
   order.start_over(sample_order())
   expect order.dishes.map(dish => dish.id) == [10, 11, 8, 9]
+}
+
+// One group or dish, followed from when it's made. `in_sample` is its place there, if it's from it.
+data Entry { serial: Int, name: Text, in_sample: Int? }
+
+// The groups' ids and names, and then the dishes'.
+fn listed(order: Order) -> List<(Int, Text)> {
+  order.groups.map(it => (it.id, it.name)) + order.dishes.map(it => (it.id, it.name))
+}
+
+// A form finds its group or dish by id, however long it has been open.
+test "an id means one group or dish for good, and each keeps its id" (seed: u32) {
+  sample = listed(sample_order())
+  var rng = random.new(seed), order = sample_order(), serial = sample.size
+  var entries = List.filled_by(9, at => Entry { serial: at, name: sample[at].1, in_sample: at })
+  var past = List<(Order, List<Entry>)>(), ids = Map<Int, Int>(), serials = Map<Int, Int>()
+  for _ in 0..30 {
+    expect listed(order).map(it => it.1) == entries.map(it => it.name)
+    for at, (id, _) in listed(order) {
+      expect ids.get_or_insert(entries[at].serial, id) == id
+      expect serials.get_or_insert(id, entries[at].serial) == entries[at].serial
+    }
+
+    // Every name is one of the sample's, since those are the ones that could be mistaken.
+    name = sample[rng.below(9)].1
+    (groups, is_free) = (order.groups.size, not order.dishes.any(it => it.name == name))
+    at = rng.below(max(entries.size, 1))
+    past.push((order, entries))
+    match rng.below(8) {
+      0 | 1 => {
+        order.start_over(sample_order())
+        entries = List.filled_by(9, place => {
+          entries.first_where(it => it.in_sample == place and it.name == sample[place].1)
+            else Entry { serial: serial + place, name: sample[place].1, in_sample: place }
+        })
+      }
+      2 if at < groups => {
+        order.put_group(Group { ..order.groups[at], name })
+        entries[at].name = name
+      }
+      2 if at < entries.size and is_free => {
+        order.put_dish(Dish { ..order.dishes[at - groups], name })
+        entries[at].name = name
+      }
+      3 if at < entries.size => {
+        id = listed(order)[at].0
+        if at < groups { order.remove_group(id) } else { order.remove_dish(id) }
+        _ = entries.remove(at)
+      }
+      4 => {
+        order.put_group(Group { id: new_id, name, count: 1 })
+        entries.insert(groups, Entry { serial, name, in_sample: none })
+      }
+      5 if is_free => {
+        order.put_dish(Dish { id: new_id, name, price: 1, per_tray: 1, trays: 1 })
+        entries.push(Entry { serial, name, in_sample: none })
+      }
+      6 => {
+        order.start_over(Order())
+        entries.clear()
+      }
+      else => {
+        // This is an undo, of any number of steps.
+        (earlier, earlier_entries) = past[rng.below(past.size)]
+        order.replace_with(earlier)
+        entries = earlier_entries
+      }
+    }
+
+    serial += 9
+    order = json.decode<Order>(json.encode(order))
+  }
 }
