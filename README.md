@@ -101,7 +101,7 @@ These rules about the line suppose that each person takes one portion, of a dish
 | Saving or removing a group or a dish, or setting a dish's trays, changes no other, except to end a choice of a dish that's removed. | order.stet |
 | Saving a form replaces nothing but what the form opened on. Valid entries are refused just when that has been changed since, or another dish has the name, and then nothing changes. A dish can keep its own name. A form's Remove makes no such check. | order.stet |
 | Groups and dishes are told apart by hidden ids. No two groups share one, nor do two dishes, and one that you add gets an id that hasn't been used. | order.stet |
-| "Sample order" gives its dishes unused ids too, unless the same dish is there already. It doesn't do that for its groups, so a form that's open in another tab can come to mean one of them (see REVIEWS.md). | order.stet |
+| "Sample order" gives its groups and dishes unused ids too, except that one may take the id of one that's there under the same name. So a form that's open in another tab can't come to mean one with another name. | order.stet |
 | A saved order that passes the checks below opens with nothing changed but the name of a dish that repeats an earlier one's. | order_saved.stet, names.stet |
 | The next day's order has the same crew, choices, menu, limits and charges, with no date and no trays. | order.stet |
 
@@ -122,6 +122,7 @@ An order that's read back from the browser is checked for whole trays, the limit
 - **All that's on the screen or the paper:** the forms, the wording, the figures, the pictures, and that a proposal's total is what's then billed. Page tests read these back.
 - **That a click takes the suggestion that was pressed,** after any number that was being typed, and that a new dish's form opens only if that's still suggested.
 - **Saving, undo and two tabs,** including that an undo never erases another tab's change, and that neither it nor a blank order frees an id to be used again.
+- **Which groups and dishes keep their ids through "Sample order":** just the sample's own that are still there under their own names.
 - **How ties between the cheapest orders are settled,** how close an answer that stopped early comes, and that when everyone can't be fed, it names all who'd be short and nobody else, and no dish that isn't in the way.
 - **Which names count as the same,** since the claims on names compare them as the code does. Also that a refusal names the right dish, and that numbering a repeated name ends, with the lowest number.
 - **That a tray which doesn't suit a short diet,** and is shown in place of a new dish, is one that frees a portion for it.
@@ -143,7 +144,7 @@ The matching is also compared with Hall's theorem, and the worst case and the ho
 - If another tab changes the order while an answer is showing, the page says so and works it out again at once.
 - Money is in dollars, and may be typed with its "$", as the tax may with its "%". Tax is on the food and not the delivery, and a suggestion's cost is before tax.
 - A group has up to 999 people, and a dish up to 999 trays of up to 200 portions.
-- If another tab changes a group, a dish or the details while its form is open, the form says so and isn't saved. If it has been removed meanwhile, saving adds it again. Removing the dish that's saved as a group's choice changes that group. Outside a form, the later number of trays wins.
+- If another tab changes a group, a dish or the details while its form is open, the form says so and isn't saved. If it has been removed meanwhile, saving adds it again, and Remove changes nothing. "Sample order" removes every group and dish but the sample's own that still have their names. Removing the dish that's saved as a group's choice changes that group. Outside a form, the later number of trays wins.
 
 ## The code
 

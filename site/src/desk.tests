@@ -182,6 +182,36 @@ test "a renamed group's form doesn't reach the sample's, once another tab has lo
   expect first.count(css("dialog")) == 0 and not first.is_visible("Put it back")
 }
 
+test "a group of the sample that's still there is the same one, however the sample came" {
+  (first, second) = (open_tab("/"), open_tab("/"))
+  sample = crew_on(first)
+  if each(false, true) {
+    second.click("New order")
+    second.click("Blank order")
+    load_sample(second)
+  }
+
+  first.click("Edit Camera crew")
+  first.type("How many people", "8")
+  load_sample(second)
+  (button, expected) =
+    each(("Remove", sample[..4].list()), ("Save", sample[..4] + ["Camera crew · 8"]))
+  first.click(button)
+  expect crew_on(first) == expected
+}
+
+test "Remove takes away a group or a dish that another tab has only edited" {
+  (first, second) = (open_tab("/"), open_tab("/"))
+  (name, field) = each(("Camera crew", "Group name"), ("Chickpea curry", "Dish name"))
+  for tab in [first, second] { tab.click("Edit {name}") }
+  second.type(field, "Other")
+  second.click("Save")
+  wait(1s)
+  expect first.is_visible("Edit Other")
+  first.click("Remove")
+  expect not first.is_visible("Edit Other") and first.count(css(".group, .dish")) == 8
+}
+
 test "a form whose group is undone in another tab doesn't save over the next one" {
   (first, second) = (open_tab("/"), open_tab("/"))
   add_group(second, "Sound")

@@ -82,7 +82,8 @@ pub type Proposal { pub readonly before: Order, pub readonly after: Order }
   claim is_fine(@after)
   // Only the trays differ.
   claim @after.groups == @before.groups and @after.details() == @before.details()
-  claim @after.next_id == @before.next_id and @after.dishes.size == @before.dishes.size
+  claim @after.next_id == @before.next_id and @after.sample_ids == @before.sample_ids
+  claim @after.dishes.size == @before.dishes.size
   claim every at, dish in @before.dishes {
     @after.dishes[at] == Dish { ..dish, trays: @after.dishes[at].trays }
   }

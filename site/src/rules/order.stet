@@ -64,6 +64,8 @@ pub type Order {
   pub delivery: Price = 0,
   pub tax_rate: Percent = 0,
   pub readonly next_id: Int = 1,
+  // For a group or a dish of the sample that was given a new id, the one that it has there.
+  pub readonly sample_ids: Map<Int, Int> = Map(),
 }
   // Every edit finds its group or dish by id.
   claim every later, group in @groups {
@@ -269,6 +271,7 @@ pub fn Order.save_details(edit self, details: Details, seen: Details) {
   claim fails == (old @details() != seen)
   claim if succeeds { @details() == details }
   claim @groups == old @groups and @dishes == old @dishes and @next_id == old @next_id
+  claim @sample_ids == old @sample_ids
 
   if @details() != seen { fail Outdated {} }
   @production = details.production
@@ -327,8 +330,9 @@ pub fn Order.replace_with(edit self, other: Order) {
   self = Order { ..other, next_id: max(@next_id, other.next_id) }
 }
 
-// The ids in `fresh` may have been given out here already. So its dishes get new ones, and a choice
-// in a form that's still open can't come to mean one of them. A dish that's here now keeps its id.
+// The ids in `fresh` may have been given out here already. So its groups and dishes get new ones,
+// and a form that's still open can't come to mean one of them. One that's still here under its own
+// name keeps the id that it has here.
 pub fn Order.start_over(edit self, fresh: Order) {
   require every group in fresh.groups { group.choice is none }
   claim every group in @groups {
@@ -340,18 +344,80 @@ pub fn Order.start_over(edit self, fresh: Order) {
     dish.id >= old @next_id or any it in old @dishes { it.id == dish.id and it.name == dish.name }
   }
 
-  claim @next_id >= old @next_id and self == Order { ..fresh, dishes: @dishes, next_id: @next_id }
-  claim @dishes.size == fresh.dishes.size
+  claim @next_id >= old @next_id and @details() == fresh.details()
+  claim @groups.size == fresh.groups.size and @dishes.size == fresh.dishes.size
+  claim every at, group in fresh.groups { @groups[at] == Group { ..group, id: @groups[at].id } }
   claim every at, dish in fresh.dishes { @dishes[at] == Dish { ..dish, id: @dishes[at].id } }
 
-  menu = copy @dishes
-  @replace_with(fresh)
-  for at, dish in fresh.dishes {
-    if not menu.any(it => it.id == dish.id and it.name == dish.name) {
-      id = @take_id()
-      @dishes[at].id = id
-    }
+  var next_id = max(@next_id, fresh.next_id), sample_ids = Map<Int, Int>()
+  group_ids = @ids_for(
+    fresh.groups.map(it => Named { id: it.id, name: it.name }),
+    @groups.map(it => Named { id: it.id, name: it.name }),
+    edit next_id,
+    edit sample_ids,
+  )
+  dish_ids = @ids_for(
+    fresh.dishes.map(it => Named { id: it.id, name: it.name }),
+    @dishes.map(it => Named { id: it.id, name: it.name }),
+    edit next_id,
+    edit sample_ids,
+  )
+  self = Order {
+    ..fresh,
+    groups: List.filled_by(group_ids.size, at => Group { ..fresh.groups[at], id: group_ids[at] }),
+    dishes: List.filled_by(dish_ids.size, at => Dish { ..fresh.dishes[at], id: dish_ids[at] }),
+    next_id,
+    sample_ids,
   }
+}
+
+// A group or a dish.
+data Named { id: Int, name: Text }
+
+// The id that each of `fresh` has among those that are `here`, or else a new one.
+fn Order.ids_for(
+  self,
+  fresh: [Named],
+  here: [Named],
+  edit next_id: Int,
+  edit sample_ids: Map<Int, Int>,
+) -> List<Int> {
+  proved require every later, it in fresh {
+    every earlier in 0..later { fresh[earlier].id != it.id }
+  }
+
+  proved require every it in here { it.id < next_id }
+  claim result.size == fresh.size and next_id >= old next_id
+  claim every at, id in result {
+    old next_id <= id < next_id or any it in here { it.id == id and @is_same(it, fresh[at]) }
+  }
+
+  claim every later, id in result {
+    every earlier in 0..later { result[earlier] != id }
+  }
+
+  var ids = List<Int>()
+  for done, wanted in fresh {
+    invariant ids.size == done and next_id >= old next_id
+    invariant every at, id in ids {
+      old next_id <= id < next_id or any it in here { it.id == id and @is_same(it, fresh[at]) }
+    }
+
+    invariant every later, id in ids {
+      every earlier in 0..later { ids[earlier] != id }
+    }
+
+    id = here.first_where(it => @is_same(it, wanted))?.id else next_id
+    if id == next_id { next_id += 1 }
+    if id != wanted.id { sample_ids[id] = wanted.id }
+    ids.push(id)
+  }
+
+  ids
+}
+
+fn Order.is_same(self, here: Named, in_sample: Named) -> Bool {
+  (@sample_ids.get(here.id) else here.id) == in_sample.id and here.name == in_sample.name
 }
 
 // The same crew and menu, with no date and nothing ordered yet.

@@ -93,6 +93,15 @@ test "starting over gives a new id to each dish but those that are there already
   expect order.dishes.map(dish => dish.id) == [10, 11, 8, 9]
 }
 
+test "an older order opens as it was, and its sample's groups still count as the same" {
+  saved = json.encode(sample_order()).replace(`,"sample_ids":[]`, "")
+  expect not saved.contains("sample_ids")
+  var order = json.decode<Order>(saved)
+  expect order == sample_order()
+  order.start_over(sample_order())
+  expect order == sample_order()
+}
+
 // One group or dish, followed from when it's made. `in_sample` is its place there, if it's from it.
 data Entry { serial: Int, name: Text, in_sample: Int? }
 

@@ -11,6 +11,7 @@ type SavedOrder {
   delivery: Price = 0,
   tax_rate: Percent = 0,
   next_id: Int = 1,
+  sample_ids: Map<Int, Int> = Map(),
 }
   // One that breaks Order's rules on ids is refused as it's read.
   // allow(slow-guard): groups are typed in by hand, so there are only tens of them.
@@ -40,6 +41,7 @@ pub Order is StandIn {
       delivery: @delivery,
       tax_rate: @tax_rate,
       next_id: @next_id,
+      sample_ids: @sample_ids,
     }
   }
 
@@ -64,6 +66,7 @@ pub Order is StandIn {
       delivery: saved.delivery,
       tax_rate: saved.tax_rate,
       next_id: saved.next_id,
+      sample_ids: saved.sample_ids,
     }
   }
 }
