@@ -1,5 +1,10 @@
 // A name that's written from right to left stands where an English one would, and moves nothing.
-import test_tabs { BrowserTab, css, open_tab }
+import json
+import test_tabs { BrowserTab, becomes_true, css, open_tab }
+import ../rules/crew { Group }
+import ../rules/diets { Need }
+import ../rules/order { Dish, Limits, Order, Trays, new_id }
+import ../rules/sample { sample_order }
 
 with test_tabs
 
@@ -18,4 +23,71 @@ test "a card's heading draws a Hebrew name, and then the dot and the count" {
   heading = tab.bounding_box(css(".group.group-3 h3"))
   count = tab.bounding_box(css(".group.group-3 h3 .muted"))
   expect count.x > heading.x + 10.0 and count.x + count.width >= heading.x + heading.width - 1.0
+}
+
+// The sample with these trays, and with this word in each name that can be entered.
+fn all_named(word: Str, trays: [Trays], most: Trays) -> Order {
+  var order = sample_order().with_trays(trays)
+  order.production = "{word} 1"
+  order.caterer = "{word} 2"
+  for group in copy order.groups {
+    choice: Int? = if group.eats_last { order.dishes[1].id } else { none }
+    order.put_group(Group { ..group, name: "{word} 1{group.id}", choice })
+  }
+
+  for dish in copy order.dishes {
+    order.put_dish(Dish { ..dish, name: "{word} 2{dish.id}", limits: Limits { most } })
+  }
+
+  order
+}
+
+// A <bdi> is laid out apart from what's around it, and so is an <option>.
+fn expect_all_apart(tab: BrowserTab, word: Str, names: [Text]) {
+  shown = tab.texts(css("body")).sum(text => text.split_text(word).list().size - 1)
+  apart = tab.texts(css("bdi, option")).count(text => names.has(text))
+  expect shown > 0 and apart == shown
+}
+
+test "every name is laid out apart, wherever it's shown on the screen or on paper" {
+  set_time_limit(120s)
+  (trays, most) = each(
+    ([Trays(2), 2, 1, 1], 9),
+    ([Trays(2), 2, 2, 3], 9),
+    ([Trays(3), 2, 0, 0], 0),
+    ([Trays(3), 2, 1, 1], 1),
+  )
+  var order = all_named(makeup, trays, most)
+  order.put_group(Group {
+    id: new_id,
+    name: "{makeup} 3",
+    count: 8,
+    needs: [each(Need.vegetarian, :kosher)],
+  })
+
+  names = [order.production, order.caterer].list()
+    + order.groups.map(it => it.name)
+    + order.dishes.map(it => it.name)
+  tab = open_tab("/")
+  tab.store(:local, "order", json.encode(order))
+  expect_all_apart(tab, makeup, names)
+
+  tab.click("Work out the trays")
+  expect becomes_true(5s, () => not tab.is_visible("Working it out…"))
+  expect_all_apart(tab, makeup, names)
+  tab.press("escape")
+
+  tab.click("Edit {order.groups[4].name}")
+  expect_all_apart(tab, makeup, names)
+  tab.press("escape")
+
+  tab.click("Edit {order.dishes[0].name}")
+  tab.type("Dish name", order.dishes[1].name)
+  tab.click("Save")
+  expect tab.is_visible(css("dialog .taken"))
+  expect_all_apart(tab, makeup, names)
+  tab.press("escape")
+
+  tab.set_printing(true)
+  expect_all_apart(tab, makeup, names)
 }
