@@ -142,6 +142,7 @@ The matching is also compared with Hall's theorem, and the worst case and the ho
 - Where two choices are of different dishes, and only one can be met with everyone fed, the higher group's is.
 - A dish that's below its least isn't topped up by a suggestion unless that feeds someone. Working out the trays raises it.
 - If another tab changes the order while an answer is showing, the page says so and works it out again at once.
+- A name that's written from right to left stands where an English one would, and moves nothing around it. Names are saved as they were typed.
 - Money is in dollars, and may be typed with its "$", as the tax may with its "%". Tax is on the food and not the delivery, and a suggestion's cost is before tax.
 - A group has up to 999 people, and a dish up to 999 trays of up to 200 portions.
 - If another tab changes a group, a dish or the details while its form is open, the form says so and isn't saved. If it has been removed meanwhile, saving adds it again, and Remove changes nothing. "Sample order" removes every group and dish but the sample's own that still have their names. Removing the dish that's saved as a group's choice changes that group. Outside a form, the later number of trays wins.

@@ -2,6 +2,7 @@
 import extra/data_table
 import ../desk
 import ../rules/order { Percent }
+import ./name { Name }
 import ./words { dollars }
 
 // A printed table can't be turned to its next page.
@@ -22,7 +23,7 @@ pub view BillItems() {
     view cell(line, field) {
       match field {
         "name" => <span>
-          "{line.name} " <small class="muted">"(serves {line.per_tray})"</small>
+          <Name text={line.name}/> " " <small class="muted">"(serves {line.per_tray})"</small>
         </span>
         "trays" => "{line.trays}"
         "price" => "{dollars(line.price)}"

@@ -3,9 +3,10 @@ import icons { Icon }
 import ../desk
 import ../rules/crew { Group }
 import ../rules/diets
+import ../rules/matching { positions }
 import ./colors
 import ./group_form
-import ./words
+import ./name { Name }
 
 const max_figures = 60
 
@@ -31,7 +32,7 @@ view GroupCard(group: Group) {
     on.pointerleave={colors.spotlight(none)}
   >
     <header>
-      <h3>"{group.name} " <span class="muted">"· {group.count}"</span></h3>
+      <h3><Name text={group.name}/> " " <span class="muted">"· {group.count}"</span></h3>
       if group.eats_last { <span class="badge">"Eats last"</span> }
       <button
         class="ghost icon small"
@@ -42,7 +43,7 @@ view GroupCard(group: Group) {
       </button>
     </header>
     if desk.current.dishes.first_where(it => it.id == group.choice) is some(dish) {
-      <small class="choice">"Box for them: " <strong>{dish.name}</strong></small>
+      <small class="choice">"Box for them: " <strong><Name text={dish.name}/></strong></small>
     }
     for at, party in desk.plan.parties key at {
       if party.group_id == group.id {
@@ -52,9 +53,7 @@ view GroupCard(group: Group) {
           <p>
             "{party.count} × {diets.describe(party.needs)}"
             if hungry < party.count {
-              <span class="muted">
-                " → {words.helpings(desk.plan.shares[at], desk.current.dishes)}"
-              </span>
+              <span class="muted">" → " <Helpings shares={desk.plan.shares[at]}/></span>
             }
             if hungry > 0 { <strong class="danger">" · {hungry} short"</strong> }
           </p>
@@ -62,6 +61,14 @@ view GroupCard(group: Group) {
       }
     }
   </article>
+}
+
+// A party's share of each dish, such as "6 Beef short ribs, 7 Chicken shawarma".
+view Helpings(shares: [Size]) {
+  for i, at in positions(shares.size).filter(at => shares[at] > 0) key at {
+    if i > 0 { ", " }
+    "{shares[at]} " <Name text={desk.current.dishes[at].name}/>
+  }
 }
 
 // The words beside these give the same numbers, so a screen reader skips them.

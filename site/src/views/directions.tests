@@ -8,6 +8,8 @@ import ../rules/sample { sample_order }
 
 with test_tabs
 
+const kebab = "كباب"
+const shawarma = "شاورما"
 const makeup = "איפור"
 
 fn rename(tab: BrowserTab, name: Str, field: Str, new_name: Str) {
@@ -23,6 +25,34 @@ test "a card's heading draws a Hebrew name, and then the dot and the count" {
   heading = tab.bounding_box(css(".group.group-3 h3"))
   count = tab.bounding_box(css(".group.group-3 h3 .muted"))
   expect count.x > heading.x + 10.0 and count.x + count.width >= heading.x + heading.width - 1.0
+}
+
+// The names in an element that fits on one line, as they're drawn from left to right.
+fn names_from_the_left(tab: BrowserTab, selector: Str) -> List<Text> {
+  (texts, boxes) = (tab.texts(css("{selector} bdi")), tab.bounding_boxes(css("{selector} bdi")))
+  List.filled_by(texts.size, at => (boxes[at].x, texts[at])).sorted_by(it => it.0).map(it => it.1)
+}
+
+test "a card draws dishes with Arabic names in the menu's order, and they're saved as typed" {
+  tab = open_tab("/")
+
+  // Some marks of direction come along with pasted text.
+  typed =
+    each(kebab, "\u{202e}{kebab}", "\u{2067}{kebab}", "\u{2069}{kebab}", "{kebab}\u{85}{kebab}")
+  rename(tab, "Beef short ribs", "Dish name", typed)
+  rename(tab, "Chicken shawarma", "Dish name", shawarma)
+  line = ".group.group-1 .party:nth-of-type(1) p"
+  [first, second] = names_from_the_left(tab, line) else panic("they get two dishes")
+  expect first.ends_with(kebab) and second == shawarma
+  expect tab.texts(css(line)) == ["13 × no restrictions → 1 {first}, 12 {second}"]
+  expect json.decode<Order>(tab.stored(:local, "order") else "").dishes[0].name == typed
+}
+
+test "the verdict draws a Hebrew name first" {
+  tab = open_tab("/")
+  rename(tab, "Hair and makeup", "Group name", makeup)
+  expect tab.texts(css(".shortage strong")) == ["{makeup}: 1 short"]
+  expect tab.bounding_box(css(".shortage strong bdi")).x == tab.bounding_box(css(".shortage li")).x
 }
 
 // The sample with these trays, and with this word in each name that can be entered.
@@ -42,10 +72,10 @@ fn all_named(word: Str, trays: [Trays], most: Trays) -> Order {
   order
 }
 
-// A <bdi> is laid out apart from what's around it, and so is an <option>.
+// A <bdi> is laid out apart from what's around it, and so is the one option that a select shows.
 fn expect_all_apart(tab: BrowserTab, word: Str, names: [Text]) {
   shown = tab.texts(css("body")).sum(text => text.split_text(word).list().size - 1)
-  apart = tab.texts(css("bdi, option")).count(text => names.has(text))
+  apart = tab.texts(css("bdi, option:checked")).count(text => names.has(text))
   expect shown > 0 and apart == shown
 }
 

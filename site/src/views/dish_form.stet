@@ -2,6 +2,7 @@ import unicode
 import ../desk
 import ../rules/order { Dish, Limits, NameTaken, Outdated, Price, Trays, TraySize, new_id }
 import ./forms { AmountField, CountField, FormButtons, FormDialog, NeedPicker, OutdatedAlert }
+import ./name { Name }
 
 // The dish as it was when its form opened.
 var opened: Dish? = none
@@ -101,7 +102,11 @@ view DishForm(dish: Dish, on.close) {
     match @refusal {
       some(:outdated) => <OutdatedAlert/>
       some(:name_taken(other)) => <p class="alert danger taken" role="alert">
-        "Not saved, because there's already a dish named “{other}”. Give this one another name."
+        <span>
+          "Not saved, because there's already a dish named “"
+          <Name text={other}/>
+          "”. Give this one another name."
+        </span>
       </p>
       some(:least_above_most) => <p class="alert danger" role="alert">
         "Not saved, because “At least” is above “At most”."

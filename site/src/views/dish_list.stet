@@ -3,6 +3,7 @@ import icons { Icon }
 import ../desk
 import ../rules/order { Dish, Trays, max_trays }
 import ./dish_form
+import ./name { Name }
 import ./trays { TrayPicture }
 import ./verdict { VerdictPill }
 import ./words
@@ -25,7 +26,7 @@ view DishCard(dish: Dish, at: Int) {
   <article class="tile dish" aria-label={dish.name}>
     <header>
       <div class="title">
-        <h3>{dish.name}</h3>
+        <h3><Name text={dish.name}/></h3>
         <small class="muted">"{words.dollars(dish.price)} a tray of {dish.per_tray}"</small>
       </div>
       <TrayStepper dish={dish}/>

@@ -7,6 +7,7 @@ import ../rules/diets
 import ../rules/hold_back
 import ../rules/matching { positions }
 import ./bill_sheet { every_row }
+import ./name { Name }
 import ./words
 
 // The portions that are boxed for one party, with its share of each dish.
@@ -53,7 +54,7 @@ pub view HoldSummary() {
     for group in desk.current.groups {
       held = total(@for_latecomers.filter(hold => hold.party.group_id == group.id))
       if held > 0 {
-        <p><b>"{held} "</b><span>"for {group.name}, who eat last"</span></p>
+        <p><b>"{held} "</b><span>"for " <Name text={group.name}/> ", who eat last"</span></p>
       }
     }
     if not @for_diets.is_empty() {
@@ -70,7 +71,7 @@ pub view HoldList() {
 
   if hungry > 0 {
     <p class="alert danger">
-      "This order leaves {words.people(hungry)} without lunch: {who_is_short()}."
+      <span>"This order leaves {words.people(hungry)} without lunch: " <WhoIsShort/> "."</span>
     </p>
   }
   <Labels title="For those who eat last" holds={@for_latecomers}/>
@@ -84,16 +85,12 @@ pub view HoldList() {
   }
 }
 
-fn who_is_short() -> Text {
-  var names = List<Text>()
-  for at, party in desk.plan.parties {
-    hungry = desk.plan.hungry[at]
-    if hungry > 0 {
-      names.push("{hungry} of {party.name} ({diets.describe(party.needs)})")
-    }
+view WhoIsShort() {
+  for i, at in positions(desk.plan.parties.size).filter(at => desk.plan.hungry[at] > 0) key at {
+    party = desk.plan.parties[at]
+    if i > 0 { ", " }
+    "{desk.plan.hungry[at]} of " <Name text={party.name}/> " ({diets.describe(party.needs)})"
   }
-
-  names.join(", ")
 }
 
 view Labels(title: Str, holds: [Hold]) {
@@ -103,14 +100,14 @@ view Labels(title: Str, holds: [Hold]) {
     for at, dish in desk.current.dishes {
       portions = holds.sum(hold => hold.shares[at])
       if portions == 0 { continue }
-      <h5>"{portions} {dish.name}"</h5>
+      <h5>"{portions} " <Name text={dish.name}/></h5>
       <ul class="bare labels">
         for hold in holds {
           if hold.shares[at] == 0 { continue }
           <li>
             <span>
               <strong>"{hold.shares[at]}"</strong>
-              " for {hold.party.name} "
+              " for " <Name text={hold.party.name}/> " "
               <small class="muted">"({diets.describe(hold.party.needs)})"</small>
             </span>
           </li>
@@ -138,7 +135,9 @@ view DishCounts() {
     view cell(count, field) {
       // The marks go under the name, since a column of their own would crowd out the counts.
       if field == "name" {
-        <span>"{count.name} " <small class="muted marks">"({count.marks})"</small></span>
+        <span>
+          <Name text={count.name}/> " " <small class="muted marks">"({count.marks})"</small>
+        </span>
       } else {
         "{@table.cell_text(count, field)}"
       }

@@ -5,6 +5,7 @@ import ../desk
 import ./bill_sheet { BillItems }
 import ./details_form
 import ./hold_sheet { HoldList }
+import ./name { Name }
 
 pub view Paperwork() {
   <section class="column" id="paperwork" aria-labelledby="paperwork-title">
@@ -29,10 +30,10 @@ view Paper(title: Str, children: view(), ...article) {
     <header>
       <div>
         <h3>{title}</h3>
-        <p class="muted">{desk.current.caterer}</p>
+        <p class="muted"><Name text={desk.current.caterer}/></p>
       </div>
       <div class="client">
-        <p><strong>{desk.current.production}</strong></p>
+        <p><strong><Name text={desk.current.production}/></strong></p>
         if desk.current.day is some(day) { <p class="muted">{locale.date(day, style: :full)}</p> }
       </div>
     </header>

@@ -6,6 +6,7 @@ import ../rules/rush { Risk }
 import ../rules/serving { Serving }
 import ./colors
 import ./crew_list { Figures }
+import ./name { Name }
 import ./trays { TrayPicture }
 import ./words
 
@@ -47,7 +48,7 @@ view PartyName(at: Int) {
   party = desk.plan.parties.get(at) else return
 
   <span class="name group-{colors.color_of(party.group_id)}">
-    "{party.name} " <small>{diets.describe(party.needs)}</small>
+    <Name text={party.name}/> " " <small>{diets.describe(party.needs)}</small>
   </span>
 }
 
@@ -86,7 +87,7 @@ view Take(title: Str, plan: Serving, held: [Bool], at: Int, hungry: Int) {
     <Figures fed={party.count - hungry} hungry={hungry}/>
     for position, dish in desk.current.dishes {
       if dish.trays == 0 or not plan.can_eat(at, position) { continue }
-      <h4>{dish.name}</h4>
+      <h4><Name text={dish.name}/></h4>
       <TrayPicture plan={plan} dish={position} per_tray={dish.per_tray} held={held}/>
     }
   </div>

@@ -3,6 +3,7 @@ import icons { Icon }
 import ../desk
 import ../rules/sample
 import ./details_form
+import ./name { Name }
 import ./toolbar { Toolbar }
 import ./words
 
@@ -26,7 +27,11 @@ pub view Slate() {
           }
         </dt>
         <dd>
-          if desk.current.production.is_empty() { "Untitled" } else { {desk.current.production} }
+          if desk.current.production.is_empty() {
+            "Untitled"
+          } else {
+            <Name text={desk.current.production}/>
+          }
           <button
             class="ghost icon small"
             aria-label="Edit the production"

@@ -3,6 +3,7 @@ import ../rules/crew { Party }
 import ../rules/pans
 import ../rules/serving { Serving }
 import ./colors
+import ./name { Name }
 
 // `held` says for each party whether its portions are kept off the buffet.
 pub view TrayPicture(plan: Serving, dish: Int, per_tray: Size, held: [Bool]) {
@@ -58,12 +59,14 @@ view Legend(plan: Serving, dish: Int, held: [Bool]) {
     for helping in helpings_by_group(plan, dish, held) {
       <li class="group-{colors.color_of(helping.group_id)}">
         <i class="portion" class.held={helping.held == helping.portions}></i>
-        "{helping.portions} {helping.name}"
-        if helping.held == helping.portions {
-          " (held)"
-        } else if helping.held > 0 {
-          " ({helping.held} held)"
-        }
+        <span>
+          "{helping.portions} " <Name text={helping.name}/>
+          if helping.held == helping.portions {
+            " (held)"
+          } else if helping.held > 0 {
+            " ({helping.held} held)"
+          }
+        </span>
       </li>
     }
     if plan.spare[dish] > 0 {

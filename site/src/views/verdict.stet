@@ -6,6 +6,7 @@ import ../rules/diets
 import ../rules/shortage { Shortage, shortages }
 import ../rules/suggestions { Suggestion }
 import ./dish_form
+import ./name { Name }
 import ./words
 import ./work_out
 
@@ -71,36 +72,44 @@ view WhoIsShort() {
 
   <div class="shortages" role="group" aria-label="Who's short" tabindex="0">
     if not unsuited.is_empty() {
-      <ShortageNote class="unsuited" parties={unsuited} reason="Nothing on order suits them."/>
+      <ShortageNote class="unsuited" parties={unsuited}>
+        "Nothing on order suits them."
+      </ShortageNote>
     }
     for i, shortage in all key i {
       if shortage.dishes.is_empty() { continue }
-      <ShortageNote parties={shortage.parties} reason={reason_for(shortage)}/>
+      <ShortageNote parties={shortage.parties}><Reason shortage={shortage}/></ShortageNote>
     }
   </div>
 }
 
-view ShortageNote(parties: [Int], reason: Str, ...div) {
+view ShortageNote(parties: [Int], children: view(), ...div) {
   <div class="shortage" ...>
     <ul class="bare">
       for at in parties {
         if desk.plan.hungry[at] == 0 { continue }
         party = desk.plan.parties[at]
         <li>
-          <strong>"{party.name}: {desk.plan.hungry[at]} short"</strong>
+          <strong><Name text={party.name}/> ": {desk.plan.hungry[at]} short"</strong>
           " ({diets.describe(party.needs)})"
         </li>
       }
     </ul>
-    <p class="muted">{reason}</p>
+    <p class="muted">children()</p>
   </div>
 }
 
-fn reason_for(shortage: Shortage) -> Text {
-  names = shortage.dishes.map(at => desk.current.dishes[at].name)
-  is_everything = names.size > 1 and shortage.portions == desk.current.portions()
-  food = if is_everything { "in the whole order" } else { "of {names.join(" and ")}" }
-  "{words.people(shortage.people)} rely on the {words.portions(shortage.portions)} {food}."
+view Reason(shortage: Shortage) {
+  "{words.people(shortage.people)} rely on the {words.portions(shortage.portions)} "
+  if shortage.dishes.size > 1 and shortage.portions == desk.current.portions() {
+    "in the whole order"
+  } else {
+    for i, at in shortage.dishes key at {
+      if i == 0 { "of " } else { " and " }
+      <Name text={desk.current.dishes[at].name}/>
+    }
+  }
+  "."
 }
 
 // A number that's being typed counts once its field loses the focus, and may move or replace the
@@ -133,12 +142,12 @@ view SuggestionButton(suggestion: Suggestion, is_first: Bool) {
       :add_trays(name, count, feeds, cost) => {
         who = if feeds is some(people) { "{people} more" } else { "everyone" }
         <Icon name={icons.plus}/>
-        <strong>"Add {words.trays(count)} of {name}"</strong>
+        <strong>"Add {words.trays(count)} of " <Name text={name}/></strong>
         <small>"Feeds {who}, for {words.dollars(cost)}"</small>
       }
       :drop_tray(name, saving) => {
         <Icon name={icons.minus}/>
-        <strong>"Drop 1 tray of {name}"</strong>
+        <strong>"Drop 1 tray of " <Name text={name}/></strong>
         <small>"Saves {words.dollars(saving)}, and still feeds everyone"</small>
       }
       :add_dish(dish) => {

@@ -1,6 +1,5 @@
 // Works out the trays, and shows the answer to accept or cancel.
 import fields
-import locale
 import worker
 import extra/data_table
 import ../desk
@@ -11,6 +10,7 @@ import ../rules/matching { positions }
 import ../rules/order { Dish, Outdated }
 import ./bill_sheet { every_row }
 import ./forms { FormDialog }
+import ./name { Name }
 import ./words { dollars }
 
 var is_open = false
@@ -119,7 +119,9 @@ view Changes(proposal: Proposal, is_cheapest: Bool) {
   </p>
   <data_table.Table table={@table} label="Trays, now and as proposed" cards={false}>
     view cell(row, field) {
-      if field == "proposed" and row.proposed != row.now {
+      if field == "name" {
+        <Name text={row.name}/>
+      } else if field == "proposed" and row.proposed != row.now {
         <strong>"{row.proposed}"</strong>
       } else {
         "{@table.cell_text(row, field)}"
@@ -136,21 +138,29 @@ view Changes(proposal: Proposal, is_cheapest: Bool) {
 view WhyNot(obstacles: Obstacles) {
   <p><strong>"No trays within your limits can feed everyone."</strong></p>
   if not obstacles.unsuited.is_empty() {
-    <p>"Nothing on the menu suits {who(obstacles.unsuited)}."</p>
+    <p>"Nothing on the menu suits " <Who short={obstacles.unsuited}/> "."</p>
   }
   if not obstacles.limited.is_empty() {
     <p>
-      "With every dish at its most, {who(obstacles.limited)} would be short. "
-      "What's in the way is the most on {locale.list(obstacles.dishes.map(with_its_most))}."
+      "With every dish at its most, " <Who short={obstacles.limited}/> " would be short. "
+      "What's in the way is the most on " <Mosts dishes={obstacles.dishes}/> "."
     </p>
   }
 }
 
 // The most who are short come first.
-fn who(short: [Short]) -> Text {
-  locale.list(short.sorted_by(it => -it.count).map(it => {
-    "{it.count} of {it.party.name} ({diets.describe(it.party.needs)})"
-  }))
+view Who(short: [Short]) {
+  joints = words.joints(short.size)
+
+  for i, it in short.sorted_by(it => -it.count) key i {
+    "{joints[i]}{it.count} of " <Name text={it.party.name}/> " ({diets.describe(it.party.needs)})"
+  }
 }
 
-fn with_its_most(dish: Dish) -> Text { "{dish.name} ({words.trays(dish.most())})" }
+view Mosts(dishes: [Dish]) {
+  joints = words.joints(dishes.size)
+
+  for i, dish in dishes key i {
+    {joints[i]} <Name text={dish.name}/> " ({words.trays(dish.most())})"
+  }
+}
