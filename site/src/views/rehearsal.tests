@@ -53,3 +53,29 @@ test "a lunch that take 2 promises is held, if someone who's short could get to 
   expect tab.texts(css(".outcome")) == ["No lunch for 4 of 12", "Lunch for 12 of 12"]
   expect tab.texts(css("#hold-back :is(h5, li)")) == ["12 Lasagna", "12 for Cast (vegetarian)"]
 }
+
+const grips_and_vegans: List<Group> = [
+  Group { id: new_id, name: "Grips", count: 4 },
+  Group { id: new_id, name: "Vegans", count: 5, needs: [:vegan] },
+]
+
+test "take 1 draws the portions that a short party does get as its own" {
+  tab = open_lunch(grips_and_vegans, [("Stew", 4, []), ("Curry", 6, [:vegan])])
+  expect tab.texts(css(".take:first-child :is(.outcome, h4, li)"))
+    == ["No lunch for 3 of 5", "Curry", "4 Grips", "2 Vegans"]
+  expect [".group-0", ".group-1", ".spare"].map(it => tab.count(css(".take:first-child .pan {it}")))
+    == [4, 2, 0]
+  expect tab.texts(css(".take:last-child :is(.outcome, h4, li)"))
+    == ["Lunch for 5 of 5", "Curry", "5 Vegans (held)", "1 left over"]
+}
+
+test "take 1 leaves nothing over in either of two dishes that suit" {
+  tab = open_lunch(grips_and_vegans, [
+    ("Stew", 4, []),
+    ("Curry", 3, [:vegan]),
+    ("Salad", 3, [:vegan]),
+  ])
+  expect tab.texts(css(".take:first-child :is(.outcome, h4, li)"))
+    == ["No lunch for 3 of 5", "Curry", "3 Grips", "Salad", "1 Grips", "2 Vegans"]
+  expect tab.count(css(".take:first-child .spare")) == 0
+}
