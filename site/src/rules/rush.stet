@@ -83,6 +83,7 @@ pub data Risk { party: Int, missing: Int, worst: Serving }
 // Who could lose a lunch that the plan gives them, if nothing is held back.
 pub fn risks(plan: Serving) -> List<Risk> {
   claim every risk in result { is_real(plan, risk) }
+  claim every risk in result { shows(risk.worst, risk.party, risk.missing) }
   claim every at in 0..plan.parties.size {
     can_lose_nothing(plan, at) or any risk in result { risk.party == at }
   }
@@ -111,6 +112,11 @@ fn in_line_with(parties: [Party], party: Party) -> List<Party> {
   parties.map(other => {
     if other.eats_last and not party.eats_last { Party { ..other, count: 0 } } else { other }
   })
+}
+
+// Just this many of the party go without, and nothing that suits them is left over.
+spec fn shows(worst: Serving, party: Int, missing: Int) -> Bool {
+  0 <= party < worst.parties.size and worst.hungry[party] == missing and is_stranded(worst, party)
 }
 
 spec fn is_real(plan: Serving, risk: Risk) -> Bool {
