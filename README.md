@@ -90,6 +90,7 @@ These are proved for every order, except where a rule says otherwise. The files 
 | A party with nothing held still finds as many lunches on the buffet as it was matched to, in whatever order people come and whatever they take. That's so even if people who are short join the line. | hold_back.stet, rush.stet |
 | A party that doesn't eat last has portions held only if the line could otherwise cost it a lunch, with just those who eat last boxed. Then all its portions are held. Deciding this always ends. | hold_back.stet |
 | Every party that could lose a lunch if nothing were held back is found. Its worst case can really happen, and no order of arrival is worse. | rush.stet |
+| In both takes of a worst case, nothing is left over that suits the party if any of it goes without. | rush.stet, order.stet |
 
 These rules about the line suppose that each person takes one portion, of a dish that suits them. Those who have a held portion eat that, and those who eat last come after the rest.
 

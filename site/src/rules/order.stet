@@ -7,6 +7,7 @@ import ./crew { Group, Party }
 import ./diets { Need }
 import ./matching
 import ./names { name_key }
+import ./rush
 import ./serving { Offer, Serving }
 
 part order_saved
@@ -135,6 +136,9 @@ pub fn Order.plan_as_chosen(self) -> Serving {
 
   // Whatever is chosen, everyone who can be fed is, and the verdict's figures add up.
   claim matching.is_best(result) and matching.is_fair(result) and bottleneck.is_explained(result)
+
+  // Nothing is left over that suits someone who's short.
+  claim every party, hungry in result.hungry { hungry == 0 or rush.is_stranded(result, party) }
 
   plan = @plan()
   served = boxes.with_choices(plan, plan.parties.map(party => @choice_for(party)))

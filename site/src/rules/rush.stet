@@ -77,6 +77,17 @@ pub fn worst_for(parties: [Party], offers: [Offer], party: Int) -> Serving {
   worst
 }
 
+// How the worst rush ends: the others eat as in `worst_for`, and the party finishes what they
+// leave.
+fn played_out(parties: [Party], offers: [Offer], party: Int) -> Serving {
+  proved require 0 <= party < parties.size and not is_safe(parties, offers, party)
+  claim strands(result, parties, offers, party)
+  claim is_most_stranded(parties, offers, party, result.hungry[party])
+
+  others = worst_for(parties, offers, party)
+  others.joined_by(party, others.spare, parties, offers)
+}
+
 // `missing` of the party go without, if the queue goes as `worst` does.
 pub data Risk { party: Int, missing: Int, worst: Serving }
 
@@ -90,9 +101,10 @@ pub fn risks(plan: Serving) -> List<Risk> {
 
   var found = List<Risk>()
   for at, party in plan.parties {
-    worst = worst_for(in_line_with(plan.parties, party), plan.offers, at)
-    left = worst.spare.sum()
+    line = in_line_with(plan.parties, party)
+    left = worst_for(line, plan.offers, at).spare.sum()
     if left < plan.shares[at].sum() {
+      worst = played_out(line, plan.offers, at)
       found.push(Risk { party: at, missing: party.count - left, worst })
     }
   }

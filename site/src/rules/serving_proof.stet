@@ -66,60 +66,6 @@ spec fn kept_part(row: List<Size>, kept: List<Offer>) -> List<Size> {
   List.filled_by(row.size, dish => if kept[dish].portions == 0 { Size(0) } else { row[dish] })
 }
 
-// The same serving at a larger lunch, where more of one party have come and eaten `row`.
-pub spec fn Serving.joined_by(
-  self,
-  party: Int,
-  row: List<Size>,
-  parties: List<Party>,
-  offers: List<Offer>,
-) -> Serving {
-  require 0 <= party < @parties.size
-  require parties.size == @parties.size and offers.size == @offers.size and row.size == offers.size
-  require @parties[party].count + row.sum() <= parties[party].count
-  require every at, it in parties {
-    it.needs == @parties[at].needs and (at == party or it.count == @parties[at].count)
-  }
-
-  require every dish, offer in offers {
-    offer.marks == @offers[dish].marks
-      and (row[dish] == 0 or @can_eat(party, dish))
-      and row[dish] <= @spare[dish] + offer.portions - @offers[dish].portions
-  }
-
-  claim identical(result.parties, parties) and identical(result.offers, offers)
-  claim result.hungry
-    == @hungry.with_item_at(party, parties[party].count - @shares[party].sum() - row.sum())
-  claim every dish, offer in offers {
-    result.spare[dish] == @spare[dish] + offer.portions - @offers[dish].portions - row[dish]
-  }
-
-  eaten = added(@shares[party], row)
-  shares = @shares.with_item_at(party, eaten)
-  prove every dish in 0..offers.size {
-    column_total(shares, dish) == column_total(@shares, dish) + row[dish]
-  }
-
-  Serving {
-    parties,
-    offers,
-    shares,
-    hungry: @hungry.with_item_at(party, Size(parties[party].count - eaten.sum())),
-    spare: List.filled_by(
-      offers.size,
-      d => Size(@spare[d] + offers[d].portions - @offers[d].portions - row[d]),
-    ),
-  }
-}
-
-spec fn added(row: List<Size>, more: List<Size>) -> List<Size> {
-  require row.size == more.size and every dish, share in row { share + more[dish] <= 1 << 56 }
-  claim result.size == row.size and result.sum() == row.sum() + more.sum()
-  claim every dish, share in row { result[dish] == share + more[dish] }
-
-  List.filled_by(row.size, dish => Size(row[dish] + more[dish]))
-}
-
 // Each party has all that it has in `earlier`, and perhaps more.
 pub spec fn Serving.includes(self, earlier: Serving) -> Bool {
   @is_same_lunch(earlier) and every party, row in earlier.shares {

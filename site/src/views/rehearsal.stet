@@ -59,21 +59,19 @@ view Takes(risk: Risk) {
       plan={risk.worst}
       held={desk.held.map(_ => false)}
       at={risk.party}
-      hungry={risk.missing}
     />
     <Take
       title="Take 2: with the hold-back sheet"
       plan={desk.plan}
       held={desk.held}
       at={risk.party}
-      hungry={desk.plan.hungry[risk.party]}
     />
   </div>
 }
 
 // How one party fares, and who has the portions of the dishes that suit it.
-view Take(title: Str, plan: Serving, held: [Bool], at: Int, hungry: Int) {
-  party = desk.plan.parties[at]
+view Take(title: Str, plan: Serving, held: [Bool], at: Int) {
+  (party, hungry) = (plan.parties[at], plan.hungry[at])
 
   <div class="take group-{colors.color_of(party.group_id)}">
     <h3>{title}</h3>
