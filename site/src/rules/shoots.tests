@@ -1,6 +1,6 @@
 // Orders for the tests of working out the trays.
 import random
-import ./crew { Group }
+import ./crew { Group, Subgroup }
 import ./diets { Need }
 import ./order { Dish, Limits, Order, Price, Usd, new_id }
 
@@ -72,4 +72,19 @@ pub fn hard_shoot(seed: u32, people: Int, dishes: Int, spread: Int) -> Order {
     }),
     menu,
   )
+}
+
+// Groups of ten, each with this many "of whom" lines of one person, and 30 dishes with one mark each.
+pub fn crowded_shoot(groups: Int, lines: Int, trays: Int) -> Order {
+  var order = Order()
+  for i in 0..groups {
+    of_whom = List.filled_by(lines, line => Subgroup { count: 1, also: [Need.all[(i + line) % 8]] })
+    order.put_group(Group { id: new_id, name: "Group {i}", count: 10, of_whom })
+  }
+
+  for j in 0..30 {
+    order.put_dish(Dish { ..dish("Dish {j}", Usd.units((100 + j) * 100), 12, [Need.all[j % 8]]), trays })
+  }
+
+  order
 }
