@@ -1,6 +1,7 @@
 // Orders at the limit of 2,000 groups, in a real browser.
 import json
 import test_tabs { becomes_true, css, open_tab }
+import ../rules/crew { Group }
 import ../rules/order { Usd }
 import ../rules/shoots { crowded_shoot }
 
@@ -23,4 +24,20 @@ test "2,000 groups with two lines each open, and their trays are worked out" {
   [headline, total] = tab.texts(css(".verdict h2, #bill .total dd")) else panic("there are two")
   cost = Usd.read(total.replace("$", "").replace(",", "")) else panic("it's an amount")
   expect headline == "Everyone eats" and 168_250 <= cost < 192_360
+}
+
+// What the page holds for such an order, beyond what it holds for the sample.
+fn memory_for(groups: Int, is_short: Bool, eats_last: Bool) -> Int {
+  var order = crowded_shoot(groups, lines: 2, trays: groups / if is_short { 50 } else { 25 })
+  for group in copy order.groups { order.put_group(Group { ..group, eats_last }) }
+  tab = open_tab("/", browser: "for {groups}")
+  before = tab.memory()
+  tab.store(:local, "order", json.encode(order))
+  tab.memory() - before
+}
+
+test "four times the groups take no more than about four times the memory" {
+  set_time_limit(120s)
+  (is_short, eats_last) = each((false, false), (true, false), (false, true))
+  expect memory_for(200, is_short, eats_last) < 5 * memory_for(50, is_short, eats_last)
 }
