@@ -36,8 +36,9 @@ A group that eats last has a field "Box for them", which is "Anything" or one di
 ## Limits
 
 - **With up to 200 people and eight dishes, in trays of six or more,** working out the trays gives the cheapest within two seconds.
-- **On other orders it may stop early,** and then says that a cheaper order may exist. What it proposes still feeds everyone within the limits, and never costs more than trays of yours that already do. It answers within five seconds, up to 20,000 people in 2,000 groups, and 30 dishes.
-- **Those times were measured in Chromium.** The hardest small order that could be devised took 1.1 seconds, and ordinary ones take a few milliseconds. 20,000 people and 30 dishes took under 2.5 seconds, in up to 2,000 groups. The search counts steps and not seconds, so a slower device gives the same answer later. The page itself takes seconds to draw hundreds of groups, and over 20 seconds for 2,000. A choice for every group adds about a tenth to that. The five seconds needn't hold beyond 2,000 groups, and in 20,000 groups of one the answer alone takes 7 seconds.
+- **On other orders it may stop early,** and then says that a cheaper order may exist. What it proposes still feeds everyone within the limits, and never costs more than trays of yours that already do. It answers within five seconds, up to 20,000 people in 2,000 groups, and 30 dishes, with any number of "of whom" lines.
+- **Those times were measured in Chromium.** The hardest small order that could be devised took 1.1 seconds, and ordinary ones take a few milliseconds. 20,000 people and 30 dishes, in 2,000 groups, took under a second with two "of whom" lines each, and under three with a line for each person. The search counts steps and not seconds, so a slower device gives the same answer later. The five seconds needn't hold beyond 2,000 groups.
+- **A large order is slow to draw,** when it opens and after each change. 2,000 groups with two lines each take 6 to 11 seconds, or up to 14 with a choice for every group. With a line for each person, on some 250 diets, they take 25 to 40.
 - **A dish's limits bind the page, and not you.** They're whole trays from 0 to 999, and a least can't be above the most. No suggestion takes a dish above its most or drops one below its least. You can set any trays by hand, and the card says if they're outside the limits.
 - **No two dishes in an order may share a name,** whatever their marks or trays. Names that differ only in capitals or in extra spaces, at the ends or between words, are the same name. So are two ways of typing the same accented letter. Any other difference makes another name, even one that's hard to see. Groups may share a name.
 - **An order that was saved with such names still opens.** The first dish keeps its name. Each later one, from the top down, gets " #2", " #3" and so on, with the lowest number that gives a name which no other dish has. That may take it past the 60 characters that a name can otherwise have.
@@ -122,6 +123,8 @@ An order that's read back from the browser is checked for whole trays, the limit
 
 - **All that's on the screen or the paper:** the forms, the wording, the figures, the pictures, and that a proposal's total is what's then billed. Page tests read these back.
 - **That a click takes the suggestion that was pressed,** after any number that was being typed, and that a new dish's form opens only if that's still suggested.
+- **That 2,000 groups with two lines each open,** and that the page's memory grows only in step with the order. The times above were measured by hand.
+- **That each name is laid out apart** from the text around it, on the screen and on paper.
 - **Saving, undo and two tabs,** including that an undo never erases another tab's change, and that neither it nor a blank order frees an id to be used again.
 - **Which groups and dishes keep their ids through "Sample order":** just the sample's own that are still there under their own names.
 - **How ties between the cheapest orders are settled,** how close an answer that stopped early comes, and that when everyone can't be fed, it names all who'd be short and nobody else, and no dish that isn't in the way.
@@ -153,7 +156,9 @@ The matching is also compared with Hall's theorem, and the worst case and the ho
 - site/src/rules has the rules, with no vars or views. The lemmas are in bottleneck.stet and the files that end in `_proof`.
 - Working out the trays is in cheapest.stet, which checks the guesses of guesses.stet and gives the search to covering.stet. The page runs it in a worker.
 - Choices are met in boxes.stet, which rearranges a finished matching. The page draws `Order.plan_as_chosen`, while advice and working out the trays use `Order.plan`, which has no choices.
+- Who's at risk and what's held are worked out on crowd.stet's one party for each diet, which is proved to give the same answers. Only the worst case that's shown is played out in full.
+- suggestions.stet words advice.stet's answers as the verdict shows them, and takes one.
 - site/src/desk.stet has the saved order and its history.
-- site/src/views has the views, each with its styles beside it.
+- site/src/views has the views, each with its styles beside it. They draw every name that was entered through name.stet.
 
 It uses Stet's look, icons, dialog, menus, tabs, toasts, tooltips, shortcuts, extra/data_table and extra/undo. Needs are ticked in checkboxes and not in combobox's MultiSelect, since with all eight in sight an allergy is harder to overlook. "Box for them" is a plain select and not a combobox, since a menu is short and needs no search. Groups and dishes are cards and not a data table, since each is mostly a picture.

@@ -23,6 +23,12 @@ main { display: grid; grid-template-columns: minmax(0, 1fr); gap: 3rem; margin-t
   .planner { grid-template-columns: minmax(0, 1fr) }
 }
 
+/* Opening a dialog restyles all that's behind it, which takes seconds for a large order. So while the trays are worked out, what's out of sight is left alone, and keeps its size. */
+@media screen {
+  main :global(:is(.group, .dish, .stage, .labels, .shortage, .summary)) { contain-intrinsic-size: auto none }
+  .resting :global(:is(.group, .dish, .stage, .labels, .shortage, .summary)) { content-visibility: auto }
+}
+
 @media print {
   .page, main { display: block; margin: 0; padding: 0 }
 }

@@ -14,6 +14,9 @@ import ./views/slate { Slate }
 import ./views/verdict { Verdict }
 import ./views/work_out { WorkOutDialog }
 
+// With more than this, it takes a noticeable time just to open a dialog over the page.
+const many_parties = 500
+
 type Shortcut = undo | redo
 
 live commands = [
@@ -33,7 +36,7 @@ view Page() {
 
   <div class="page" on.keydown={if @listener.press(event, @commands) is some(id) { run(id) }}>
     <Slate/>
-    <main>
+    <main class.resting={work_out.is_open and desk.plan.parties.size > many_parties}>
       if desk.is_unreadable {
         <p class="alert warning">"Your saved order couldn't be read, so this is the sample."</p>
       }

@@ -1,5 +1,6 @@
 // Which portions to keep off the buffet, so that everyone else can be left to help themselves.
 import ./crew { Party }
+import ./crowd { crowd_of }
 import ./rush
 import ./serving { Offer, Serving }
 
@@ -43,8 +44,12 @@ pub fn parties_to_hold(plan: Serving) -> List<Bool> {
   // One pass is enough, since holding a party's portions never puts another at risk.
   var held = plan.parties.map(party => party.eats_last)
   spec latecomers = held
+
+  // These follow who's held, since working them out afresh for each party would be slow.
+  var in_line = crowd_of(queue(plan, held)), offers = buffet(plan, held)
   for at in 0..plan.parties.size {
     invariant held.size == plan.parties.size and held == held_so_far(plan, held, at)
+    invariant crowd.are_alike(in_line, queue(plan, held)) and identical(offers, buffet(plan, held))
 
     // Those who've been passed over stay safe, whoever is held after them.
     invariant every p in 0..at { held[p] or is_safe_with(plan, held, p) }
@@ -58,25 +63,28 @@ pub fn parties_to_hold(plan: Serving) -> List<Bool> {
       if held[p] and not latecomers[p] { not is_safe_with(plan, held_so_far(plan, held, p), p) }
     }
 
-    if not held[at] and not has_enough(plan, held, at) {
+    if held[at] { continue }
+    (party, boxed) = (plan.parties[at], plan.shares[at].sum())
+    left = rush.left_for(party, in_line, offers)
+    prove left == rush.worst_for(queue(plan, held), buffet(plan, held), at).spare.sum()
+    prove (left >= boxed) == is_safe_with(plan, held, at)
+    if left < boxed {
       spec before = held
       proof holding_endangers_nobody(plan, held, at)
+      proof holding_takes_out(plan, held, at)
       held[at] = true
+      crowd.leave(edit in_line, party.needs, boxed)
+      offers = List.filled_by(offers.size, dish => Offer {
+        ..offers[dish],
+        portions: offers[dish].portions - plan.shares[at][dish],
+      })
+
       prove every p in 0..=at { held_so_far(plan, held, p) == held_so_far(plan, before, p) }
     }
   }
 
   prove held_so_far(plan, held, 0) == latecomers
   held
-}
-
-fn has_enough(plan: Serving, held: [Bool], party: Int) -> Bool {
-  require held.size == plan.parties.size and 0 <= party < held.size
-  claim result == is_safe_with(plan, held, party)
-
-  line = queue(plan, held)
-  left = rush.worst_for(line, buffet(plan, held), party).spare.sum()
-  left >= line[party].count - plan.hungry[party]
 }
 
 // The people who help themselves. Those who are short still come, and may take someone else's

@@ -39,3 +39,31 @@ proof fn could_strand_anyway(plan: Serving, held: [Bool], extra: Int, party: Int
   unheld = so_far.joined_by(extra, plan.shares[extra], queue(plan, held), buffet(plan, held))
   prove rush.strands(unheld, queue(plan, held), buffet(plan, held), party)
 }
+
+// Holding a party's portions takes them off the buffet, and as many of the party out of the line.
+proof fn holding_takes_out(plan: Serving, held: [Bool], extra: Int) {
+  require held.size == plan.parties.size and 0 <= extra < held.size and not held[extra]
+  require not plan.parties[extra].eats_last
+
+  spec more = held.with_item_at(extra, true)
+  claim every dish, offer in buffet(plan, held) {
+    buffet(plan, more)[dish].portions == offer.portions - plan.shares[extra][dish]
+  }
+
+  claim every menu: List<Offer> {
+    gone = if crowd.is_suited(plan.parties[extra].needs, menu) {
+      0
+    } else {
+      plan.shares[extra].sum()
+    }
+
+    crowd.unsuited(queue(plan, more), menu) == crowd.unsuited(queue(plan, held), menu) - gone
+  }
+
+  prove every dish in 0..plan.offers.size {
+    held_of(plan, more, dish, held.size)
+      == held_of(plan, held, dish, held.size) + plan.shares[extra][dish]
+  }
+
+  prove queue(plan, more) == queue(plan, held).with_item_at(extra, queue(plan, more)[extra])
+}

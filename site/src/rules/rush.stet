@@ -1,6 +1,8 @@
 // What can happen at a buffet where people come in any order, and take any dish that suits them.
+import ./bottleneck
 import ./crew { Party }
-import ./diets
+import ./crowd { crowd_of }
+import ./diets { Need }
 import ./matching
 import ./serving { Offer, Serving }
 
@@ -63,79 +65,107 @@ pub fn worst_for(parties: [Party], offers: [Offer], party: Int) -> Serving {
 
   var others = parties.list()
   others[party].count = 0
-  relied_on = offers.map(offer => {
-    if diets.suits(offer.marks, parties[party].needs) {
-      offer
-    } else {
-      Offer { ..offer, portions: 0 }
-    }
-  })
-
-  worst = matching.best_serving(others, relied_on)
+  worst = matching.best_serving(others, relied_on(offers, parties[party].needs))
   proof none_is_worse(parties, offers, party, worst)
   proof worst_can_happen(parties, offers, party, worst)
   worst
 }
 
-// How the worst rush ends: the others eat as in `worst_for`, and the party finishes what they
-// leave.
-fn played_out(parties: [Party], offers: [Offer], party: Int) -> Serving {
-  proved require 0 <= party < parties.size and not is_safe(parties, offers, party)
-  claim strands(result, parties, offers, party)
-  claim is_most_stranded(parties, offers, party, result.hungry[party])
-
-  others = worst_for(parties, offers, party)
-  others.joined_by(party, others.spare, parties, offers)
+fn relied_on(offers: [Offer], needs: [Need]) -> List<Offer> {
+  offers.map(offer => {
+    if diets.suits(offer.marks, needs) { offer } else { Offer { ..offer, portions: 0 } }
+  })
 }
 
-// `missing` of the party go without, if the queue goes as `worst` does.
-pub data Risk { party: Int, missing: Int, worst: Serving }
+// The portions that a party finds after the worst rush. It's as quick for a long line as for a
+// short one, since it matches only the line's crowd.
+pub fn left_for(party: Party, in_line: [Party], offers: [Offer]) -> Int {
+  claim every line: List<Party> {
+    every at, it in line {
+      if crowd.are_alike(in_line, line) and it.needs == party.needs and it.count == party.count {
+        result == worst_for(line, offers, at).spare.sum()
+      }
+    }
+  }
+
+  claim terminates
+
+  var others = in_line.list()
+  crowd.leave(edit others, party.needs, party.count)
+  worst = matching.best_serving(others, relied_on(offers, party.needs))
+  prove every line: List<Party> {
+    every at, it in line {
+      if crowd.are_alike(in_line, line) and it.needs == party.needs and it.count == party.count {
+        worst.spare.sum() == worst_for(line, offers, at).spare.sum()
+      }
+    }
+  } by {
+    crowd_leaves_as_much(line, offers, at, worst)
+  }
+
+  worst.spare.sum()
+}
+
+// `missing` of the party go without, if the queue goes as badly as it can.
+pub data Risk { party: Int, missing: Int }
 
 // Who could lose a lunch that the plan gives them, if nothing is held back.
 pub fn risks(plan: Serving) -> List<Risk> {
   claim every risk in result { is_real(plan, risk) }
-  claim every risk in result { shows(risk.worst, risk.party, risk.missing) }
   claim every at in 0..plan.parties.size {
     can_lose_nothing(plan, at) or any risk in result { risk.party == at }
   }
 
+  early = crowd_of(in_line_with(plan.parties, eats_last: false))
+  everyone = crowd_of(in_line_with(plan.parties, eats_last: true))
   var found = List<Risk>()
   for at, party in plan.parties {
-    line = in_line_with(plan.parties, party)
-    left = worst_for(line, plan.offers, at).spare.sum()
-    if left < plan.shares[at].sum() {
-      worst = played_out(line, plan.offers, at)
-      found.push(Risk { party: at, missing: party.count - left, worst })
-    }
+    left = left_for(party, if party.eats_last { everyone } else { early }, plan.offers)
+    prove left
+      == worst_for(in_line_with(plan.parties, party.eats_last), plan.offers, at).spare.sum()
+    if left < plan.shares[at].sum() { found.push(Risk { party: at, missing: party.count - left }) }
   }
 
   found
 }
 
+// How the worst rush ends for a party that's at risk: the others eat as in `worst_for`, and the
+// party finishes what they leave.
+pub fn played_out(plan: Serving, risk: Risk) -> Serving {
+  require 0 <= risk.party < plan.parties.size
+
+  spec its_line = in_line_with(plan.parties, plan.parties[risk.party].eats_last)
+
+  // It can happen, and leaves nothing over that suits those who go without.
+  claim if is_real(plan, risk) {
+    strands(result, its_line, plan.offers, risk.party) and result.hungry[risk.party] == risk.missing
+  }
+
+  line = in_line_with(plan.parties, plan.parties[risk.party].eats_last)
+  others = worst_for(line, plan.offers, risk.party)
+  if others.spare.sum() >= line[risk.party].count { panic("a party that's safe has no risk") }
+  others.joined_by(risk.party, others.spare, line, plan.offers)
+}
+
 // Those who eat last can only get ahead of each other.
-fn in_line_with(parties: [Party], party: Party) -> List<Party> {
+fn in_line_with(parties: [Party], eats_last: Bool) -> List<Party> {
   claim result.size == parties.size
   claim every at, other in parties {
-    can_get_ahead = party.eats_last or not other.eats_last
+    can_get_ahead = eats_last or not other.eats_last
     result[at].needs == other.needs
       and result[at].count == if can_get_ahead { other.count } else { 0 }
   }
 
   parties.map(other => {
-    if other.eats_last and not party.eats_last { Party { ..other, count: 0 } } else { other }
+    if other.eats_last and not eats_last { Party { ..other, count: 0 } } else { other }
   })
-}
-
-// Just this many of the party go without, and nothing that suits them is left over.
-spec fn shows(worst: Serving, party: Int, missing: Int) -> Bool {
-  0 <= party < worst.parties.size and worst.hungry[party] == missing and is_stranded(worst, party)
 }
 
 spec fn is_real(plan: Serving, risk: Risk) -> Bool {
   0 <= risk.party < plan.parties.size
     and risk.missing > plan.hungry[risk.party]
     and is_most_stranded(
-      in_line_with(plan.parties, plan.parties[risk.party]),
+      in_line_with(plan.parties, plan.parties[risk.party].eats_last),
       plan.offers,
       risk.party,
       risk.missing,
@@ -145,6 +175,6 @@ spec fn is_real(plan: Serving, risk: Risk) -> Bool {
 spec fn can_lose_nothing(plan: Serving, party: Int) -> Bool {
   require 0 <= party < plan.parties.size
 
-  line = in_line_with(plan.parties, plan.parties[party])
+  line = in_line_with(plan.parties, plan.parties[party].eats_last)
   strands_at_most(line, plan.offers, party, plan.hungry[party])
 }

@@ -52,3 +52,17 @@ proof fn worst_can_happen(parties: [Party], offers: [Offer], party: Int, worst: 
     prove strands(so_far, parties, offers, party) and so_far.hungry[party] == missing
   }
 }
+
+// `quick` is a best serving of the party's dishes, to a crowd that's like the rest of the line.
+proof fn crowd_leaves_as_much(line: [Party], offers: [Offer], party: Int, quick: Serving) {
+  require 0 <= party < line.size and bottleneck.is_explained(quick)
+  require identical(quick.offers, relied_on(offers, line[party].needs))
+  require every menu: List<Offer> {
+    gone = if crowd.is_suited(line[party].needs, menu) { 0 } else { line[party].count }
+    crowd.unsuited(quick.parties, menu) == crowd.unsuited(line, menu) - gone
+  }
+
+  claim quick.spare.sum() == worst_for(line, offers, party).spare.sum()
+
+  crowd.leave_as_much(quick, worst_for(line, offers, party))
+}

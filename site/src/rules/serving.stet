@@ -111,7 +111,9 @@ pub fn Serving.joined_by(
   offers: List<Offer>,
 ) -> Serving {
   proved require 0 <= party < @parties.size
-  proved require parties.size == @parties.size and offers.size == @offers.size and row.size == offers.size
+  proved require parties.size == @parties.size
+    and offers.size == @offers.size
+    and row.size == offers.size
   proved require @parties[party].count + row.sum() <= parties[party].count
   proved require every at, it in parties {
     it.needs == @parties[at].needs and (at == party or it.count == @parties[at].count)
@@ -151,7 +153,8 @@ pub fn Serving.joined_by(
 }
 
 fn added(row: List<Size>, more: List<Size>) -> List<Size> {
-  proved require row.size == more.size and every dish, share in row { share + more[dish] <= 1 << 56 }
+  proved require row.size == more.size
+    and every dish, share in row { share + more[dish] <= 1 << 56 }
   claim result.size == row.size and result.sum() == row.sum() + more.sum()
   claim every dish, share in row { result[dish] == share + more[dish] }
 

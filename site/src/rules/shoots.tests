@@ -74,7 +74,8 @@ pub fn hard_shoot(seed: u32, people: Int, dishes: Int, spread: Int) -> Order {
   )
 }
 
-// Groups of ten, each with this many "of whom" lines of one person, and 30 dishes with one mark each.
+// Groups of ten, each with this many "of whom" lines of one person, and 30 dishes with one mark
+// each.
 pub fn crowded_shoot(groups: Int, lines: Int, trays: Int) -> Order {
   var order = Order()
   for i in 0..groups {
@@ -83,7 +84,10 @@ pub fn crowded_shoot(groups: Int, lines: Int, trays: Int) -> Order {
   }
 
   for j in 0..30 {
-    order.put_dish(Dish { ..dish("Dish {j}", Usd.units((100 + j) * 100), 12, [Need.all[j % 8]]), trays })
+    order.put_dish(Dish {
+      ..dish("Dish {j}", Usd.units((100 + j) * 100), 12, [Need.all[j % 8]]),
+      trays,
+    })
   }
 
   order

@@ -1,7 +1,7 @@
 // The groups, with a figure for each person and what they're matched to.
 import icons { Icon }
 import ../desk
-import ../rules/crew { Group }
+import ../rules/crew { Group, Party }
 import ../rules/diets
 import ../rules/matching { positions }
 import ./colors
@@ -9,6 +9,15 @@ import ./group_form
 import ./name { Name }
 
 const max_figures = 60
+
+// The positions in the plan of each group's parties.
+live parties_by_group = positions_by_group(desk.plan.parties)
+
+fn positions_by_group(parties: [Party]) -> Map<Int, List<Int>> {
+  var found = Map<Int, List<Int>>()
+  for at, party in parties { found.get_or_insert(party.group_id, []).push(at) }
+  found
+}
 
 pub view CrewList() {
   <section class="column" aria-labelledby="crew-title" tabindex="-1">
@@ -21,11 +30,16 @@ pub view CrewList() {
         "Nobody yet. Add a group, such as twelve vegetarians, two of whom also avoid gluten."
       </p>
     }
-    for group in desk.current.groups { <GroupCard group={group}/> }
+    for group in desk.current.groups {
+      <GroupCard
+        group={group}
+        parties={@parties_by_group.get(group.id) else panic("every group has a party")}
+      />
+    }
   </section>
 }
 
-view GroupCard(group: Group) {
+view GroupCard(group: Group, parties: [Int]) {
   <article
     class="tile group group-{colors.color_of(group.id)}"
     on.pointerenter={colors.spotlight(group.id)}
@@ -45,20 +59,18 @@ view GroupCard(group: Group) {
     if desk.current.dishes.first_where(it => it.id == group.choice) is some(dish) {
       <small class="choice">"Box for them: " <strong><Name text={dish.name}/></strong></small>
     }
-    for at, party in desk.plan.parties key at {
-      if party.group_id == group.id {
-        hungry = desk.plan.hungry[at]
-        <div class="party">
-          <Figures fed={party.count - hungry} hungry={hungry}/>
-          <p>
-            "{party.count} × {diets.describe(party.needs)}"
-            if hungry < party.count {
-              <span class="muted">" → " <Helpings shares={desk.plan.shares[at]}/></span>
-            }
-            if hungry > 0 { <strong class="danger">" · {hungry} short"</strong> }
-          </p>
-        </div>
-      }
+    for line, at in parties key line {
+      (party, hungry) = (desk.plan.parties[at], desk.plan.hungry[at])
+      <div class="party">
+        <Figures fed={party.count - hungry} hungry={hungry}/>
+        <p>
+          "{party.count} × {diets.describe(party.needs)}"
+          if hungry < party.count {
+            <span class="muted">" → " <Helpings shares={desk.plan.shares[at]}/></span>
+          }
+          if hungry > 0 { <strong class="danger">" · {hungry} short"</strong> }
+        </p>
+      </div>
     }
   </article>
 }

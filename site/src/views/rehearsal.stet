@@ -56,7 +56,7 @@ view Takes(risk: Risk) {
   <div class="takes">
     <Take
       title="Take 1: nothing is held back"
-      plan={risk.worst}
+      plan={rush.played_out(desk.plan, risk)}
       held={desk.held.map(_ => false)}
       at={risk.party}
     />

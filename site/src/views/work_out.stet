@@ -13,7 +13,7 @@ import ./forms { FormDialog }
 import ./name { Name }
 import ./words { dollars }
 
-var is_open = false
+pub var is_open = false
 
 pub fn open() { @is_open = true }
 
