@@ -8,6 +8,8 @@ pub proof fn leave_as_much(a: Serving, b: Serving) {
 
   none_hungrier(a, b)
   none_hungrier(b, a)
+
+  // Nothing suits anyone from an empty menu, so the lines are as long, and as many eat in each.
   prove unsuited(a.parties, []) == a.parties.sum(party => party.count)
   prove unsuited(b.parties, []) == b.parties.sum(party => party.count)
   serving.balances(a)

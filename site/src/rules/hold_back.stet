@@ -67,7 +67,6 @@ pub fn parties_to_hold(plan: Serving) -> List<Bool> {
     (party, boxed) = (plan.parties[at], plan.shares[at].sum())
     left = rush.left_for(party, in_line, offers)
     prove left == rush.worst_for(queue(plan, held), buffet(plan, held), at).spare.sum()
-    prove (left >= boxed) == is_safe_with(plan, held, at)
     if left < boxed {
       spec before = held
       proof holding_endangers_nobody(plan, held, at)

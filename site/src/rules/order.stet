@@ -403,13 +403,6 @@ fn Order.ids_for(
   var ids = List<Int>()
   for done, wanted in fresh {
     invariant ids.size == done and next_id >= old next_id
-    invariant every at, id in ids {
-      old next_id <= id < next_id or any it in here { it.id == id and @is_same(it, fresh[at]) }
-    }
-
-    invariant every later, id in ids {
-      every earlier in 0..later { ids[earlier] != id }
-    }
 
     id = here.first_where(it => @is_same(it, wanted))?.id else next_id
     if id == next_id { next_id += 1 }

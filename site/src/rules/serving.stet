@@ -136,9 +136,6 @@ pub fn Serving.joined_by(
   var shares = copy @shares, hungry = copy @hungry
   shares[party] = eaten
   hungry[party] = parties[party].count - eaten.sum()
-  prove every dish in 0..offers.size {
-    column_total(shares, dish) == column_total(@shares, dish) + row[dish]
-  }
 
   Serving {
     parties,

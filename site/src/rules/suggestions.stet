@@ -68,6 +68,8 @@ pub fn Suggestion.apply(self, edit order: Order) {
 
   if not suggestions_for(order).has(self) { return }
   dish = copy order.dishes.first_where(it => @trays_of(it) != 0) else return
+
+  // No other dish has its name, so this is the one that the promise was worked out for.
   prove is_sound(order, self)
   prove every it in order.dishes { it.name != dish.name or it == dish }
   trays = dish.trays + @trays_of(dish)
