@@ -74,7 +74,7 @@ These are proved for every order, except where a rule says otherwise. The files 
 | A new dish is suggested only for a diet that more of the menu can't help, within each dish's most and without someone else going short. A dish with no trays is on the menu. No diet gets two new dishes. | advice.stet |
 | A new dish has a portion for all who are short on its diet, up to the 199,800 that a dish can hold, and no tray too many. | advice.stet |
 | Dropping the tray that's pointed out still feeds everyone, and keeps the dish's least. It's the dearest that can go, and one is found whenever a tray that isn't free can go. | advice.stet |
-| Taking a suggestion changes the trays just if the same one is offered for the order as it then stands. It changes only the dish that it names, by the trays that it says, and costs, saves and feeds what it says. | suggestions.stet |
+| A suggestion to add or drop trays is taken just if the same one is offered for the order as it then stands. It changes only the dish that it names, by the trays that it says, and costs, saves and feeds what it says. | suggestions.stet |
 
 | Working out the trays | Where |
 |-|-|
@@ -122,11 +122,11 @@ An order that's read back from the browser is checked for whole trays, the limit
 ## What's only tested
 
 - **All that's on the screen or the paper:** the forms, the wording, the figures, the pictures, and that a proposal's total is what's then billed. Page tests read these back.
-- **That a click takes the suggestion that was pressed,** after any number that was being typed, and that a new dish's form opens only if that's still suggested.
+- **That the verdict offers every suggestion that's worked out, and a click takes the one that was pressed,** after any number that was being typed, and that a new dish's form opens only if that's still suggested.
 - **That 2,000 groups with two lines each open,** and that the page's memory grows only in step with the order. The times above were measured by hand.
 - **That each name is laid out apart** from the text around it, on the screen and on paper.
 - **Saving, undo and two tabs,** including that an undo never erases another tab's change, and that neither it nor a blank order frees an id to be used again.
-- **Which groups and dishes keep their ids through "Sample order":** just the sample's own that are still there under their own names.
+- **Which groups and dishes keep their ids through "Sample order":** just the sample's own that are still there under their own names. Ids are kept with the order, so an open form's may mean something else if the browser's storage is erased under it.
 - **How ties between the cheapest orders are settled,** how close an answer that stopped early comes, and that when everyone can't be fed, it names all who'd be short and nobody else, and no dish that isn't in the way.
 - **Which names count as the same,** since the claims on names compare them as the code does. Also that a refusal names the right dish, and that numbering a repeated name ends, with the lowest number.
 - **That a tray which doesn't suit a short diet,** and is shown in place of a new dish, is one that frees a portion for it.

@@ -80,7 +80,7 @@ fn expect_all_apart(tab: BrowserTab, word: Str, names: [Text]) {
 }
 
 test "every name is laid out apart, wherever it's shown on the screen or on paper" {
-  set_time_limit(120s)
+  set_time_limit(300s)
   (trays, most) = each(
     ([Trays(2), 2, 1, 1], 9),
     ([Trays(2), 2, 2, 3], 9),

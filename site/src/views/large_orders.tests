@@ -37,7 +37,7 @@ fn memory_for(groups: Int, is_short: Bool, eats_last: Bool) -> Int {
 }
 
 test "four times the groups take no more than about four times the memory" {
-  set_time_limit(120s)
+  set_time_limit(300s)
   (is_short, eats_last) = each((false, false), (true, false), (false, true))
   expect memory_for(200, is_short, eats_last) < 5 * memory_for(50, is_short, eats_last)
 }

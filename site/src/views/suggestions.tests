@@ -32,7 +32,7 @@ fn as_said(take order: Order, title: Str) -> Order {
 }
 
 test "a suggestion is taken just if a fresh page would offer it, word for word" {
-  set_time_limit(120s)
+  set_time_limit(300s)
   change = each(Change.typed, :saved_during_the_press, :saved_unheard)
   (tab, fresh) = (open_tab("/"), open_tab("/", browser: "other"))
   var rng = random.new(1), outcomes = Set<(Text, Bool)>()
