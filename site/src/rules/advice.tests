@@ -1,5 +1,5 @@
 import ./crew { Group, Party }
-import ./lunches { SmallLunch, tight_lunches }
+import ./serving_helpers { SmallLunch, tight_lunches }
 import ./order { Limits }
 import ./sample { sample_order }
 

@@ -1,5 +1,5 @@
 import random
-import ./lunches { offer, party, tight_lunches }
+import ./serving_helpers { offer, party, tight_lunches }
 import ./matching { best_serving }
 
 fn shares_with(choices: [Int?], parties: [Party], offers: [Offer]) -> List<List<Size>> {

@@ -2,7 +2,7 @@ import random
 import ./diets { Need }
 import ./order { Limits, Usd }
 import ./sample { sample_order }
-import ./shoots { dish, hard_shoot, order_of, two_hundred }
+import ./order_helpers { dish, hard_shoot, order_of, two_hundred }
 
 fn trays_in(order: Order) -> List<Int> { order.dishes.map(it => Int(it.trays)) }
 fn cents_for(order: Order) -> Int { order.dishes.sum(it => it.price.units * it.trays) }

@@ -1,4 +1,4 @@
-import ./lunches { SmallLunch, most_stranded, offer, party, tight_lunches }
+import ./serving_helpers { SmallLunch, most_stranded, offer, party, tight_lunches }
 import ./matching { best_serving }
 
 // Plays out a lunch at which the servers follow the sheet, and everyone turns up. For each party,

@@ -1,4 +1,4 @@
-import ./lunches { SmallLunch, offer, party, tight_lunches }
+import ./serving_helpers { SmallLunch, offer, party, tight_lunches }
 
 test "those who eat anything leave the special dishes for last" {
   plan = best_serving([party(10), party(3, [:vegan])], [offer(8, [:vegan]), offer(9)])

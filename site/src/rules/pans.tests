@@ -1,4 +1,4 @@
-import ./lunches { offer, party }
+import ./serving_helpers { offer, party }
 import ./matching { best_serving }
 
 expect [1, 2, 6, 8, 10, 12, 13, 24].map(size => columns_for(size)) == [1, 2, 3, 4, 5, 4, 5, 6]

@@ -1,4 +1,4 @@
-import ./lunches { SmallLunch, most_stranded, offer, party, tight_lunches }
+import ./serving_helpers { SmallLunch, most_stranded, offer, party, tight_lunches }
 
 fn missing(parties: [Party], offers: [Offer]) -> List<(Int, Int)> {
   risks(matching.best_serving(parties, offers)).map(risk => (risk.party, risk.missing))

@@ -1,4 +1,4 @@
-import ./lunches { SmallLunch, offer, party, tight_lunches }
+import ./serving_helpers { SmallLunch, offer, party, tight_lunches }
 
 test "separate shortages are told apart, and a diet with no dish has its own" {
   plan = matching.best_serving(

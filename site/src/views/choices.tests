@@ -3,7 +3,7 @@ import json
 import test_tabs { BrowserTab, becomes_true, css, open_tab, wait }
 import ../rules/crew { Group }
 import ../rules/order { Dish, Order, Trays, new_id }
-import ./orders { trays_on }
+import ../page_helpers { trays_on }
 
 with test_tabs
 

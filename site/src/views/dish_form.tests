@@ -1,5 +1,5 @@
 import test_tabs { BrowserTab, css, open_tab, wait }
-import ./orders { open_lunch, set_limits, trays_on }
+import ../page_helpers { open_lunch, set_limits, trays_on }
 
 with test_tabs
 

@@ -3,7 +3,7 @@ import json
 import test_tabs { becomes_true, css, open_tab }
 import ../rules/crew { Group }
 import ../rules/order { Usd }
-import ../rules/shoots { crowded_shoot }
+import ../rules/order_helpers { crowded_shoot }
 
 with test_tabs
 

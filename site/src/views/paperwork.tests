@@ -2,7 +2,7 @@ import test_tabs { css, open_blank_tab, open_tab }
 import ../rules/crew { Group }
 import ../rules/diets { Need }
 import ../rules/order { new_id }
-import ./orders { open_lunch }
+import ../page_helpers { open_lunch }
 
 with test_tabs
 

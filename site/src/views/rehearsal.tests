@@ -1,7 +1,7 @@
 import test_tabs { css, open_tab }
 import ../rules/crew { Group }
 import ../rules/order { new_id }
-import ./orders { open_lunch }
+import ../page_helpers { open_lunch }
 
 with test_tabs
 

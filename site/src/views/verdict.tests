@@ -3,7 +3,7 @@ import test_tabs { BrowserTab, css, open_blank_tab, open_tab }
 import ../rules/crew { Group }
 import ../rules/order { Dish, Order, new_id }
 import ../rules/sample { sample_order }
-import ./orders { open_lunch, set_limits, trays_on }
+import ../page_helpers { open_lunch, set_limits, trays_on }
 
 with test_tabs
 

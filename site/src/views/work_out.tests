@@ -1,8 +1,8 @@
 import json
 import test_tabs { BrowserTab, becomes_true, css, open_tab, wait }
 import ../rules/order { Order }
-import ../rules/shoots { dish, hard_shoot, order_of, two_hundred }
-import ./orders { set_limits, trays_on }
+import ../rules/order_helpers { dish, hard_shoot, order_of, two_hundred }
+import ../page_helpers { set_limits, trays_on }
 
 with test_tabs
 

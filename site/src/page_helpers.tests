@@ -1,9 +1,9 @@
-// Small orders for the tests of the views.
+// Steps and questions that the page tests share.
 import json
 import test_tabs { BrowserTab, css, open_tab }
-import ../rules/crew { Group }
-import ../rules/diets { Need }
-import ../rules/order { Dish, Order, TraySize, new_id }
+import ./rules/crew { Group }
+import ./rules/diets { Need }
+import ./rules/order { Dish, Order, TraySize, new_id }
 
 // Opens the page on these groups, with one tray of each dish.
 pub fn open_lunch(groups: [Group], dishes: [(Str, TraySize, List<Need>)]) -> BrowserTab {

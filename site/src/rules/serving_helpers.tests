@@ -1,4 +1,4 @@
-// Small lunches for the tests of the rules.
+// Parties and offers for the tests of the rules, and a slow model of the line at the buffet.
 import random
 import ./crew { Party }
 import ./diets { Need }

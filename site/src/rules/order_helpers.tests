@@ -1,4 +1,4 @@
-// Orders for the tests of working out the trays.
+// Whole orders, from tiny to the largest, for the tests of the rules and of the page.
 import random
 import ./crew { Group, Subgroup }
 import ./diets { Need }
