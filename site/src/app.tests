@@ -1,5 +1,5 @@
-import json
 import test_tabs { css, open_tab }
+import ./page_helpers { open_order, store_order }
 import ./rules/crew { Group, Subgroup }
 import ./rules/diets { Need }
 import ./rules/order { Dish, Order, new_id }
@@ -81,8 +81,7 @@ fn epic() -> Order {
 
 test "a very large order is checked, and fixed" {
   set_time_limit(120s)
-  tab = open_tab("/")
-  tab.store(:local, "order", json.encode(epic()))
+  tab = open_order(epic())
   expect tab.texts(css(".slate dd")) == ["Untitled", "3,000", "2,880", "$24,000.00"]
   expect tab.texts(css(".verdict h2")) == ["120 people left short"]
   expect tab.count(css("#bill tbody tr")) == 20
@@ -113,7 +112,7 @@ test "each suggestion is in sight when Tab reaches it, even under a long list of
   tab = open_tab("/")
   (width, height) = each((1366, 650), (1024, 500), (360, 640))
   tab.resize(width, height)
-  tab.store(:local, "order", json.encode(order))
+  store_order(tab, order)
   tab.focus("Edit the production")
   for stop in [".shortages", ".verdict > button", ".suggestion", ".suggestion", ".suggestion"] {
     tab.press("tab")

@@ -1,5 +1,5 @@
-import json
 import test_tabs { BrowserTab, css, open_tab, wait }
+import ./page_helpers { store_order, stored_order }
 import ./rules/order { new_id }
 
 with test_tabs
@@ -69,9 +69,9 @@ test "two tabs keep each other's changes, and neither can undo the other's" {
 
 // Another tab adds a group while this one is frozen in the background, and so isn't told.
 fn add_group_unheard(tab: BrowserTab, name: Str) {
-  var order = json.decode<Order>(tab.stored(:local, "order") else panic("nothing is saved yet"))
+  var order = stored_order(tab)
   order.put_group(Group { id: new_id, name, count: 4 })
-  tab.store(:local, "order", json.encode(order), is_heard: false)
+  store_order(tab, order, is_heard: false)
 }
 
 test "undo keeps another tab's change, even if this tab hadn't heard of it" {

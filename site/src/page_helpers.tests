@@ -1,21 +1,22 @@
 // Steps and questions that the page tests share.
 import json
 import test_tabs { BrowserTab, css, open_tab }
-import ./rules/crew { Group }
-import ./rules/diets { Need }
-import ./rules/order { Dish, Order, TraySize, new_id }
+import ./rules/order { Order }
 
-// Opens the page on these groups, with one tray of each dish.
-pub fn open_lunch(groups: [Group], dishes: [(Str, TraySize, List<Need>)]) -> BrowserTab {
-  var order = Order()
-  for group in groups { order.put_group(group) }
-  for (name, per_tray, marks) in dishes {
-    order.put_dish(Dish { id: new_id, name, price: 50, per_tray, trays: 1, marks })
-  }
-
+// Opens the page on this order, in place of the sample.
+pub fn open_order(order: Order) -> BrowserTab {
   tab = open_tab("/")
-  tab.store(:local, "order", json.encode(order))
+  store_order(tab, order)
   tab
+}
+
+// Saves the order as another tab would. A tab that's frozen in the background doesn't hear of it.
+pub fn store_order(tab: BrowserTab, order: Order, is_heard: Bool = true) {
+  tab.store(:local, "order", json.encode(order), is_heard: is_heard)
+}
+
+pub fn stored_order(tab: BrowserTab) -> Order {
+  json.decode<Order>(tab.stored(:local, "order") else panic("nothing is saved yet"))
 }
 
 pub fn set_limits(tab: BrowserTab, dish: Str, least: Str = "", most: Str = "") {

@@ -2,7 +2,7 @@ import random
 import ./diets { Need }
 import ./order { Limits, Usd }
 import ./sample { sample_order }
-import ./order_helpers { dish, hard_shoot, order_of, two_hundred }
+import ./order_helpers { dish, group, hard_shoot, numbered_groups, order_of, two_hundred }
 
 fn trays_in(order: Order) -> List<Int> { order.dishes.map(it => Int(it.trays)) }
 fn cents_for(order: Order) -> Int { order.dishes.sum(it => it.price.units * it.trays) }
@@ -25,7 +25,7 @@ fn summary(answer: Answer) -> Text {
 expect summary(work_out(sample_order())) == "0, 1, 3, 2"
 expect summary(work_out(two_hundred())) == "3, 1, 0, 3, 4, 1, 3, 1"
 expect summary(work_out(Order())) == "already the cheapest"
-expect summary(work_out(order_of([(1, [])], []))) == "can't feed"
+expect summary(work_out(order_of([group("Grips", 1)], []))) == "can't feed"
 
 // The ticket's words, played out on every order. No dish needs more trays than feed the whole crew.
 fn best_by_trying_all(order: Order) -> Order? {
@@ -63,7 +63,7 @@ fn small_shoot(seed: u32, dishes: Int, most: Int) -> Order {
     }
   })
 
-  order_of(groups, menu)
+  order_of(numbered_groups(groups), menu)
 }
 
 fn agrees_with_trying_all(order: Order) -> Bool {

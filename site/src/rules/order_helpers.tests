@@ -2,16 +2,22 @@
 import random
 import ./crew { Group, Subgroup }
 import ./diets { Need }
-import ./order { Dish, Limits, Order, Price, Usd, new_id }
+import ./order { Dish, Limits, Order, Price, Trays, Usd, new_id }
 
-pub fn order_of(groups: [(Int, List<Need>)], dishes: [Dish]) -> Order {
+pub fn order_of(groups: [Group], dishes: [Dish]) -> Order {
   var order = Order()
-  for at, (count, needs) in groups {
-    order.put_group(Group { id: new_id, name: "Group {at}", count, needs })
-  }
-
-  for dish in dishes { order.put_dish(dish) }
+  for it in groups { order.put_group(it) }
+  for it in dishes { order.put_dish(it) }
   order
+}
+
+pub fn group(name: Str, count: Int, needs: List<Need> = [], eats_last: Bool = false) -> Group {
+  Group { id: new_id, name, count, needs, eats_last }
+}
+
+// A group for each headcount and diet, where their names don't matter.
+pub fn numbered_groups(sizes: [(Int, List<Need>)]) -> List<Group> {
+  List.filled_by(sizes.size, at => group("Group {at}", sizes[at].0, sizes[at].1))
 }
 
 pub fn dish(
@@ -20,20 +26,26 @@ pub fn dish(
   per_tray: Int,
   marks: List<Need> = [],
   limits: Limits = Limits {},
+  trays: Trays = 0,
 ) -> Dish {
-  Dish { id: new_id, name, price, per_tray, trays: 0, marks, limits }
+  Dish { id: new_id, name, price, per_tray, trays, marks, limits }
+}
+
+// One tray of a dish whose price doesn't matter.
+pub fn one_tray(name: Str, portions: Int, marks: List<Need> = []) -> Dish {
+  dish(name, 50, portions, marks, trays: 1)
 }
 
 pub fn two_hundred() -> Order {
   order_of(
-    [
+    numbered_groups([
       (140, []),
       (24, [:vegetarian]),
       (9, [:vegan]),
       (11, [:gluten_free]),
       (13, [:halal]),
       (3, [:vegetarian, :gluten_free]),
-    ],
+    ]),
     [
       dish("Ribs", 186, 12, [:gluten_free], Limits { least: 3 }),
       dish("Shawarma", 142.50, 12, [:gluten_free, :halal]),
@@ -66,12 +78,11 @@ pub fn hard_shoot(seed: u32, people: Int, dishes: Int, spread: Int) -> Order {
   })
 
   // A group has at most 999 people.
-  order_of(
-    groups.flat_map(((count, needs)) => {
-      List.filled_by(count.ceil_div(999), at => (min(count - at * 999, 999), needs))
-    }),
-    menu,
-  )
+  sizes_to_enter = groups.flat_map(((count, needs)) => {
+    List.filled_by(count.ceil_div(999), at => (min(count - at * 999, 999), needs))
+  })
+
+  order_of(numbered_groups(sizes_to_enter), menu)
 }
 
 // Groups of ten, each with this many "of whom" lines of one person, and 30 dishes with one mark
@@ -84,10 +95,9 @@ pub fn crowded_shoot(groups: Int, lines: Int, trays: Int) -> Order {
   }
 
   for j in 0..30 {
-    order.put_dish(Dish {
-      ..dish("Dish {j}", Usd.units((100 + j) * 100), 12, [Need.all[j % 8]]),
-      trays,
-    })
+    order.put_dish(
+      dish("Dish {j}", Usd.units((100 + j) * 100), 12, [Need.all[j % 8]], trays: trays)
+    )
   }
 
   order

@@ -1,28 +1,25 @@
 // Choosing what's boxed for those who eat last, from the form through to the sheet.
 import json
 import test_tabs { BrowserTab, becomes_true, css, open_tab, wait }
+import ../page_helpers { open_order, trays_on }
 import ../rules/crew { Group }
 import ../rules/order { Dish, Order, Trays, new_id }
-import ../page_helpers { trays_on }
+import ../rules/order_helpers { dish, group, order_of }
 
 with test_tabs
 
 const eats_last = "They eat last, so hold their portions back"
 
-fn open_small_order(stew: Trays = 1, pie: Trays = 1) -> BrowserTab {
-  var order = Order()
-  order.put_group(Group { id: new_id, name: "Grips", count: 10 })
-  order.put_group(Group { id: new_id, name: "Camera", count: 6, eats_last: true })
-  order.put_dish(Dish { id: new_id, name: "Stew", price: 60, per_tray: 12, trays: stew })
-  order.put_dish(Dish { id: new_id, name: "Pie", price: 30, per_tray: 4, trays: pie })
-  tab = open_tab("/")
-  tab.store(:local, "order", json.encode(order))
-  tab
+fn stew_and_pie(stew: Trays = 1, pie: Trays = 1) -> Order {
+  order_of(
+    [group("Grips", 10), group("Camera", 6, eats_last: true)],
+    [dish("Stew", 60, 12, trays: stew), dish("Pie", 30, 4, trays: pie)],
+  )
 }
 
-fn choose(tab: BrowserTab, group: Str, dish: Str) {
-  tab.click("Edit {group}")
-  tab.type("Box for them", dish)
+fn choose(tab: BrowserTab, group_name: Str, dish_name: Str) {
+  tab.click("Edit {group_name}")
+  tab.type("Box for them", dish_name)
   tab.click("Save")
 }
 
@@ -64,7 +61,7 @@ test "only a group that eats last is offered a choice, of anything or of each di
 }
 
 test "a chosen dish goes as far as its portions do, even if it has none" {
-  tab = open_small_order()
+  tab = open_order(stew_and_pie())
   choose(tab, "Camera", "Pie")
   expect lunches(tab)[1] == "6 × no restrictions → 2 Stew, 4 Pie"
   expect tab.texts(css("#hold-back td")).chunks(4).map(row => row.join(" | "))
@@ -79,7 +76,7 @@ test "a chosen dish goes as far as its portions do, even if it has none" {
 }
 
 test "the higher group gets a dish first, whoever chose it first" {
-  tab = open_small_order(pie: 2)
+  tab = open_order(stew_and_pie(pie: 2))
   tab.click("Add group")
   tab.type("Group name", "Sound")
   tab.type("How many people", "3")
@@ -92,9 +89,9 @@ test "the higher group gets a dish first, whoever chose it first" {
 }
 
 test "the higher line on a card gets the dish first, though a lower one has more needs" {
-  tab = open_small_order()
-  for dish in ["Stew", "Pie"] {
-    tab.click("Edit {dish}")
+  tab = open_order(stew_and_pie())
+  for name in ["Stew", "Pie"] {
+    tab.click("Edit {name}")
     tab.click(css("dialog label", text: "Halal"))
     tab.click("Save")
   }
@@ -124,7 +121,7 @@ test "a choice leaves the vegans their curry, and doesn't change the verdict" {
 }
 
 test "a choice outlasts a new name, the next day and a reload, and buys nothing" {
-  tab = open_small_order()
+  tab = open_order(stew_and_pie())
   choose(tab, "Camera", "Pie")
   tab.click("Edit Pie")
   tab.type("Dish name", "Fish pie")
@@ -142,7 +139,7 @@ test "a choice outlasts a new name, the next day and a reload, and buys nothing"
 }
 
 test "a form opens on its group's choice, and can set it back to anything" {
-  tab = open_small_order()
+  tab = open_order(stew_and_pie())
   choose(tab, "Camera", "Pie")
   tab.click("Edit Camera")
   tab.type("Group name", "Cameras")
@@ -166,7 +163,7 @@ fn remove(tab: BrowserTab, name: Str) {
 }
 
 test "a choice ends with its dish, or with eating last, and only an undo brings it back" {
-  tab = open_small_order(stew: 2)
+  tab = open_order(stew_and_pie(stew: 2))
   choose(tab, "Camera", "Pie")
   remove(tab, "Pie")
   expect chosen(tab).is_empty()
@@ -188,7 +185,7 @@ test "a choice ends with its dish, or with eating last, and only an undo brings 
 }
 
 test "a dish that another tab removes isn't chosen, and nor is the one in its place" {
-  (tab, other) = (open_small_order(stew: 2), open_tab("/", browser: "other"))
+  (tab, other) = (open_order(stew_and_pie(stew: 2)), open_tab("/", browser: "other"))
   other.store(:local, "order", tab.stored(:local, "order"))
   tab.click("Edit Camera")
   tab.type("Box for them", "Pie")
@@ -203,7 +200,7 @@ test "a dish that another tab removes isn't chosen, and nor is the one in its pl
 }
 
 test "a dish that another tab renames and moves up is still the one that's chosen" {
-  (tab, other) = (open_small_order(), open_tab("/"))
+  (tab, other) = (open_order(stew_and_pie()), open_tab("/"))
   tab.click("Edit Camera")
   tab.type("Box for them", "Pie")
   remove(other, "Stew")
@@ -231,7 +228,7 @@ test "a dish that was picked doesn't become one of the sample's, if another tab 
 }
 
 test "a form that opened on a choice is outdated once another tab has ended that choice" {
-  (tab, other) = (open_small_order(stew: 2), open_tab("/"))
+  (tab, other) = (open_order(stew_and_pie(stew: 2)), open_tab("/"))
   choose(tab, "Camera", "Pie")
   tab.click("Edit Camera")
   remove(other, "Pie")
@@ -242,7 +239,7 @@ test "a form that opened on a choice is outdated once another tab has ended that
 
 test "the suggestions are the same, even if one drops the dish that's chosen" {
   (stew, suggestion) = each((0, "Add 1 tray of Stew"), (3, "Drop 1 tray of Stew"))
-  tab = open_small_order(stew: stew)
+  tab = open_order(stew_and_pie(stew: stew))
   before = tab.texts(css(".suggestion"))
   choose(tab, "Camera", each("Stew", "Pie"))
   expect tab.texts(css(".suggestion")) == before and tab.is_visible(suggestion)
@@ -250,7 +247,7 @@ test "the suggestions are the same, even if one drops the dish that's chosen" {
 
 test "a choice with a long name fits a phone, on the form and on the card" {
   set_time_limit(120s)
-  tab = open_small_order()
+  tab = open_order(stew_and_pie())
   tab.resize(360, 800)
   add_dish(tab, "W".repeat(60), "6")
   tab.click("Edit Camera")

@@ -1,6 +1,7 @@
 // A name that's written from right to left stands where an English one would, and moves nothing.
 import json
 import test_tabs { BrowserTab, becomes_true, css, open_tab }
+import ../page_helpers { open_order, stored_order }
 import ../rules/crew { Group }
 import ../rules/diets { Need }
 import ../rules/order { Dish, Limits, Order, Trays, new_id }
@@ -45,7 +46,7 @@ test "a card draws dishes with Arabic names in the menu's order, and they're sav
   [first, second] = names_from_the_left(tab, line) else panic("they get two dishes")
   expect first.ends_with(kebab) and second == shawarma
   expect tab.texts(css(line)) == ["13 × no restrictions → 1 {first}, 12 {second}"]
-  expect json.decode<Order>(tab.stored(:local, "order") else "").dishes[0].name == typed
+  expect stored_order(tab).dishes[0].name == typed
 }
 
 test "the verdict draws a Hebrew name first" {
@@ -98,8 +99,7 @@ test "every name is laid out apart, wherever it's shown on the screen or on pape
   names = [order.production, order.caterer].list()
     + order.groups.map(it => it.name)
     + order.dishes.map(it => it.name)
-  tab = open_tab("/")
-  tab.store(:local, "order", json.encode(order))
+  tab = open_order(order)
   expect_all_apart(tab, makeup, names)
 
   tab.click("Work out the trays")

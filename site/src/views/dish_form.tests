@@ -1,5 +1,6 @@
 import test_tabs { BrowserTab, css, open_tab, wait }
-import ../page_helpers { open_lunch, set_limits, trays_on }
+import ../page_helpers { open_order, set_limits, trays_on }
+import ../rules/order_helpers { one_tray, order_of }
 
 with test_tabs
 
@@ -140,7 +141,7 @@ test "a removed dish's name is free, and undoing brings back just the original" 
 test "a name that its number has taken past the limit can be kept, or change its capitals" {
   set_time_limit(120s)
   (upper, lower) = ("W".repeat(60), "w".repeat(60))
-  tab = open_lunch([], [(upper, 4, []), ("Other", 4, [])])
+  tab = open_order(order_of([], [one_tray(upper, 4), one_tray("Other", 4)]))
   tab.resize(360, 800)
   tab.store(:local, "order", tab.stored(:local, "order")?.replace("Other", upper))
   tab.click("Edit {upper} #2")

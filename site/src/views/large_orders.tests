@@ -1,6 +1,7 @@
 // Orders at the limit of 2,000 groups, in a real browser.
 import json
 import test_tabs { becomes_true, css, open_tab }
+import ../page_helpers { store_order }
 import ../rules/crew { Group }
 import ../rules/order { Usd }
 import ../rules/order_helpers { crowded_shoot }
@@ -13,7 +14,7 @@ test "2,000 groups with two lines each open, and their trays are worked out" {
 
   // Asking this moves the test to Chromium, before the order is opened.
   _ = tab.memory()
-  tab.store(:local, "order", json.encode(crowded_shoot(2000, lines: 2, trays: 56)))
+  store_order(tab, crowded_shoot(2000, lines: 2, trays: 56))
   expect tab.texts(css(".verdict h2, #bill .total dd")) == ["Everyone eats", "$192,360.00"]
   expect tab.texts(css(".verdict p"))[0]
     == "There's a suitable portion for each person, with 160 left over."
@@ -32,7 +33,7 @@ fn memory_for(groups: Int, is_short: Bool, eats_last: Bool) -> Int {
   for group in copy order.groups { order.put_group(Group { ..group, eats_last }) }
   tab = open_tab("/", browser: "for {groups}")
   before = tab.memory()
-  tab.store(:local, "order", json.encode(order))
+  store_order(tab, order)
   tab.memory() - before
 }
 

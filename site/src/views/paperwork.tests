@@ -1,8 +1,7 @@
 import test_tabs { css, open_blank_tab, open_tab }
-import ../rules/crew { Group }
+import ../page_helpers { open_order }
 import ../rules/diets { Need }
-import ../rules/order { new_id }
-import ../page_helpers { open_lunch }
+import ../rules/order_helpers { group, one_tray, order_of }
 
 with test_tabs
 
@@ -108,13 +107,11 @@ test "the sample's boxes are totaled by dish" {
 }
 
 test "boxes go in menu order, and a party that has two dishes is under both" {
-  tab = open_lunch(
-    [
-      Group { id: new_id, name: "Camera", count: 5, eats_last: true },
-      Group { id: new_id, name: "Sound", count: 2, needs: [:vegan], eats_last: true },
-    ],
-    [("Curry", 4, [:vegan]), ("Ribs", 3, [])],
+  order = order_of(
+    [group("Camera", 5, eats_last: true), group("Sound", 2, [:vegan], eats_last: true)],
+    [one_tray("Curry", 4, [:vegan]), one_tray("Ribs", 3)],
   )
+  tab = open_order(order)
   expect tab.texts(css("#hold-back :is(h5, li)")) == [
     "4 Curry",
     "2 for Camera (no restrictions)",
@@ -191,9 +188,8 @@ test "the printed table gives the diets that each dish is marked for" {
 test "with a long name and all eight marks, the table's counts are still on the paper" {
   set_time_limit(120s)
   name = each("W".repeat(60), "Slow braised short ribs with smoked paprika and winter roots")
-  tab = open_lunch(
-    [Group { id: new_id, name: "Camera", count: 999, eats_last: true }],
-    [(name, 200, Need.all.list())],
+  tab = open_order(
+    order_of([group("Camera", 999, eats_last: true)], [one_tray(name, 200, Need.all.list())])
   )
   tab.type("Trays of {name}", "999")
   tab.press("tab")

@@ -1,7 +1,7 @@
 import test_tabs { css, open_tab }
+import ../page_helpers { open_order }
 import ../rules/crew { Group }
-import ../rules/order { new_id }
-import ../page_helpers { open_lunch }
+import ../rules/order_helpers { group, one_tray, order_of }
 
 with test_tabs
 
@@ -43,24 +43,20 @@ test "holding back doesn't cure a shortage" {
 }
 
 test "a lunch that take 2 promises is held, if someone who's short could get to it first" {
-  tab = open_lunch(
-    [
-      Group { id: new_id, name: "Cast", count: 12, needs: [:vegetarian] },
-      Group { id: new_id, name: "Sound", count: 4, needs: [:nut_free] },
-    ],
-    [("Lasagna", 12, [:vegetarian, :nut_free]), ("Satay", 12, [])],
+  order = order_of(
+    [group("Cast", 12, [:vegetarian]), group("Sound", 4, [:nut_free])],
+    [one_tray("Lasagna", 12, [:vegetarian, :nut_free]), one_tray("Satay", 12)],
   )
+  tab = open_order(order)
   expect tab.texts(css(".outcome")) == ["No lunch for 4 of 12", "Lunch for 12 of 12"]
   expect tab.texts(css("#hold-back :is(h5, li)")) == ["12 Lasagna", "12 for Cast (vegetarian)"]
 }
 
-const grips_and_vegans: List<Group> = [
-  Group { id: new_id, name: "Grips", count: 4 },
-  Group { id: new_id, name: "Vegans", count: 5, needs: [:vegan] },
-]
+const grips_and_vegans: List<Group> = [group("Grips", 4), group("Vegans", 5, [:vegan])]
 
 test "take 1 draws the portions that a short party does get as its own" {
-  tab = open_lunch(grips_and_vegans, [("Stew", 4, []), ("Curry", 6, [:vegan])])
+  dishes = [one_tray("Stew", 4), one_tray("Curry", 6, [:vegan])]
+  tab = open_order(order_of(grips_and_vegans, dishes))
   expect tab.texts(css(".take:first-child :is(.outcome, h4, li)"))
     == ["No lunch for 3 of 5", "Curry", "4 Grips", "2 Vegans"]
   expect [".group-0", ".group-1", ".spare"].map(it => tab.count(css(".take:first-child .pan {it}")))
@@ -70,11 +66,8 @@ test "take 1 draws the portions that a short party does get as its own" {
 }
 
 test "take 1 leaves nothing over in either of two dishes that suit" {
-  tab = open_lunch(grips_and_vegans, [
-    ("Stew", 4, []),
-    ("Curry", 3, [:vegan]),
-    ("Salad", 3, [:vegan]),
-  ])
+  dishes = [one_tray("Stew", 4), one_tray("Curry", 3, [:vegan]), one_tray("Salad", 3, [:vegan])]
+  tab = open_order(order_of(grips_and_vegans, dishes))
   expect tab.texts(css(".take:first-child :is(.outcome, h4, li)"))
     == ["No lunch for 3 of 5", "Curry", "3 Grips", "Salad", "1 Grips", "2 Vegans"]
   expect tab.count(css(".take:first-child .spare")) == 0

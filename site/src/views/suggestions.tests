@@ -2,6 +2,7 @@
 import json
 import random
 import test_tabs { BrowserTab, css, open_tab }
+import ../page_helpers { store_order }
 import ../rules/order { Dish, Limits, Order, Trays }
 import ../rules/sample { sample_order }
 
@@ -39,7 +40,7 @@ test "a suggestion is taken just if a fresh page would offer it, word for word" 
   for _ in 0..60 {
     tab.resize([1280, 800, 390][rng.below(3)], 900)
     var order = draw_order(edit rng)
-    tab.store(:local, "order", json.encode(order))
+    store_order(tab, order)
     offered = suggestions_on(tab)
     if offered.is_empty() { continue }
     at = rng.below(offered.size)
@@ -48,7 +49,7 @@ test "a suggestion is taken just if a fresh page would offer it, word for word" 
 
     (dish, trays) = (copy order.dishes[rng.below(4)], Trays(rng.below(4)))
     order.set_trays(dish.id, trays)
-    fresh.store(:local, "order", json.encode(order))
+    store_order(fresh, order)
     is_offered = suggestions_on(fresh).has(offered[at])
     match change {
       :typed => {
@@ -56,7 +57,7 @@ test "a suggestion is taken just if a fresh page would offer it, word for word" 
         tab.click(button)
       }
       :saved_unheard => {
-        tab.store(:local, "order", json.encode(order), is_heard: false)
+        store_order(tab, order, is_heard: false)
         tab.click(button)
       }
       :saved_during_the_press => {
@@ -65,7 +66,7 @@ test "a suggestion is taken just if a fresh page would offer it, word for word" 
         if is_offered { continue }
         tab.hover(button)
         tab.pointer_down()
-        tab.store(:local, "order", json.encode(order))
+        store_order(tab, order)
         tab.pointer_up()
       }
     }
@@ -74,7 +75,7 @@ test "a suggestion is taken just if a fresh page would offer it, word for word" 
     expect tab.stored(:local, "order") == json.encode(expected)
     expect tab.is_visible("New dish") == (is_offered and title.starts_with("Add a "))
     if tab.is_visible("New dish") { tab.click("Cancel") }
-    fresh.store(:local, "order", json.encode(expected))
+    store_order(fresh, expected)
     expect suggestions_on(tab) == suggestions_on(fresh)
     outcomes.add((if title.starts_with("Add a ") { "New" } else { title.cut(' ').0 }, is_offered))
   }

@@ -1,9 +1,7 @@
-import json
 import test_tabs { BrowserTab, css, open_blank_tab, open_tab }
-import ../rules/crew { Group }
-import ../rules/order { Dish, Order, new_id }
+import ../page_helpers { open_order, set_limits, store_order, trays_on }
+import ../rules/order_helpers { dish, group, one_tray, order_of }
 import ../rules/sample { sample_order }
-import ../page_helpers { open_lunch, set_limits, trays_on }
 
 with test_tabs
 
@@ -24,14 +22,18 @@ test "the short group is named, and the suggested tray fixes it" {
 }
 
 test "each short group is named once, when a third group could eat from both their dishes" {
-  tab = open_lunch(
+  order = order_of(
     [
-      Group { id: new_id, name: "Art", count: 7, needs: [:vegan] },
-      Group { id: new_id, name: "Camera", count: 2, needs: [:gluten_free], eats_last: true },
-      Group { id: new_id, name: "Grips", count: 11, needs: [:halal] },
+      group("Art", 7, [:vegan]),
+      group("Camera", 2, [:gluten_free], eats_last: true),
+      group("Grips", 11, [:halal]),
     ],
-    [("Curry", 6, [:vegetarian, :vegan, :gluten_free]), ("Kebabs", 12, [:gluten_free, :halal])],
+    [
+      one_tray("Curry", 6, [:vegetarian, :vegan, :gluten_free]),
+      one_tray("Kebabs", 12, [:gluten_free, :halal]),
+    ],
   )
+  tab = open_order(order)
   expect tab.texts(css(".verdict h2, .shortage li, .shortage p")) == [
     "2 people left short",
     "Art: 1 short (vegan)",
@@ -41,17 +43,18 @@ test "each short group is named once, when a third group could eat from both the
 }
 
 test "of two groups with the same diet, the one that eats last is fed" {
-  tab = open_lunch(
+  order = order_of(
     [
-      Group { id: new_id, name: "Art", count: 2, needs: [:vegan] },
-      Group { id: new_id, name: "Camera", count: 2, needs: [:vegan], eats_last: true },
-      Group { id: new_id, name: "Grips", count: 2, needs: [:vegetarian, :gluten_free] },
+      group("Art", 2, [:vegan]),
+      group("Camera", 2, [:vegan], eats_last: true),
+      group("Grips", 2, [:vegetarian, :gluten_free]),
     ],
     [
-      ("Curry", 2, [:vegetarian, :vegan, :gluten_free]),
-      ("Frittata", 2, [:vegetarian, :gluten_free, :nut_free, :shellfish_free]),
+      one_tray("Curry", 2, [:vegetarian, :vegan, :gluten_free]),
+      one_tray("Frittata", 2, [:vegetarian, :gluten_free, :nut_free, :shellfish_free]),
     ],
   )
+  tab = open_order(order)
   expect tab.texts(css(".shortage li")) == ["Art: 2 short (vegan)"]
 }
 
@@ -93,47 +96,20 @@ test "when nothing on the menu suits, a new dish is suggested with its diets tic
 }
 
 test "a dish with no trays yet is on the menu, so no new one is suggested" {
-  tab = open_tab("/")
-  var order = Order()
-  order.put_group(Group { id: new_id, name: "Art", count: 5, needs: [:vegan] })
-  order.put_dish(Dish {
-    id: new_id,
-    name: "Curry",
-    price: 54,
-    per_tray: 6,
-    trays: 0,
-    marks: [:vegan],
-  })
-
-  tab.store(:local, "order", json.encode(order))
+  tab = open_order(order_of([group("Art", 5, [:vegan])], [dish("Curry", 54, 6, [:vegan])]))
   expect tab.texts(css(".suggestion strong, .suggestion small"))
     == ["Add 1 tray of Curry", "Feeds everyone, for $54.00"]
 }
 
 test "no new dish is suggested if more of another would free the portions that suit" {
-  tab = open_tab("/")
-  var order = Order()
-  order.put_group(Group { id: new_id, name: "Extras", count: 999, needs: [:vegetarian] })
-  order.put_group(Group { id: new_id, name: "Art", count: 5, needs: [:vegan] })
-  order.put_dish(Dish {
-    id: new_id,
-    name: "Boxes",
-    price: 9,
-    per_tray: 1,
-    trays: 999,
-    marks: [:vegetarian, :vegan],
-  })
-
-  order.put_dish(Dish {
-    id: new_id,
-    name: "Lasagna",
-    price: 98,
-    per_tray: 12,
-    trays: 0,
-    marks: [:vegetarian],
-  })
-
-  tab.store(:local, "order", json.encode(order))
+  order = order_of(
+    [group("Extras", 999, [:vegetarian]), group("Art", 5, [:vegan])],
+    [
+      dish("Boxes", 9, 1, [:vegetarian, :vegan], trays: 999),
+      dish("Lasagna", 98, 12, [:vegetarian]),
+    ],
+  )
+  tab = open_order(order)
   expect tab.texts(css(".shortage li")) == ["Art: 5 short (vegan)"]
   expect tab.texts(css(".suggestion strong, .suggestion small"))
     == ["Add 1 tray of Lasagna", "Feeds everyone, for $98.00"]
@@ -163,19 +139,17 @@ test "on a phone, the headline stays beside the trays" {
 }
 
 test "a short group gets a suggestion, even if three other dishes would feed more" {
-  tab = open_lunch(
+  order = order_of(
+    [group("Grips", 24, [:halal]), group("Art", 5, [:vegan])],
     [
-      Group { id: new_id, name: "Grips", count: 24, needs: [:halal] },
-      Group { id: new_id, name: "Art", count: 5, needs: [:vegan] },
-    ],
-    [
-      ("Kebabs", 4, [:halal]),
-      ("Biryani", 4, [:halal]),
-      ("Tagine", 4, [:halal]),
-      ("Kofta", 4, [:halal]),
-      ("Curry", 4, [:vegan]),
+      one_tray("Kebabs", 4, [:halal]),
+      one_tray("Biryani", 4, [:halal]),
+      one_tray("Tagine", 4, [:halal]),
+      one_tray("Kofta", 4, [:halal]),
+      one_tray("Curry", 4, [:vegan]),
     ],
   )
+  tab = open_order(order)
   expect tab.texts(css(".shortage li")) == ["Grips: 8 short (halal)", "Art: 1 short (vegan)"]
   expect tab.texts(css(".suggestion strong")) == [
     "Add 2 trays of Kebabs",
@@ -213,13 +187,11 @@ test "a suggestion keeps to a most that another tab has set, even if this tab ha
 test "however many are short, the reason is given once, and the fixes stay in sight" {
   set_time_limit(120s)
   var order = sample_order()
-  for n in 0..25 {
-    order.put_group(Group { id: new_id, name: "Vegan {n}", count: 1, needs: [:vegan] })
-  }
+  for n in 0..25 { order.put_group(group("Vegan {n}", 1, [:vegan])) }
 
   tab = open_tab("/")
   tab.resize(1280, 800)
-  tab.store(:local, "order", json.encode(order))
+  store_order(tab, order)
   tab.click("New order")
   tab.click("Same crew and menu, no trays")
   expect tab.count(css(".shortage li")) == 34
@@ -269,9 +241,9 @@ test "a typed number counts first under a finger too" {
   tab = open_blank_tab()
   tab.add_touch_screen()
   tab.visit("/")
-  (dish, trays, expected) =
+  (name, trays, expected) =
     each(("Spinach lasagna", "0", "2, 2, 0, 1"), ("Beef short ribs", "3", "3, 2, 1, 2"))
-  tab.type("Trays of {dish}", trays)
+  tab.type("Trays of {name}", trays)
   tab.tap(css(".suggestion"))
   expect trays_on(tab) == expected
 }

@@ -1,16 +1,9 @@
-import json
 import test_tabs { BrowserTab, becomes_true, css, open_tab, wait }
+import ../page_helpers { open_order, set_limits, trays_on }
 import ../rules/order { Order }
-import ../rules/order_helpers { dish, hard_shoot, order_of, two_hundred }
-import ../page_helpers { set_limits, trays_on }
+import ../rules/order_helpers { dish, group, hard_shoot, order_of, two_hundred }
 
 with test_tabs
-
-fn open_order(order: Order) -> BrowserTab {
-  tab = open_tab("/")
-  tab.store(:local, "order", json.encode(order))
-  tab
-}
 
 fn answer(tab: BrowserTab) -> List<Text> {
   expect becomes_true(5s, () => not tab.is_visible("Working it out…"))
@@ -70,7 +63,7 @@ test "the next day's trays keep to the limits" {
 
 test "ties go to the fewest trays, and then up the list, but never replace trays that tie" {
   tab = open_order(
-    order_of([(12, [])], [dish("Soup", 30, 6), dish("Stew", 60, 12), dish("Pie", 60, 12)])
+    order_of([group("Grips", 12)], [dish("Soup", 30, 6), dish("Stew", 60, 12), dish("Pie", 60, 12)])
   )
   expect ask(tab) == cheapest_at("$60.00", "$60.00 more") and proposed(tab) == "0, 1, 0"
   tab.click("Cancel")
