@@ -1,5 +1,5 @@
 import test_tabs { css, open_tab }
-import ./page_helpers { open_order, store_order }
+import ./page_helpers { open_order, set_field, store_order }
 import ./rules/crew { Group, Subgroup }
 import ./rules/diets { Need }
 import ./rules/order { Dish, Order, new_id }
@@ -93,12 +93,8 @@ test "the page fits a phone, even with a long name" {
   set_time_limit(120s)
   tab = open_tab("/")
   tab.resize(360, 800)
-  tab.click("Edit Camera crew")
-  tab.type("Group name", "W".repeat(60))
-  tab.click("Save")
-  tab.click("Edit Chickpea curry")
-  tab.type("Dish name", "W".repeat(60))
-  tab.click("Save")
+  set_field(tab, "Camera crew", "Group name", "W".repeat(60))
+  set_field(tab, "Chickpea curry", "Dish name", "W".repeat(60))
   expect not tab.overflows_horizontally(css("html"))
 }
 

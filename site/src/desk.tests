@@ -1,23 +1,17 @@
 import test_tabs { BrowserTab, css, open_tab, wait }
-import ./page_helpers { store_order, stored_order }
+import ./page_helpers {
+  add_group, dishes_on, remove, set_field, start_new_order, store_order, stored_order,
+}
 import ./rules/order { new_id }
 
 with test_tabs
 
 fn slate(tab: BrowserTab) -> Text { tab.texts(css(".slate dd")).join(" | ") }
 
-fn add_group(tab: BrowserTab, name: Str) {
-  tab.click("Add group")
-  tab.type("Group name", name)
-  tab.type("How many people", "4")
-  tab.click("Save")
-}
-
 test "a blank order has a word in each empty place, and the old one can be put back" {
   tab = open_tab("/")
   sample = slate(tab)
-  tab.click("New order")
-  tab.click("Blank order")
+  start_new_order(tab, "Blank order")
   expect slate(tab) == "Untitled | 0 | 0 | $0.00"
   expect tab.is_visible("Nobody to feed yet") and tab.is_visible("There's nothing to hold back.")
   tab.click("Put it back")
@@ -26,8 +20,7 @@ test "a blank order has a word in each empty place, and the old one can be put b
 
 test "the next day keeps the crew and the menu" {
   tab = open_tab("/")
-  tab.click("New order")
-  tab.click("Same crew and menu, no trays")
+  start_new_order(tab, "Same crew and menu, no trays")
   expect slate(tab) == "The Long Way Down, day 14 | 58 | 0 | $45.00"
     and tab.count(css(".dish")) == 4
 }
@@ -48,8 +41,7 @@ test "changes are undone and redone one at a time, by button or by key" {
 
 test "the offer to put something back ends at the next change" {
   tab = open_tab("/")
-  tab.click("Edit Camera crew")
-  tab.click("Remove")
+  remove(tab, "Camera crew")
   expect tab.is_visible("Put it back")
   tab.click("One tray more of Chickpea curry")
   expect not tab.is_visible("Put it back")
@@ -88,10 +80,7 @@ type Step = add_tray | next_day | undo | redo
 fn take_step(tab: BrowserTab, step: Step) {
   match step {
     :add_tray => tab.click("One tray more of Beef short ribs")
-    :next_day => {
-      tab.click("New order")
-      tab.click("Same crew and menu, no trays")
-    }
+    :next_day => start_new_order(tab, "Same crew and menu, no trays")
     :undo => if tab.is_enabled("Undo") { tab.click("Undo") }
     :redo => if tab.is_enabled("Redo") { tab.click("Redo") }
   }
@@ -149,16 +138,14 @@ test "an outdated form says so and keeps what was typed, and can be saved once i
 test "a form that's open while another tab starts a new order doesn't save over a new group" {
   (first, second) = (open_tab("/"), open_tab("/"))
   first.click("Edit Grips and electrics")
-  second.click("New order")
-  second.click("Blank order")
-  add_group(second, "Sound")
+  start_new_order(second, "Blank order")
+  add_group(second, "Sound", 4)
   first.click("Save")
   expect first.texts(css(".group h3")) == ["Sound · 4", "Grips and electrics · 21"]
 }
 
 fn load_sample(tab: BrowserTab) {
-  tab.click("New order")
-  tab.click("Sample order")
+  start_new_order(tab, "Sample order")
   wait(1s)
 }
 
@@ -167,9 +154,7 @@ fn crew_on(tab: BrowserTab) -> List<Text> { tab.texts(css(".group h3")) }
 test "a renamed group's form doesn't reach the sample's, once another tab has loaded that" {
   (first, second) = (open_tab("/"), open_tab("/"))
   sample = crew_on(first)
-  first.click("Edit Camera crew")
-  first.type("Group name", "Sound")
-  first.click("Save")
+  set_field(first, "Camera crew", "Group name", "Sound")
   first.click("Edit Sound")
   load_sample(second)
   (button, expected, heads) = each(("Remove", sample, "58"), ("Save", sample + ["Sound · 6"], "64"))
@@ -186,8 +171,7 @@ test "a group of the sample that's still there is the same one, however the samp
   (first, second) = (open_tab("/"), open_tab("/"))
   sample = crew_on(first)
   if each(false, true) {
-    second.click("New order")
-    second.click("Blank order")
+    start_new_order(second, "Blank order")
     load_sample(second)
   }
 
@@ -214,25 +198,25 @@ test "Remove takes away a group or a dish that another tab has only edited" {
 
 test "a form whose group is undone in another tab doesn't save over the next one" {
   (first, second) = (open_tab("/"), open_tab("/"))
-  add_group(second, "Sound")
+  add_group(second, "Sound", 4)
   wait(1s)
   first.click("Edit Sound")
   second.click("Undo")
-  add_group(second, "Stunts")
+  add_group(second, "Stunts", 4)
   first.click("Save")
   expect first.texts(css(".group h3"))[5..] == ["Stunts · 4", "Sound · 4"]
 }
 
 test "while storage is full, changes can still be made and undone, and are saved later" {
   tab = open_tab("/")
-  add_group(tab, "Sound")
+  add_group(tab, "Sound", 4)
   tab.set_storage_full(true)
-  add_group(tab, "Stunts")
-  add_group(tab, "Art")
+  add_group(tab, "Stunts", 4)
+  add_group(tab, "Art", 4)
   expect tab.is_visible("Your changes couldn't be saved on this device.")
   tab.click("Undo")
   tab.set_storage_full(false)
-  add_group(tab, "Props")
+  add_group(tab, "Props", 4)
   tab.reload()
   expect tab.texts(css(".group h3"))[5..] == ["Sound · 4", "Stunts · 4", "Props · 4"]
 }
@@ -280,8 +264,6 @@ test "a saved order is refused if an id is repeated, or could be given out again
   expect tab.is_visible("Your saved order couldn't be read, so this is the sample.")
 }
 
-fn dish_names(tab: BrowserTab) -> List<Text> { tab.texts(css(".dish h3")) }
-
 test "dishes that were saved with the same name are numbered, and keep those names" {
   tab = open_tab("/")
   saved = saved_order([1], [2, 3, 4, 5], 6)
@@ -289,14 +271,13 @@ test "dishes that were saved with the same name are numbered, and keep those nam
     .replace(`"id":4,"name":"Soup"`, `"id":4,"name":"Soup #2"`)
   tab.store(:local, "order", saved)
   tab.reload()
-  expect dish_names(tab) == ["Soup", "soup #3", "Soup #2", "Soup #4"]
+  expect dishes_on(tab) == ["Soup", "soup #3", "Soup #2", "Soup #4"]
   expect slate(tab) == "Untitled | 3 | 16 | $36.00"
 
-  tab.click("Edit Soup")
-  tab.click("Remove")
+  remove(tab, "Soup")
   tab.click("Undo")
-  expect dish_names(tab) == ["Soup", "soup #3", "Soup #2", "Soup #4"]
+  expect dishes_on(tab) == ["Soup", "soup #3", "Soup #2", "Soup #4"]
   tab.click("Redo")
   tab.reload()
-  expect dish_names(tab) == ["soup #3", "Soup #2", "Soup #4"]
+  expect dishes_on(tab) == ["soup #3", "Soup #2", "Soup #4"]
 }

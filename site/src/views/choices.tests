@@ -1,7 +1,9 @@
 // Choosing what's boxed for those who eat last, from the form through to the sheet.
 import json
 import test_tabs { BrowserTab, becomes_true, css, open_tab, wait }
-import ../page_helpers { open_order, trays_on }
+import ../page_helpers {
+  add_dish, dishes_on, open_order, remove, set_field, start_new_order, trays_on, work_out_trays,
+}
 import ../rules/crew { Group }
 import ../rules/order { Dish, Order, Trays, new_id }
 import ../rules/order_helpers { dish, group, order_of }
@@ -18,9 +20,7 @@ fn stew_and_pie(stew: Trays = 1, pie: Trays = 1) -> Order {
 }
 
 fn choose(tab: BrowserTab, group_name: Str, dish_name: Str) {
-  tab.click("Edit {group_name}")
-  tab.type("Box for them", dish_name)
-  tab.click("Save")
+  set_field(tab, group_name, "Box for them", dish_name)
 }
 
 fn chosen(tab: BrowserTab) -> List<Text> { tab.texts(css(".group .choice strong")) }
@@ -127,13 +127,11 @@ test "a choice outlasts a new name, the next day and a reload, and buys nothing"
   tab.type("Dish name", "Fish pie")
   tab.type("Price per tray ($)", "70")
   tab.click("Save")
-  tab.click("New order")
-  tab.click("Same crew and menu, no trays")
+  start_new_order(tab, "Same crew and menu, no trays")
   tab.reload()
   expect chosen(tab) == ["Fish pie"]
 
-  tab.click("Work out the trays")
-  expect becomes_true(5s, () => not tab.is_visible("Working it out…"))
+  _ = work_out_trays(tab)
   expect tab.texts(css(".answer td:last-child")) == ["2", "0"]
   expect tab.has_text(css(".answer"), "would be $120.00")
 }
@@ -141,25 +139,10 @@ test "a choice outlasts a new name, the next day and a reload, and buys nothing"
 test "a form opens on its group's choice, and can set it back to anything" {
   tab = open_order(stew_and_pie())
   choose(tab, "Camera", "Pie")
-  tab.click("Edit Camera")
-  tab.type("Group name", "Cameras")
-  tab.click("Save")
+  set_field(tab, "Camera", "Group name", "Cameras")
   expect chosen(tab) == ["Pie"]
   choose(tab, "Cameras", "Anything")
   expect chosen(tab).is_empty() and lunches(tab)[1] == "6 × no restrictions → 6 Stew"
-}
-
-fn add_dish(tab: BrowserTab, name: Str, per_tray: Str) {
-  tab.click("Add dish")
-  tab.type("Dish name", name)
-  tab.type("Price per tray ($)", "30")
-  tab.type("Portions per tray", per_tray)
-  tab.click("Save")
-}
-
-fn remove(tab: BrowserTab, name: Str) {
-  tab.click("Edit {name}")
-  tab.click("Remove")
 }
 
 test "a choice ends with its dish, or with eating last, and only an undo brings it back" {
@@ -167,7 +150,7 @@ test "a choice ends with its dish, or with eating last, and only an undo brings 
   choose(tab, "Camera", "Pie")
   remove(tab, "Pie")
   expect chosen(tab).is_empty()
-  add_dish(tab, "Pie", "6")
+  add_dish(tab, "Pie", price: 30, per_tray: 6)
   expect chosen(tab).is_empty() and trays_on(tab) == "2, 1"
 
   for _ in 0..2 { tab.click("Undo") }
@@ -190,13 +173,13 @@ test "a dish that another tab removes isn't chosen, and nor is the one in its pl
   tab.click("Edit Camera")
   tab.type("Box for them", "Pie")
   remove(other, "Pie")
-  add_dish(other, "Soup", "6")
+  add_dish(other, "Soup", price: 30, per_tray: 6)
   is_heard = each(true, false)
   tab.store(:local, "order", other.stored(:local, "order"), is_heard: is_heard)
   expect (tab.value("Box for them") == "") == is_heard
   tab.click("Save")
   expect tab.count(css("dialog")) == 0 and chosen(tab).is_empty()
-  expect tab.texts(css(".dish h3")) == ["Stew", "Soup"]
+  expect dishes_on(tab) == ["Stew", "Soup"]
 }
 
 test "a dish that another tab renames and moves up is still the one that's chosen" {
@@ -204,10 +187,8 @@ test "a dish that another tab renames and moves up is still the one that's chose
   tab.click("Edit Camera")
   tab.type("Box for them", "Pie")
   remove(other, "Stew")
-  other.click("Edit Pie")
-  other.type("Dish name", "Fish pie")
-  other.click("Save")
-  add_dish(other, "Pie", "6")
+  set_field(other, "Pie", "Dish name", "Fish pie")
+  add_dish(other, "Pie", price: 30, per_tray: 6)
   wait(1s)
   tab.click("Save")
   expect chosen(tab) == ["Fish pie"]
@@ -215,13 +196,10 @@ test "a dish that another tab renames and moves up is still the one that's chose
 
 test "a dish that was picked doesn't become one of the sample's, if another tab loads that" {
   (tab, other) = (open_tab("/"), open_tab("/"))
-  tab.click("Edit Beef short ribs")
-  tab.type("Dish name", "Nut roast")
-  tab.click("Save")
+  set_field(tab, "Beef short ribs", "Dish name", "Nut roast")
   tab.click("Edit Camera crew")
   tab.type("Box for them", "Nut roast")
-  other.click("New order")
-  other.click("Sample order")
+  start_new_order(other, "Sample order")
   wait(1s)
   tab.click("Save")
   expect tab.count(css("dialog")) == 0 and chosen(tab) == []
@@ -249,7 +227,7 @@ test "a choice with a long name fits a phone, on the form and on the card" {
   set_time_limit(120s)
   tab = open_order(stew_and_pie())
   tab.resize(360, 800)
-  add_dish(tab, "W".repeat(60), "6")
+  add_dish(tab, "W".repeat(60), price: 30, per_tray: 6)
   tab.click("Edit Camera")
   tab.type("Box for them", "W".repeat(60))
   expect not tab.overflows_horizontally(css("dialog"))

@@ -1,7 +1,7 @@
 // A name that's written from right to left stands where an English one would, and moves nothing.
 import json
 import test_tabs { BrowserTab, becomes_true, css, open_tab }
-import ../page_helpers { open_order, stored_order }
+import ../page_helpers { open_order, set_field, stored_order, work_out_trays }
 import ../rules/crew { Group }
 import ../rules/diets { Need }
 import ../rules/order { Dish, Limits, Order, Trays, new_id }
@@ -13,15 +13,9 @@ const kebab = "كباب"
 const shawarma = "شاورما"
 const makeup = "איפור"
 
-fn rename(tab: BrowserTab, name: Str, field: Str, new_name: Str) {
-  tab.click("Edit {name}")
-  tab.type(field, new_name)
-  tab.click("Save")
-}
-
 test "a card's heading draws a Hebrew name, and then the dot and the count" {
   tab = open_tab("/")
-  rename(tab, "Hair and makeup", "Group name", makeup)
+  set_field(tab, "Hair and makeup", "Group name", makeup)
   expect tab.texts(css(".group.group-3 h3")) == ["{makeup} · 5"]
   heading = tab.bounding_box(css(".group.group-3 h3"))
   count = tab.bounding_box(css(".group.group-3 h3 .muted"))
@@ -40,8 +34,8 @@ test "a card draws dishes with Arabic names in the menu's order, and they're sav
   // Some marks of direction come along with pasted text.
   typed =
     each(kebab, "\u{202e}{kebab}", "\u{2067}{kebab}", "\u{2069}{kebab}", "{kebab}\u{85}{kebab}")
-  rename(tab, "Beef short ribs", "Dish name", typed)
-  rename(tab, "Chicken shawarma", "Dish name", shawarma)
+  set_field(tab, "Beef short ribs", "Dish name", typed)
+  set_field(tab, "Chicken shawarma", "Dish name", shawarma)
   line = ".group.group-1 .party:nth-of-type(1) p"
   [first, second] = names_from_the_left(tab, line) else panic("they get two dishes")
   expect first.ends_with(kebab) and second == shawarma
@@ -51,7 +45,7 @@ test "a card draws dishes with Arabic names in the menu's order, and they're sav
 
 test "the verdict draws a Hebrew name first" {
   tab = open_tab("/")
-  rename(tab, "Hair and makeup", "Group name", makeup)
+  set_field(tab, "Hair and makeup", "Group name", makeup)
   expect tab.texts(css(".shortage strong")) == ["{makeup}: 1 short"]
   expect tab.bounding_box(css(".shortage strong bdi")).x == tab.bounding_box(css(".shortage li")).x
 }
@@ -102,8 +96,7 @@ test "every name is laid out apart, wherever it's shown on the screen or on pape
   tab = open_order(order)
   expect_all_apart(tab, makeup, names)
 
-  tab.click("Work out the trays")
-  expect becomes_true(5s, () => not tab.is_visible("Working it out…"))
+  _ = work_out_trays(tab)
   expect_all_apart(tab, makeup, names)
   tab.press("escape")
 
@@ -111,9 +104,7 @@ test "every name is laid out apart, wherever it's shown on the screen or on pape
   expect_all_apart(tab, makeup, names)
   tab.press("escape")
 
-  tab.click("Edit {order.dishes[0].name}")
-  tab.type("Dish name", order.dishes[1].name)
-  tab.click("Save")
+  set_field(tab, order.dishes[0].name, "Dish name", order.dishes[1].name)
   expect tab.is_visible(css("dialog .taken"))
   expect_all_apart(tab, makeup, names)
   tab.press("escape")

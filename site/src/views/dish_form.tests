@@ -1,5 +1,7 @@
 import test_tabs { BrowserTab, css, open_tab, wait }
-import ../page_helpers { open_order, set_limits, trays_on }
+import ../page_helpers {
+  dishes_on, fill_in_new_dish, open_order, remove, set_field, set_limits, start_new_order, trays_on,
+}
 import ../rules/order_helpers { one_tray, order_of }
 
 with test_tabs
@@ -54,19 +56,10 @@ test "a dish that's half filled in, or in part trays, isn't saved" {
 
 test "every dish can be removed" {
   tab = open_tab("/")
-  for name in tab.texts(css(".dish h3")) {
-    tab.click("Edit {name}")
-    tab.click("Remove")
-  }
+  for name in dishes_on(tab) { remove(tab, name) }
 
   expect tab.count(css(".group .hungry")) == 58
   expect tab.is_visible("No trays yet. Add a dish, with its price and the diets that it suits.")
-}
-
-fn fill_in_new_dish(tab: BrowserTab, name: Str) {
-  tab.click("Add dish")
-  tab.type("Dish name", name)
-  tab.type("Price per tray ($)", "20")
 }
 
 fn refusal(tab: BrowserTab) -> List<Text> { tab.texts(css("dialog [role=alert]")) }
@@ -77,7 +70,7 @@ fn taken(name: Str) -> Text {
 
 test "a new dish can't have another's name, even in other capitals or with extra spaces" {
   tab = open_tab("/")
-  fill_in_new_dish(tab, "  spinach   LASAGNA ")
+  fill_in_new_dish(tab, "  spinach   LASAGNA ", price: 20)
   tab.click(css("dialog label", text: "Vegan"))
   tab.click("Save")
   expect refusal(tab) == [taken("Spinach lasagna")]
@@ -86,26 +79,24 @@ test "a new dish can't have another's name, even in other capitals or with extra
 
   tab.type("Dish name", "Spinach lasagna, half tray")
   tab.click("Save")
-  expect tab.texts(css(".dish h3"))[4..] == ["Spinach lasagna, half tray"]
+  expect dishes_on(tab)[4..] == ["Spinach lasagna, half tray"]
   expect tab.texts(css("[aria-label='Spinach lasagna, half tray'] .marks li")) == ["Vegan"]
 }
 
 test "a dish can't be renamed as another, but can change its own capitals" {
   tab = open_tab("/")
-  tab.click("Edit Chickpea curry")
-  tab.type("Dish name", "Beef short ribs")
-  tab.click("Save")
+  set_field(tab, "Chickpea curry", "Dish name", "Beef short ribs")
   expect refusal(tab) == [taken("Beef short ribs")]
   tab.type("Dish name", "Chickpea Curry")
   tab.click("Save")
-  expect tab.texts(css(".dish h3"))
+  expect dishes_on(tab)
     == ["Beef short ribs", "Chicken shawarma", "Spinach lasagna", "Chickpea Curry"]
 }
 
 test "of two tabs that add the same name, the second is refused" {
   (first, second) = (open_tab("/"), open_tab("/"))
-  fill_in_new_dish(first, "Tofu bowls")
-  fill_in_new_dish(second, "Tofu bowls")
+  fill_in_new_dish(first, "Tofu bowls", price: 20)
+  fill_in_new_dish(second, "Tofu bowls", price: 20)
   first.click("Save")
   second.click("Save")
   wait(1s)
@@ -118,7 +109,7 @@ test "a name that another tab took is refused, even if this tab hadn't heard" {
   tab.click(each("Add dish", "Edit Chickpea curry"))
   tab.type("Dish name", "tofu bowls")
   tab.type("Price per tray ($)", "21")
-  fill_in_new_dish(other, "Tofu bowls")
+  fill_in_new_dish(other, "Tofu bowls", price: 20)
   other.click("Save")
   tab.store(:local, "order", other.stored(:local, "order"), is_heard: false)
   tab.click("Save")
@@ -128,9 +119,8 @@ test "a name that another tab took is refused, even if this tab hadn't heard" {
 
 test "a removed dish's name is free, and undoing brings back just the original" {
   tab = open_tab("/")
-  tab.click("Edit Chickpea curry")
-  tab.click("Remove")
-  fill_in_new_dish(tab, "Chickpea curry")
+  remove(tab, "Chickpea curry")
+  fill_in_new_dish(tab, "Chickpea curry", price: 20)
   tab.click("Save")
   expect tab.texts(css("[aria-label='Chickpea curry'] .title small")) == ["$20.00 a tray of 12"]
   tab.click("Undo")
@@ -144,9 +134,7 @@ test "a name that its number has taken past the limit can be kept, or change its
   tab = open_order(order_of([], [one_tray(upper, 4), one_tray("Other", 4)]))
   tab.resize(360, 800)
   tab.store(:local, "order", tab.stored(:local, "order")?.replace("Other", upper))
-  tab.click("Edit {upper} #2")
-  tab.type("Trays to order", "3")
-  tab.click("Save")
+  set_field(tab, "{upper} #2", "Trays to order", "3")
   tab.click("Edit {upper} #2")
   expect tab.attribute("Dish name", "maxlength") == "63"
   tab.type("Dish name", lower)
@@ -185,8 +173,7 @@ test "limits change no trays and no paperwork, and the card says when the trays 
 test "limits outlast a reload and the next day, and a blank takes one off" {
   tab = open_tab("/")
   set_limits(tab, "Spinach lasagna", least: "0", most: "999")
-  tab.click("New order")
-  tab.click("Same crew and menu, no trays")
+  start_new_order(tab, "Same crew and menu, no trays")
   tab.reload()
   expect tab.texts(css(".dish .limits")) == ["At least 0 and at most 999 trays"]
   tab.click("Edit Spinach lasagna")

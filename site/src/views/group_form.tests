@@ -1,4 +1,5 @@
 import test_tabs { css, open_tab }
+import ../page_helpers { remove, set_field }
 
 with test_tabs
 
@@ -20,9 +21,7 @@ test "a group is entered as four halal, one of whom also avoids dairy" {
 
 test "a group can't have fewer people than its own lines" {
   tab = open_tab("/")
-  tab.click("Edit Vegetarians")
-  tab.type("How many people", "1")
-  tab.click("Save")
+  set_field(tab, "Vegetarians", "How many people", "1")
   expect tab.is_visible("These lines come to 2 people, but the group has only 1.")
   tab.type("How many people", "2")
   tab.click("Save")
@@ -44,9 +43,7 @@ test "a line with no need ticked is refused, and removing it keeps the other" {
 
 test "a line with no number isn't dropped, and Escape forgets what was typed" {
   tab = open_tab("/")
-  tab.click("Edit Vegetarians")
-  tab.type("People on line 1", "")
-  tab.click("Save")
+  set_field(tab, "Vegetarians", "People on line 1", "")
   expect tab.is_visible("Edit group")
   tab.press("escape")
   tab.click("Edit Vegetarians")
@@ -57,8 +54,7 @@ test "removing a group frees its portions, and ends its highlight" {
   tab = open_tab("/")
   tab.hover("Edit Vegetarians")
   expect tab.count(css(".dish .taken:not(.dimmed)")) == 12
-  tab.click("Edit Vegetarians")
-  tab.click("Remove")
+  remove(tab, "Vegetarians")
   tab.hover("Add group")
   expect tab.texts(css(".party p")).has("5 × vegan → 5 Chickpea curry")
   expect tab.count(css(".dimmed")) == 0
@@ -75,9 +71,7 @@ test "saving a form untouched changes nothing" {
 
 test "a crowd is drawn as sixty figures and a number for the rest" {
   tab = open_tab("/")
-  tab.click("Edit Grips and electrics")
-  tab.type("How many people", "203")
-  tab.click("Save")
+  set_field(tab, "Grips and electrics", "How many people", "203")
   expect tab.texts(css(".group.group-0 .figures small")) == ["+100"]
   tab.click(css(".suggestion.best"))
   expect tab.texts(css(".group.group-0 .figures small")) == ["+140"]

@@ -1,5 +1,5 @@
 import test_tabs { css, open_blank_tab, open_tab }
-import ../page_helpers { open_order }
+import ../page_helpers { bill_total, open_order, set_field }
 import ../rules/diets { Need }
 import ../rules/order_helpers { group, one_tray, order_of }
 
@@ -38,14 +38,12 @@ test "a price or a delivery charge can be typed with its $, and the tax with its
     ("$1,054.50", " $ 40", "10 %", "$2,030.45"),
     ("$54", "$45", "9.5%", "$930.86"),
   ] {
-    tab.click("Edit Chickpea curry")
-    tab.type("Price per tray ($)", price)
-    tab.click("Save")
+    set_field(tab, "Chickpea curry", "Price per tray ($)", price)
     tab.click("Edit details")
     tab.type("Delivery ($)", delivery)
     tab.type("Tax on food (%)", tax)
     tab.click("Save")
-    expect tab.count(css("dialog")) == 0 and tab.texts(css("#bill .total dd")) == [total]
+    expect tab.count(css("dialog")) == 0 and bill_total(tab) == total
   }
 }
 

@@ -1,5 +1,5 @@
 import test_tabs { css, open_tab }
-import ../page_helpers { open_order }
+import ../page_helpers { open_order, set_field }
 import ../rules/crew { Group }
 import ../rules/order_helpers { group, one_tray, order_of }
 
@@ -27,9 +27,7 @@ test "more trays lessen a risk, and then end it" {
   expect tab.texts(css(".outcome")) == ["No lunch for 3 of 3", "Lunch for 3 of 3"]
 
   // Ahead of these three are 32 others who could take the chicken.
-  tab.click("Edit Chicken shawarma")
-  tab.type("Portions per tray", "17")
-  tab.click("Save")
+  set_field(tab, "Chicken shawarma", "Portions per tray", "17")
   expect tab.texts(css(".outcome")) == ["No lunch for 1 of 3", "Lunch for 3 of 3"]
   tab.click("One tray more of Chicken shawarma")
   expect not tab.texts(css("[role=tab]")).has("Grips and electrics halal")

@@ -1,5 +1,7 @@
 import test_tabs { BrowserTab, css, open_blank_tab, open_tab }
-import ../page_helpers { open_order, set_limits, store_order, trays_on }
+import ../page_helpers {
+  bill_total, open_order, remove, set_limits, start_new_order, store_order, trays_on,
+}
 import ../rules/order_helpers { dish, group, one_tray, order_of }
 import ../rules/sample { sample_order }
 
@@ -81,8 +83,7 @@ test "when several dishes would help, each suggestion says how many it feeds" {
 
 test "when nothing on the menu suits, a new dish is suggested with its diets ticked" {
   tab = open_tab("/")
-  tab.click("Edit Chickpea curry")
-  tab.click("Remove")
+  remove(tab, "Chickpea curry")
   expect tab.texts(css(".shortage li"))
     == ["Vegetarians: 2 short (vegetarian, gluten-free)", "Hair and makeup: 5 short (vegan)"]
   expect tab.texts(css(".suggestion strong"))
@@ -192,8 +193,7 @@ test "however many are short, the reason is given once, and the fixes stay in si
   tab = open_tab("/")
   tab.resize(1280, 800)
   store_order(tab, order)
-  tab.click("New order")
-  tab.click("Same crew and menu, no trays")
+  start_new_order(tab, "Same crew and menu, no trays")
   expect tab.count(css(".shortage li")) == 34
   expect tab.texts(css(".shortage p")) == ["Nothing on order suits them."]
   for box in [
@@ -206,23 +206,22 @@ test "however many are short, the reason is given once, and the fixes stay in si
 }
 
 fn take_suggestion(tab: BrowserTab, title: Str) { tab.click(css(".suggestion", showing: title)) }
-fn total(tab: BrowserTab) -> List<Text> { tab.texts(css("#bill .total dd")) }
 
 test "a typed number that ends a suggestion doesn't have another taken in its place" {
   tab = open_tab("/")
   for _ in 0..2 { tab.click("One tray more of Chickpea curry") }
   tab.type("Trays of Beef short ribs", "1")
   take_suggestion(tab, "Drop 1 tray of Beef short ribs")
-  expect trays_on(tab) == "1, 2, 1, 3" and total(tab) == ["$845.45"]
+  expect trays_on(tab) == "1, 2, 1, 3" and bill_total(tab) == "$845.45"
   take_suggestion(tab, "Drop 1 tray of Chickpea curry")
-  expect trays_on(tab) == "1, 2, 1, 2" and total(tab) == ["$786.32"]
+  expect trays_on(tab) == "1, 2, 1, 2" and bill_total(tab) == "$786.32"
 }
 
 test "a typed number that changes a suggestion's trays doesn't have those ordered" {
   tab = open_tab("/")
   tab.type("Trays of Spinach lasagna", "0")
   take_suggestion(tab, "Add 1 tray of Chickpea curry")
-  expect trays_on(tab) == "2, 2, 0, 1" and total(tab) == ["$823.55"]
+  expect trays_on(tab) == "2, 2, 0, 1" and bill_total(tab) == "$823.55"
   expect tab.texts(css(".verdict h2")) == ["12 people left short"]
   tab.click("Undo")
   expect trays_on(tab) == "2, 2, 1, 1" and tab.is_disabled("Undo")
@@ -232,7 +231,7 @@ test "a suggestion that still holds after a typed number is taken, as a step of 
   tab = open_tab("/")
   tab.type("Trays of Beef short ribs", "3")
   take_suggestion(tab, "Add 1 tray of Chickpea curry")
-  expect trays_on(tab) == "3, 2, 1, 2" and total(tab) == ["$1,193.66"]
+  expect trays_on(tab) == "3, 2, 1, 2" and bill_total(tab) == "$1,193.66"
   tab.click("Undo")
   expect trays_on(tab) == "3, 2, 1, 1"
 }
@@ -255,7 +254,7 @@ test "a press that slides off a suggestion counts the typed number, and takes no
   tab.pointer_down()
   tab.hover(css(".verdict h2"))
   tab.pointer_up()
-  expect trays_on(tab) == "3, 2, 1, 1" and total(tab) == ["$1,134.53"]
+  expect trays_on(tab) == "3, 2, 1, 1" and bill_total(tab) == "$1,134.53"
 }
 
 test "the keyboard stays on the tray to drop, when that becomes another dish's" {

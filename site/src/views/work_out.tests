@@ -1,22 +1,14 @@
 import test_tabs { BrowserTab, becomes_true, css, open_tab, wait }
-import ../page_helpers { open_order, set_limits, trays_on }
+import ../page_helpers {
+  add_group, bill_total, open_order, remove, set_limits, start_new_order, trays_on, wait_for_answer,
+  work_out_trays,
+}
 import ../rules/order { Order }
 import ../rules/order_helpers { dish, group, hard_shoot, order_of, two_hundred }
 
 with test_tabs
 
-fn answer(tab: BrowserTab) -> List<Text> {
-  expect becomes_true(5s, () => not tab.is_visible("Working it out…"))
-  tab.texts(css(".answer p"))
-}
-
-fn ask(tab: BrowserTab) -> List<Text> {
-  tab.click("Work out the trays")
-  answer(tab)
-}
-
 fn proposed(tab: BrowserTab) -> Text { tab.texts(css(".answer td:last-child")).join(", ") }
-fn total(tab: BrowserTab) -> Text { tab.texts(css("#bill .total dd")).join("") }
 
 fn cheapest_at(amount: Str, difference: Str) -> List<Text> {
   [
@@ -31,7 +23,8 @@ const cannot = "No trays within your limits can feed everyone."
 
 test "the cheapest trays are shown first, and can be canceled, accepted and undone" {
   tab = open_tab("/")
-  expect ask(tab) == cheapest_at("$641.23", "$289.63 less") and not tab.is_visible(changed)
+  expect work_out_trays(tab) == cheapest_at("$641.23", "$289.63 less")
+    and not tab.is_visible(changed)
   expect tab.texts(css(".answer td")).chunks(3).map(row => row.join(" | ")) == [
     "Beef short ribs | 2 | 0",
     "Chicken shawarma | 2 | 1",
@@ -41,55 +34,55 @@ test "the cheapest trays are shown first, and can be canceled, accepted and undo
   tab.click("Cancel")
   expect tab.stored(:local, "order") is none and tab.is_disabled("Undo")
 
-  _ = ask(tab)
+  _ = work_out_trays(tab)
   tab.click("Accept")
   expect trays_on(tab) == "0, 1, 3, 2" and tab.is_visible("Everyone eats")
   expect tab.texts(css("#bill dd")) == ["$544.50", "$51.73", "$45.00", "$641.23"]
-  expect ask(tab) == [already] and not tab.is_visible("Accept")
+  expect work_out_trays(tab) == [already] and not tab.is_visible("Accept")
   tab.click("Close")
   tab.click("Undo")
-  expect trays_on(tab) == "2, 2, 1, 1" and total(tab) == "$930.86" and tab.is_disabled("Undo")
+  expect trays_on(tab) == "2, 2, 1, 1" and bill_total(tab) == "$930.86" and tab.is_disabled("Undo")
 }
 
 test "the next day's trays keep to the limits" {
   tab = open_tab("/")
   set_limits(tab, "Beef short ribs", least: "1")
   set_limits(tab, "Spinach lasagna", most: "1")
-  tab.click("New order")
-  tab.click("Same crew and menu, no trays")
+  start_new_order(tab, "Same crew and menu, no trays")
   tab.reload()
-  expect ask(tab) == cheapest_at("$748.54", "$703.54 more") and proposed(tab) == "1, 1, 1, 4"
+  expect work_out_trays(tab) == cheapest_at("$748.54", "$703.54 more")
+    and proposed(tab) == "1, 1, 1, 4"
 }
 
 test "ties go to the fewest trays, and then up the list, but never replace trays that tie" {
   tab = open_order(
     order_of([group("Grips", 12)], [dish("Soup", 30, 6), dish("Stew", 60, 12), dish("Pie", 60, 12)])
   )
-  expect ask(tab) == cheapest_at("$60.00", "$60.00 more") and proposed(tab) == "0, 1, 0"
+  expect work_out_trays(tab) == cheapest_at("$60.00", "$60.00 more") and proposed(tab) == "0, 1, 0"
   tab.click("Cancel")
   set_limits(tab, "Stew", most: "0")
-  expect ask(tab) == cheapest_at("$60.00", "$60.00 more") and proposed(tab) == "0, 0, 1"
+  expect work_out_trays(tab) == cheapest_at("$60.00", "$60.00 more") and proposed(tab) == "0, 0, 1"
   tab.click("Cancel")
   for _ in 0..2 { tab.click("One tray more of Soup") }
-  expect ask(tab) == [already]
+  expect work_out_trays(tab) == [already]
   tab.click("Close")
   set_limits(tab, "Soup", most: "1")
-  expect ask(tab) == cheapest_at("$60.00", "the same as now") and proposed(tab) == "0, 0, 1"
+  expect work_out_trays(tab) == cheapest_at("$60.00", "the same as now")
+    and proposed(tab) == "0, 0, 1"
 }
 
 test "when everyone can't be fed, it says who and why, and proposes nothing" {
   tab = open_tab("/")
   set_limits(tab, "Chickpea curry", most: "1")
-  expect ask(tab) == [
+  expect work_out_trays(tab) == [
     cannot,
     "With every dish at its most, 1 of Hair and makeup (vegan) would be short. "
       + "What's in the way is the most on Chickpea curry (1 tray).",
   ]
   expect not tab.is_visible("Accept")
   tab.click("Close")
-  tab.click("Edit Chickpea curry")
-  tab.click("Remove")
-  expect ask(tab) == [
+  remove(tab, "Chickpea curry")
+  expect work_out_trays(tab) == [
     cannot,
     "Nothing on the menu suits 5 of Hair and makeup (vegan) and 2 of Vegetarians (vegetarian, gluten-free).",
   ]
@@ -98,7 +91,7 @@ test "when everyone can't be fed, it says who and why, and proposes nothing" {
 test "a dish whose most is nothing is in the way, and not missing from the menu" {
   tab = open_tab("/")
   set_limits(tab, "Chickpea curry", most: "0")
-  expect ask(tab)[1..] == [
+  expect work_out_trays(tab)[1..] == [
     "With every dish at its most, 5 of Hair and makeup (vegan) and 2 of Vegetarians (vegetarian, gluten-free) would be short. "
       + "What's in the way is the most on Chickpea curry (0 trays).",
   ]
@@ -109,25 +102,19 @@ test "trays that are below a least are raised, even though they feed everyone fo
   tab.click("One tray more of Chickpea curry")
   set_limits(tab, "Beef short ribs", least: "2")
   tab.click("One tray fewer of Beef short ribs")
-  expect tab.is_visible("Everyone eats") and total(tab) == "$786.32"
+  expect tab.is_visible("Everyone eats") and bill_total(tab) == "$786.32"
   expect tab.texts(css(".dish .limits")) == ["At least 2 trays · Below its least"]
-  expect ask(tab) == cheapest_at("$833.95", "$47.63 more") and proposed(tab) == "2, 1, 1, 2"
-}
-
-fn add_vegans(tab: BrowserTab) {
-  tab.click("Add group")
-  tab.type("Group name", "Stunts")
-  tab.type("How many people", "6")
-  tab.click(css("dialog label", text: "Vegan"))
-  tab.click("Save")
+  expect work_out_trays(tab) == cheapest_at("$833.95", "$47.63 more")
+    and proposed(tab) == "2, 1, 1, 2"
 }
 
 test "a proposal gives way to a fresh one when another tab changes the order" {
   (first, second) = (open_tab("/"), open_tab("/"))
-  _ = ask(first)
-  add_vegans(second)
+  _ = work_out_trays(first)
+  add_group(second, "Stunts", 6, "Vegan")
   wait(1s)
-  expect answer(first) == cheapest_at("$700.36", "$230.50 less") and proposed(first) == "0, 1, 3, 3"
+  expect wait_for_answer(first) == cheapest_at("$700.36", "$230.50 less")
+    and proposed(first) == "0, 1, 3, 3"
   expect first.is_visible(changed) and trays_on(second) == "2, 2, 1, 1"
   first.click("Accept")
   wait(1s)
@@ -137,11 +124,12 @@ test "a proposal gives way to a fresh one when another tab changes the order" {
 test "a proposal isn't applied to an order that has changed, even if this tab hadn't heard" {
   (tab, other) = (open_tab("/"), open_tab("/", browser: "other"))
   tab.click("One tray more of Beef short ribs")
-  _ = ask(tab)
-  add_vegans(other)
+  _ = work_out_trays(tab)
+  add_group(other, "Stunts", 6, "Vegan")
   tab.store(:local, "order", other.stored(:local, "order"), is_heard: false)
   tab.click("Accept")
-  expect answer(tab) == cheapest_at("$700.36", "$230.50 less") and proposed(tab) == "0, 1, 3, 3"
+  expect wait_for_answer(tab) == cheapest_at("$700.36", "$230.50 less")
+    and proposed(tab) == "0, 1, 3, 3"
   expect tab.is_visible(changed) and tab.stored(:local, "order") == other.stored(:local, "order")
   tab.click("Cancel")
   expect tab.is_disabled("Undo")
@@ -149,7 +137,7 @@ test "a proposal isn't applied to an order that has changed, even if this tab ha
 
 test "200 people and eight dishes get the cheapest" {
   tab = open_order(two_hundred())
-  expect ask(tab) == cheapest_at("$1,963.50", "$1,963.50 more")
+  expect work_out_trays(tab) == cheapest_at("$1,963.50", "$1,963.50 more")
   expect proposed(tab) == "3, 1, 0, 3, 4, 1, 3, 1"
   tab.click("Accept")
   expect tab.is_visible("There's a suitable portion for each person, with 0 left over.")
@@ -159,15 +147,15 @@ test "a search that stops early says that a cheaper order may exist" {
   set_time_limit(120s)
   tab = open_order(hard_shoot(1, people: 300, dishes: 12, spread: 0))
   warning = "The search stopped early, so a cheaper order may exist."
-  expect ask(tab)[0] == "These trays feed everyone within your limits. {warning}"
+  expect work_out_trays(tab)[0] == "These trays feed everyone within your limits. {warning}"
   tab.click("Accept")
   expect tab.is_visible("Everyone eats")
-  expect ask(tab) == ["Your trays feed everyone within your limits. {warning}"]
+  expect work_out_trays(tab) == ["Your trays feed everyone within your limits. {warning}"]
 }
 
 test "the button is there just when there's someone to feed" {
   tab = open_order(Order())
   expect not tab.is_visible("Work out the trays")
-  add_vegans(tab)
-  expect ask(tab) == [cannot, "Nothing on the menu suits 6 of Stunts (vegan)."]
+  add_group(tab, "Stunts", 6, "Vegan")
+  expect work_out_trays(tab) == [cannot, "Nothing on the menu suits 6 of Stunts (vegan)."]
 }
