@@ -1,7 +1,5 @@
 import test_tabs { BrowserTab, css, open_tab, wait }
-import ./page_helpers {
-  add_group, dishes_on, remove, set_field, start_new_order, store_order, stored_order,
-}
+import ./page_helpers { add_group, dishes_on, remove, set_field, start_new_order, store_order, stored_order }
 import ./rules/order { new_id }
 
 with test_tabs

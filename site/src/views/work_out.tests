@@ -1,8 +1,5 @@
 import test_tabs { BrowserTab, becomes_true, css, open_tab, wait }
-import ../page_helpers {
-  add_group, bill_total, open_order, remove, set_limits, start_new_order, trays_on, wait_for_answer,
-  work_out_trays,
-}
+import ../page_helpers { add_group, bill_total, open_order, remove, set_limits, start_new_order, trays_on, wait_for_answer, work_out_trays }
 import ../rules/order { Order }
 import ../rules/order_helpers { dish, group, hard_shoot, order_of, two_hundred }
 
