@@ -33,6 +33,11 @@ test "the trays are drawn portion by portion, in the colors of the groups" {
     == ["10 Vegetarians (held)", "1 Camera crew (held)", "1 left over"]
 }
 
+test "a legend says how many are held, where that's only some of a group's" {
+  expect open_tab("/").texts(css("[aria-label='Chicken shawarma'] .legend li"))
+    == ["3 Grips and electrics (held)", "13 Cast and directors (1 held)", "8 left over"]
+}
+
 test "trays can be stepped or typed, and are still there after a reload" {
   tab = open_tab("/")
   tab.click("One tray fewer of Spinach lasagna")

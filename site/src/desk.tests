@@ -1,8 +1,12 @@
 import test_tabs { BrowserTab, css, open_tab, wait }
-import ./page_helpers { add_group, dishes_on, remove, set_field, start_new_order, store_order, stored_order }
+import ./page_helpers {
+  add_group, bill_total, dishes_on, remove, set_field, start_new_order, store_order, stored_order,
+}
 import ./rules/order { new_id }
 
 with test_tabs
+
+const unreadable = "Your saved order couldn't be read, so this is the sample."
 
 fn slate(tab: BrowserTab) -> Text { tab.texts(css(".slate dd")).join(" | ") }
 
@@ -165,6 +169,24 @@ test "a renamed group's form doesn't reach the sample's, once another tab has lo
   expect first.count(css("dialog")) == 0 and not first.is_visible("Put it back")
 }
 
+const sample_dishes: List<Text> = [
+  "Beef short ribs", "Chicken shawarma", "Spinach lasagna", "Chickpea curry",
+]
+
+test "a renamed dish's form doesn't reach the sample's, once another tab has loaded that" {
+  (first, second) = (open_tab("/"), open_tab("/"))
+  set_field(first, "Beef short ribs", "Dish name", "Brisket")
+  first.click("Edit Brisket")
+  load_sample(second)
+  (button, expected, total) =
+    each(("Remove", sample_dishes, "$930.86"), ("Save", sample_dishes + ["Brisket"], "$1,338.20"))
+  first.click(button)
+  wait(1s)
+  for tab in [first, second] {
+    expect dishes_on(tab) == expected and bill_total(tab) == total
+  }
+}
+
 test "a group of the sample that's still there is the same one, however the sample came" {
   (first, second) = (open_tab("/"), open_tab("/"))
   sample = crew_on(first)
@@ -180,6 +202,51 @@ test "a group of the sample that's still there is the same one, however the samp
     each(("Remove", sample[..4].list()), ("Save", sample[..4] + ["Camera crew · 8"]))
   first.click(button)
   expect crew_on(first) == expected
+}
+
+// An earlier page saved this after "Blank order" and then "Sample order", so all its ids are new.
+const sample_with_new_ids = `{"production":"The Long Way Down, day 14",`
+  + `"caterer":"Second Helping Catering","groups":[`
+  + `{"id":10,"name":"Grips and electrics","count":21,"needs":[],`
+  + `"of_whom":[{"count":3,"also":["halal"]}],"eats_last":false},`
+  + `{"id":11,"name":"Cast and directors","count":14,"needs":[],`
+  + `"of_whom":[{"count":1,"also":["nut_free"]}],"eats_last":false},`
+  + `{"id":12,"name":"Vegetarians","count":12,"needs":["vegetarian"],`
+  + `"of_whom":[{"count":2,"also":["gluten_free"]}],"eats_last":false},`
+  + `{"id":13,"name":"Hair and makeup","count":5,"needs":["vegan"],`
+  + `"of_whom":[],"eats_last":false},`
+  + `{"id":14,"name":"Camera crew","count":6,"needs":[],`
+  + `"of_whom":[{"count":1,"also":["vegetarian"]}],"eats_last":true}],"dishes":[`
+  + `{"id":15,"name":"Beef short ribs","price":186.00,"per_tray":12,"trays":2,`
+  + `"marks":[],"limits":{}},`
+  + `{"id":16,"name":"Chicken shawarma","price":142.50,"per_tray":12,"trays":2,`
+  + `"marks":["gluten_free","nut_free","halal"],"limits":{}},`
+  + `{"id":17,"name":"Spinach lasagna","price":98.00,"per_tray":12,"trays":1,`
+  + `"marks":["vegetarian","nut_free","shellfish_free"],"limits":{}},`
+  + `{"id":18,"name":"Chickpea curry","price":54.00,"per_tray":6,"trays":1,`
+  + `"marks":["vegetarian","vegan","gluten_free","dairy_free"],"limits":{}}],`
+  + `"delivery":45.00,"tax_rate":9.500,"next_id":19,`
+  + `"sample_ids":[[10,1],[11,2],[12,3],[13,4],[14,5],[15,6],[16,7],[17,8],[18,9]]}`
+
+test "the sample is still saved as an earlier page saved it" {
+  tab = open_tab("/")
+  start_new_order(tab, "Blank order")
+  load_sample(tab)
+  expect tab.stored(:local, "order") == sample_with_new_ids
+}
+
+test "a sample that an earlier page gave new ids opens, and its dishes are still the sample's" {
+  first = open_tab("/")
+  first.store(:local, "order", sample_with_new_ids)
+  first.reload()
+  expect not first.is_visible(unreadable) and bill_total(first) == "$930.86"
+
+  second = open_tab("/")
+  first.click("Edit Chickpea curry")
+  first.type("Trays to order", "2")
+  load_sample(second)
+  first.click("Save")
+  expect dishes_on(first) == sample_dishes and bill_total(first) == "$989.99"
 }
 
 test "Remove takes away a group or a dish that another tab has only edited" {
@@ -227,7 +294,7 @@ test "a saved order with half a tray is refused, and the page says so" {
     `{"dishes":[{"id":1,"name":"Soup","price":9,"per_tray":4,"trays":1.5}],"next_id":2}`,
   )
   tab.reload()
-  expect tab.is_visible("Your saved order couldn't be read, so this is the sample.")
+  expect tab.is_visible(unreadable)
 }
 
 // An order as the page saves it, with two groups and two dishes.
@@ -259,7 +326,7 @@ test "a saved order is refused if an id is repeated, or could be given out again
   )
   tab.store(:local, "order", saved_order(group_ids, dish_ids, next_id))
   tab.reload()
-  expect tab.is_visible("Your saved order couldn't be read, so this is the sample.")
+  expect tab.is_visible(unreadable)
 }
 
 test "dishes that were saved with the same name are numbered, and keep those names" {

@@ -1,5 +1,5 @@
 import test_tabs { css, open_blank_tab, open_tab }
-import ../page_helpers { bill_total, open_order, set_field }
+import ../page_helpers { add_group, bill_total, open_order, remove, set_field }
 import ../rules/diets { Need }
 import ../rules/order_helpers { group, one_tray, order_of }
 
@@ -160,6 +160,16 @@ test "the hold-back sheet makes no promise while the order is short" {
   expect tab.texts(css(".summary b")) == ["6", "20"]
   tab.click("One tray more of Chickpea curry")
   expect not tab.is_visible(warning) and tab.is_visible(css(".promise"))
+}
+
+test "the hold-back sheet lists who's short in the order of the groups" {
+  tab = open_tab("/")
+  remove(tab, "Chickpea curry")
+  add_group(tab, "Sound", 3, "Kosher")
+  expect tab.texts(css("#hold-back .alert")) == [
+    "This order leaves 10 people without lunch: 2 of Vegetarians (vegetarian, gluten-free), "
+      + "5 of Hair and makeup (vegan), 3 of Sound (kosher).",
+  ]
 }
 
 test "a printout has the two sheets, and none of the planner" {

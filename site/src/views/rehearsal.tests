@@ -50,6 +50,18 @@ test "a lunch that take 2 promises is held, if someone who's short could get to 
   expect tab.texts(css("#hold-back :is(h5, li)")) == ["12 Lasagna", "12 for Cast (vegetarian)"]
 }
 
+test "people who are short only among themselves have no worst case" {
+  order = order_of(
+    [group("Vegans", 9, [:vegan])],
+    [one_tray("Curry", 4, [:vegan]), one_tray("Salad", 3, [:vegan]), one_tray("Stew", 12)],
+  )
+  tab = open_order(order)
+  expect tab.texts(css(".verdict h2, .shortage p"))
+    == ["2 people left short", "9 people rely on the 7 portions of Curry and Salad."]
+  expect tab.texts(css(".rehearsal .tile"))
+    == ["Nobody who has a portion can lose it to someone ahead of them."]
+}
+
 const grips_and_vegans: List<Group> = [group("Grips", 4), group("Vegans", 5, [:vegan])]
 
 test "take 1 draws the portions that a short party does get as its own" {

@@ -2,7 +2,9 @@
 import json
 import random
 import test_tabs { BrowserTab, css, open_blank_tab, open_tab }
-import ../page_helpers { bill_total, open_order, remove, set_limits, store_order, trays_on }
+import ../page_helpers {
+  add_group, bill_total, open_order, remove, set_limits, start_new_order, store_order, trays_on,
+}
 import ../rules/order { Dish, Limits, Order, Trays }
 import ../rules/order_helpers { dish, group, one_tray, order_of }
 import ../rules/sample { sample_order }
@@ -100,6 +102,28 @@ test "a dish at its most isn't offered, so a new one is" {
   tab = open_tab("/")
   set_limits(tab, "Chickpea curry", most: "1")
   expect tab.texts(css(".suggestion strong")) == ["Add a dish that's vegan"]
+}
+
+test "a diet whose dish is at its most gets a new one, and so does a diet that has none" {
+  tab = open_tab("/")
+  set_limits(tab, "Chickpea curry", most: "1")
+  add_group(tab, "Sound", 3, "Kosher")
+  expect tab.texts(css(".suggestion strong"))
+    == ["Add a dish that's vegan", "Add a dish that's kosher"]
+}
+
+test "people with no restrictions are offered a main dish, whose form has just its size" {
+  tab = open_tab("/")
+  start_new_order(tab, "Blank order")
+  add_group(tab, "Grips", 30)
+  expect tab.texts(css(".suggestion strong, .suggestion small"))
+    == ["Add a main dish", "3 trays of 12 portions would do"]
+  tab.click(css(".suggestion"))
+  expect tab.is_visible("New dish")
+  expect (tab.value("Portions per tray"), tab.value("Trays to order")) == ("12", "3")
+  for field in ["Dish name", "Price per tray ($)", "At least", "At most"] {
+    expect tab.value(field) == ""
+  }
 }
 
 test "a dish at its least keeps its trays, so the next dearest loses one" {

@@ -1,5 +1,8 @@
 import test_tabs { BrowserTab, becomes_true, css, open_tab, wait }
-import ../page_helpers { add_group, bill_total, open_order, remove, set_limits, start_new_order, trays_on, wait_for_answer, work_out_trays }
+import ../page_helpers {
+  add_group, bill_total, open_order, remove, set_limits, start_new_order, trays_on, wait_for_answer,
+  work_out_trays,
+}
 import ../rules/order { Order }
 import ../rules/order_helpers { dish, group, hard_shoot, order_of, two_hundred }
 
@@ -82,6 +85,29 @@ test "when everyone can't be fed, it says who and why, and proposes nothing" {
   expect work_out_trays(tab) == [
     cannot,
     "Nothing on the menu suits 5 of Hair and makeup (vegan) and 2 of Vegetarians (vegetarian, gluten-free).",
+  ]
+}
+
+test "those whom nothing suits are listed as a sentence, with the most who are short first" {
+  tab = open_tab("/")
+  remove(tab, "Chickpea curry")
+  add_group(tab, "Sound", 3, "Kosher")
+  expect work_out_trays(tab) == [
+    cannot,
+    "Nothing on the menu suits 5 of Hair and makeup (vegan), 3 of Sound (kosher), "
+      + "and 2 of Vegetarians (vegetarian, gluten-free).",
+  ]
+}
+
+test "both reasons are given, when one diet has no dish and another's is at its most" {
+  tab = open_tab("/")
+  set_limits(tab, "Chickpea curry", most: "1")
+  add_group(tab, "Sound", 3, "Kosher")
+  expect work_out_trays(tab) == [
+    cannot,
+    "Nothing on the menu suits 3 of Sound (kosher).",
+    "With every dish at its most, 1 of Hair and makeup (vegan) would be short. "
+      + "What's in the way is the most on Chickpea curry (1 tray).",
   ]
 }
 
