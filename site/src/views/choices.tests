@@ -1,7 +1,9 @@
 // Choosing what's boxed for those who eat last, from the form through to the sheet.
 import json
 import test_tabs { BrowserTab, becomes_true, css, open_tab, wait }
-import ../page_helpers { add_dish, dishes_on, open_order, remove, set_field, start_new_order, trays_on, work_out_trays }
+import ../page_helpers {
+  add_dish, dishes_on, open_order, remove, set_field, start_new_order, trays_on, work_out_trays,
+}
 import ../rules/crew { Group }
 import ../rules/order { Dish, Order, Trays, new_id }
 import ../rules/order_helpers { dish, group, order_of }

@@ -1,5 +1,7 @@
 import test_tabs { BrowserTab, css, open_tab, wait }
-import ../page_helpers { dishes_on, fill_in_new_dish, open_order, remove, set_field, set_limits, start_new_order, trays_on }
+import ../page_helpers {
+  dishes_on, fill_in_new_dish, open_order, remove, set_field, set_limits, start_new_order, trays_on,
+}
 import ../rules/order_helpers { one_tray, order_of }
 
 with test_tabs
