@@ -39,7 +39,8 @@ pub fn remove_group(id: Int) { change(it => it.remove_group(id), notice: "Group 
 
 const cleared = "The last order was cleared"
 
-pub fn start_over(fresh: Order) { change(it => it.start_over(fresh), notice: cleared) }
+pub fn start_blank() { change(it => it.start_blank(), notice: cleared) }
+pub fn start_sample() { change(it => it.start_sample(), notice: cleared) }
 pub fn start_next_day() { change(it => it = it.next_day(), notice: cleared) }
 
 pub fn undo_change() {
@@ -55,7 +56,7 @@ pub fn redo_change() {
 
 fn restore(order: Order) {
   shown = copy @current
-  _ = save(it => if it == shown { it.replace_with(order) })
+  _ = save(it => if it == shown { it.restore(order) })
 }
 
 // Changes the newest saved order, and returns that as it was. It may not be the one that's shown,

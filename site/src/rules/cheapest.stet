@@ -80,13 +80,7 @@ pub type Answer =
 
 pub type Proposal { pub readonly before: Order, pub readonly after: Order }
   claim is_fine(@after)
-  // Only the trays differ.
-  claim @after.groups == @before.groups and @after.details() == @before.details()
-  claim @after.next_id == @before.next_id and @after.sample_ids == @before.sample_ids
-  claim @after.dishes.size == @before.dishes.size
-  claim every at, dish in @before.dishes {
-    @after.dishes[at] == Dish { ..dish, trays: @after.dishes[at].trays }
-  }
+  claim @after.is_same_but_for_trays(@before)
   // Trays that already do are replaced only by cheaper ones.
   claim if is_fine(@before) { food_in(@after) < food_in(@before) }
 

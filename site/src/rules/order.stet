@@ -11,6 +11,7 @@ import ./diets { Need }
 import ./matching
 import ./names { name_key }
 import ./rush
+import ./sample { sample_order }
 import ./serving { Offer, Serving }
 
 part order_edits, order_forms, order_ids, order_plans, order_saved
@@ -68,7 +69,8 @@ pub type Order {
   pub delivery: Price = 0,
   pub tax_rate: Percent = 0,
   pub readonly next_id: Int = 1,
-  // For a group or a dish of the sample that was given a new id, the one that it has there.
+  // Each key is the id that a group or a dish has in this order, and its value is the id that the
+  // same one has in `sample_order()`. Only `start_sample` fills it in, and only where they differ.
   pub readonly sample_ids: Map<Int, Int> = Map(),
 }
   // Every edit finds its group or dish by id.

@@ -1,5 +1,4 @@
 import random
-import ./sample { sample_order }
 
 test "the sample has portions to spare, and still leaves someone hungry" {
   order = sample_order()
@@ -82,14 +81,14 @@ test "an older order opens with no choice, and a saved choice has to be on the m
   expect json.try_decode<Order>(chosen.replace("true", "false")) is none
 }
 
-test "starting over gives a new id to each dish but those that are there already" {
+test "starting the sample gives a new id to each dish but those that are there already" {
   var order = sample_order()
-  order.start_over(sample_order())
+  order.start_sample()
   expect order == sample_order()
 
   order.remove_dish(6)
   order.put_dish(Dish { ..order.dishes[0], name: "Wraps" })
-  order.start_over(sample_order())
+  order.start_sample()
   expect order.dishes.map(dish => dish.id) == [10, 11, 8, 9]
 }
 
@@ -98,7 +97,7 @@ test "an older order opens as it was, and its sample's groups still count as the
   expect not saved.contains("sample_ids")
   var order = json.decode<Order>(saved)
   expect order == sample_order()
-  order.start_over(sample_order())
+  order.start_sample()
   expect order == sample_order()
 }
 
@@ -130,7 +129,7 @@ test "an id means one group or dish for good, and each keeps its id" (seed: u32)
     past.push((order, entries))
     match rng.below(8) {
       0 | 1 => {
-        order.start_over(sample_order())
+        order.start_sample()
         entries = List.filled_by(9, place => {
           entries.first_where(it => it.in_sample == place and it.name == sample[place].1)
             else Entry { serial: serial + place, name: sample[place].1, in_sample: place }
@@ -158,13 +157,13 @@ test "an id means one group or dish for good, and each keeps its id" (seed: u32)
         entries.push(Entry { serial, name, in_sample: none })
       }
       6 => {
-        order.start_over(Order())
+        order.start_blank()
         entries.clear()
       }
       else => {
         // This is an undo, of any number of steps.
         (earlier, earlier_entries) = past[rng.below(past.size)]
-        order.replace_with(earlier)
+        order.restore(earlier)
         entries = earlier_entries
       }
     }

@@ -89,6 +89,16 @@ pub fn Order.with_trays(self, trays: [Trays]) -> Order {
   }
 }
 
+// Nothing differs between the two orders, except perhaps the trays of their dishes.
+pub spec fn Order.is_same_but_for_trays(self, other: Order) -> Bool {
+  @groups == other.groups
+    and @details() == other.details()
+    and @next_id == other.next_id
+    and @sample_ids == other.sample_ids
+    and @dishes.size == other.dishes.size
+    and every at, dish in other.dishes { @dishes[at] == Dish { ..dish, trays: @dishes[at].trays } }
+}
+
 // The same crew and menu, with no date and nothing ordered yet.
 pub fn Order.next_day(take self) -> Order {
   claim result == Order { ..old self, day: none, dishes: result.dishes }

@@ -14,18 +14,18 @@ type SavedOrder {
   sample_ids: Map<Int, Int> = Map(),
 }
   // One that breaks Order's rules on ids is refused as it's read.
-  // allow(slow-guard): groups are typed in by hand, so there are only tens of them.
+  // allow(slow-guard): 2,000 groups make two million pairs, which is little beside drawing them.
   claim every later, group in @groups {
     every earlier in 0..later { @groups[earlier].id != group.id }
   }
-  // allow(slow-guard): so are dishes.
+  // allow(slow-guard): a menu has only tens of dishes.
   claim every later, dish in @dishes {
     every earlier in 0..later { @dishes[earlier].id != dish.id }
   }
   claim every group in @groups { new_id < group.id < @next_id }
   claim every dish in @dishes { new_id < dish.id < @next_id }
   claim new_id < @next_id
-  // allow(slow-guard): there are only tens of each.
+  // allow(slow-guard): that's one pass down the menu for each of those groups.
   claim every group in @groups { is_choice_allowed(group, @dishes) }
 
 pub SavedOrder is Json

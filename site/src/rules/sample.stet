@@ -6,6 +6,9 @@ pub const production = "The Long Way Down, day 14"
 // What a first visit shows. It has 66 portions for 58 people, and enough for each diet taken alone,
 // but seven people rely on the six portions of curry.
 pub fn sample_order() -> Order {
+  // `start_sample` gives the dishes new ids, which a choice of one wouldn't follow.
+  claim every group in result.groups { group.choice is none }
+
   var order = Order()
   order.production = production
   order.caterer = "Second Helping Catering"

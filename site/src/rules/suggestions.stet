@@ -55,12 +55,9 @@ fn Suggestion.trays_of(self, dish: Dish) -> Int {
 // Changes the trays as this says, if it's offered for the order as that now stands.
 pub fn Suggestion.apply(self, edit order: Order) {
   spec is_offered = suggestions_for(old order).has(self)
-  claim order.groups == (old order).groups and order.details() == (old order).details()
-  claim order.next_id == (old order).next_id and order.sample_ids == (old order).sample_ids
-  claim order.dishes.size == (old order).dishes.size
+  claim order.is_same_but_for_trays(old order)
   claim every at, dish in (old order).dishes {
-    order.dishes[at] == Dish { ..dish, trays: order.dishes[at].trays }
-      and order.dishes[at].trays == dish.trays + if is_offered { @trays_of(dish) } else { 0 }
+    order.dishes[at].trays == dish.trays + if is_offered { @trays_of(dish) } else { 0 }
   }
 
   // Whatever order it was made for, what it promises is true of this one, or it does nothing.

@@ -29,8 +29,8 @@ pub view Toolbar() {
       <menus.MenuItem on.click={desk.start_next_day()}>
         "Same crew and menu, no trays"
       </menus.MenuItem>
-      <menus.MenuItem on.click={desk.start_over(Order())}>"Blank order"</menus.MenuItem>
-      <menus.MenuItem on.click={desk.start_over(sample_order())}>"Sample order"</menus.MenuItem>
+      <menus.MenuItem on.click={desk.start_blank()}>"Blank order"</menus.MenuItem>
+      <menus.MenuItem on.click={desk.start_sample()}>"Sample order"</menus.MenuItem>
     </menus.Menu>
     <button on.click={Window.print()}><Icon name={icons.printer}/>"Print"</button>
   </div>
