@@ -1,12 +1,10 @@
 // Whether everyone eats. If they don't, it says who is short, why, and what to add.
-import browser
 import icons { Icon }
 import ../desk
 import ../rules/diets
 import ../rules/shortage { Shortage, shortages }
-import ../rules/suggestions { Suggestion }
-import ./dish_form
 import ./name { Name }
+import ./suggestion_buttons { SuggestionButtons }
 import ./words
 import ./work_out
 
@@ -43,10 +41,7 @@ pub view Verdict() {
         <Icon name={icons.calculator}/>"Work out the trays"
       </button>
       if @hungry > 0 { <h3>"To fix it"</h3> }
-      // With this key, a button never comes to say something else between a press and its release.
-      for rank, suggestion in desk.offered key suggestion {
-        <SuggestionButton suggestion={suggestion} is_first={rank == 0}/>
-      }
+      <SuggestionButtons/>
     }
   </section>
 }
@@ -110,71 +105,4 @@ view Reason(shortage: Shortage) {
     }
   }
   "."
-}
-
-// A number that's being typed counts once its field loses the focus, and may move or replace the
-// suggestions. So the press leaves the focus where it is, and the button takes it when that's over.
-view SuggestionButton(suggestion: Suggestion, is_first: Bool) {
-  var button: HTMLElement? = none
-  var is_pressed = false
-
-  fn end_press() {
-    @is_pressed = false
-    if @button is some(button) { button.focus(prevent_scroll: true) }
-  }
-
-  <button
-    id={if suggestion is :drop_tray(_, _) { "drop-tray" } else { none }}
-    class="plain suggestion"
-    class.best={is_first and suggestion is :add_trays(_, _, _, _)}
-    on.mount={@button = element}
-    on.mousedown.prevent={@is_pressed = true}
-    on.mouseleave={if @is_pressed { end_press() }}
-    on.click={
-      end_press()
-
-      // Taking one suggestion puts another under the pointer, which a double click mustn't take
-      // too.
-      if event.click_count < 2 { accept(suggestion) }
-    }
-  >
-    match suggestion {
-      :add_trays(name, count, feeds, cost) => {
-        who = if feeds is some(people) { "{people} more" } else { "everyone" }
-        <Icon name={icons.plus}/>
-        <strong>"Add {words.trays(count)} of " <Name text={name}/></strong>
-        <small>"Feeds {who}, for {words.dollars(cost)}"</small>
-      }
-      :drop_tray(name, saving) => {
-        <Icon name={icons.minus}/>
-        <strong>"Drop 1 tray of " <Name text={name}/></strong>
-        <small>"Saves {words.dollars(saving)}, and still feeds everyone"</small>
-      }
-      :add_dish(dish) => {
-        <Icon name={icons.chef_hat}/>
-        <strong>
-          if dish.marks.is_empty() {
-            "Add a main dish"
-          } else {
-            "Add a dish that's {diets.describe(dish.marks)}"
-          }
-        </strong>
-        <small>"{words.trays(dish.trays)} of {words.portions(dish.per_tray)} would do"</small>
-      }
-    }
-  </button>
-}
-
-action accept(suggestion: Suggestion) {
-  queue if running
-
-  // The field's change is handled only after the click that caused it.
-  await next_draw()
-  desk.take_suggestion(suggestion)
-  match suggestion {
-    :add_trays(_, _, _, _) => {}
-    // The next tray that could go may be another dish's, with a button of its own.
-    :drop_tray(_, _) => if desk.offered is [:drop_tray(_, _)] { Window.focus("drop-tray") }
-    :add_dish(dish) => if desk.offered.has(suggestion) { dish_form.open(dish) }
-  }
 }

@@ -1,4 +1,4 @@
-// The headline, and who is short and why. The suggestions below those are in suggestions.tests.
+// The headline, and who is short and why. The suggestions are in suggestion_buttons.tests.
 import test_tabs { BrowserTab, css, open_blank_tab, open_tab }
 import ../page_helpers { open_order, start_new_order, store_order }
 import ../rules/order_helpers { group, one_tray, order_of }
