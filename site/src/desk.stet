@@ -25,7 +25,7 @@ pub live can_redo = @history.can_redo()
 
 pub fn set_trays(dish_id: Int, trays: Trays) { change(it => it.set_trays(dish_id, trays)) }
 pub fn take_suggestion(suggestion: Suggestion) { change(it => suggestion.apply(edit it)) }
-pub fn accept(proposal: Proposal) { change(it => proposal.apply(edit it)) }
+pub fn apply_proposal(proposal: Proposal) { change(it => proposal.apply(edit it)) }
 pub fn save_dish(dish: Dish, seen: Dish) { change(it => it.save_dish(dish, seen)) }
 pub fn save_group(group: Group, seen: Group) { change(it => it.save_group(group, seen)) }
 

@@ -11,7 +11,7 @@ import ./shortage
 part advice_proof
 
 const usual_tray_size = 12
-const usual_choices = 3
+const usually_shown = 3
 
 // Adding `extra` trays of the dish feeds `feeds` more people.
 pub data TopUp { dish: Dish, extra: Int, feeds: Int, cost: Usd }
@@ -44,9 +44,10 @@ pub spec fn keeps_its_word(order: Order, hungry: Int, it: TopUp) -> Bool {
     }
 }
 
-pub spec fn is_offered(order: Order, hungry: Int, dish: Dish, offered: [TopUp]) -> Bool {
+// If more of the dish could feed anyone, a top-up in the list feeds all of those people.
+pub spec fn is_accounted_for(order: Order, hungry: Int, dish: Dish, list: [TopUp]) -> Bool {
   could_feed = hungry - plan_with(order, dish.id, dish.ceiling()).hungry.sum()
-  could_feed <= 0 or any it in offered { it.dish == dish and it.feeds == could_feed }
+  could_feed <= 0 or any it in list { it.dish == dish and it.feeds == could_feed }
 }
 
 // With the most trays of this dish, fewer go hungry.
@@ -64,8 +65,11 @@ pub fn top_ups(order: Order) -> List<TopUp> {
     a.feeds > b.feeds or (a.feeds == b.feeds and a.cost <= b.cost)
   }
 
-  // No dish that could help is left out, and each is offered for all whom it could feed.
-  claim every dish in order.dishes { is_offered(order, order.plan().hungry.sum(), dish, result) }
+  // No dish that could help is left out, and each is listed for all whom it could feed.
+  claim every dish in order.dishes {
+    is_accounted_for(order, order.plan().hungry.sum(), dish, result)
+  }
+
   claim every dish in order.dishes {
     if feeds_somebody(order, order.plan(), dish) {
       any it in result { it.dish == dish }
@@ -74,7 +78,7 @@ pub fn top_ups(order: Order) -> List<TopUp> {
 
   // More of any dish that suits someone who's short does help.
   claim every at, party in order.plan().parties {
-    if order.plan().hungry[at] > 0 and is_on_menu(order, party.needs) {
+    if order.plan().hungry[at] > 0 and can_order_more_for(order, party.needs) {
       any it in result { diets.suits(it.dish.marks, party.needs) }
     }
   }
@@ -84,7 +88,7 @@ pub fn top_ups(order: Order) -> List<TopUp> {
   var found = List<TopUp>()
   for at, dish in order.dishes {
     invariant every it in found { keeps_its_word(order, hungry, it) }
-    invariant every done in order.dishes[..at] { is_offered(order, hungry, done, found) }
+    invariant every done in order.dishes[..at] { is_accounted_for(order, hungry, done, found) }
     invariant every done in order.dishes[..at] {
       if feeds_somebody(order, plan, done) {
         any it in found { it.dish == done }
@@ -129,9 +133,9 @@ pub fn shortlist(order: Order) -> List<TopUp> {
     if it.dish.limits.most is some(most) { it.dish.trays + it.extra <= most }
   }
 
-  claim every rank in 0..min(usual_choices, all.size) { result.get(rank) == all[rank] }
+  claim every rank in 0..min(usually_shown, all.size) { result.get(rank) == all[rank] }
   claim every at, party in order.plan().parties {
-    if order.plan().hungry[at] > 0 and is_on_menu(order, party.needs) {
+    if order.plan().hungry[at] > 0 and can_order_more_for(order, party.needs) {
       any it in result { diets.suits(it.dish.marks, party.needs) }
     }
   }
@@ -149,8 +153,8 @@ pub fn shortlist(order: Order) -> List<TopUp> {
   // Each short party's remedies, until one of them is shown.
   var unmet = List<List<Dish>>()
   for at, party in plan.parties {
-    invariant every choices in unmet {
-      every dish in choices {
+    invariant every dishes in unmet {
+      every dish in dishes {
         any it in ranked { it.dish == dish }
       }
     }
@@ -165,45 +169,45 @@ pub fn shortlist(order: Order) -> List<TopUp> {
   spec wanted = unmet
   var shown = List<TopUp>()
   for rank, top_up in ranked {
-    invariant every choices in unmet {
-      every it in ranked[..rank] { not choices.has(it.dish) }
+    invariant every dishes in unmet {
+      every it in ranked[..rank] { not dishes.has(it.dish) }
     }
 
-    invariant every choices in unmet {
-      every dish in choices {
+    invariant every dishes in unmet {
+      every dish in dishes {
         any it in ranked { it.dish == dish }
       }
     }
 
-    invariant every choices in wanted {
-      unmet.has(choices) or any it in shown { choices.has(it.dish) }
+    invariant every dishes in wanted {
+      unmet.has(dishes) or any it in shown { dishes.has(it.dish) }
     }
 
-    if rank < usual_choices or unmet.any(choices => choices.has(top_up.dish)) {
-      unmet.retain(choices => not choices.has(top_up.dish))
+    if rank < usually_shown or unmet.any(dishes => dishes.has(top_up.dish)) {
+      unmet.retain(dishes => not dishes.has(top_up.dish))
       shown.push(top_up)
     }
   }
 
-  prove every choices in unmet {
-    choices.is_empty() or any it in ranked { it.dish == choices[0] }
+  prove every dishes in unmet {
+    dishes.is_empty() or any it in ranked { it.dish == dishes[0] }
   }
 
-  prove every choices in unmet { choices.is_empty() }
-  prove every choices in wanted {
-    choices.is_empty() or any it in shown { choices.has(it.dish) }
+  prove every dishes in unmet { dishes.is_empty() }
+  prove every dishes in wanted {
+    dishes.is_empty() or any it in shown { dishes.has(it.dish) }
   }
 
   // A diet that the menu suits has remedies, so one of them is shown, and it suits the diet.
   prove every at, party in plan.parties {
-    if plan.hungry[at] > 0 and is_on_menu(order, party.needs) {
+    if plan.hungry[at] > 0 and can_order_more_for(order, party.needs) {
       any it in shown { diets.suits(it.dish.marks, party.needs) }
     }
   } by {
-    choices = remedies(order, plan, party.needs)
-    prove wanted.has(choices) and not choices.is_empty()
-    prove any it in shown { choices.has(it.dish) }
-    prove every dish in choices { diets.suits(dish.marks, party.needs) }
+    dishes = remedies(order, plan, party.needs)
+    prove wanted.has(dishes) and not dishes.is_empty()
+    prove any it in shown { dishes.has(it.dish) }
+    prove every dish in dishes { diets.suits(dish.marks, party.needs) }
   }
 
   shown
@@ -323,7 +327,7 @@ fn remedies(order: Order, plan: Serving, needs: [Need]) -> List<Dish> {
   }
 
   with_room = order.dishes.filter(dish => dish.trays < dish.most())
-  if is_on_menu(order, needs) {
+  if can_order_more_for(order, needs) {
     proof remedies_feed_somebody(order, plan, plan.hungry.map(hungry => hungry > 0))
     return with_room.filter(dish => diets.suits(dish.marks, needs))
   }
@@ -344,7 +348,8 @@ fn remedies(order: Order, plan: Serving, needs: [Need]) -> List<Dish> {
   found
 }
 
-fn is_on_menu(order: Order, needs: [Need]) -> Bool {
+// Some dish suits this diet, and is below its most.
+fn can_order_more_for(order: Order, needs: [Need]) -> Bool {
   order.dishes.any(dish => dish.trays < dish.most() and diets.suits(dish.marks, needs))
 }
 

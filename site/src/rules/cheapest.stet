@@ -158,15 +158,16 @@ fn obstacles(order: Order, fullest: Serving) -> Obstacles {
   }
 
   Obstacles {
-    unsuited: short.filter(it => not is_on_menu(order, it.party)),
-    limited: short.filter(it => is_on_menu(order, it.party)),
+    unsuited: short.filter(it => not has_dish_for(order, it.party)),
+    limited: short.filter(it => has_dish_for(order, it.party)),
     dishes: order.dishes.filter(dish => {
       caught_up.any(at => diets.suits(dish.marks, fullest.parties[at].needs))
     }),
   }
 }
 
-fn is_on_menu(order: Order, party: Party) -> Bool {
+// Some dish suits the party, whatever its limits.
+fn has_dish_for(order: Order, party: Party) -> Bool {
   order.dishes.any(dish => diets.suits(dish.marks, party.needs))
 }
 
@@ -234,13 +235,13 @@ fn improved(order: Order, start: [Trays], max_steps: Int) -> Best {
     budget = cost_of(order, best) - cost_of(order, least)
     found = covering.search(items, demands, budget, effort)
     steps += max(found.steps, first_effort)
-    if found.best is some(choice) {
-      trays = positions(least.size).map(at => Trays(least[at] + choice.trays[at]))
+    if found.best is some(basket) {
+      trays = positions(least.size).map(at => Trays(least[at] + basket.trays[at]))
       best = better_of(order, best, guesser.near(trays))
       if found.is_complete
           and best == trays
-          and cost_of(order, best) - cost_of(order, least) == choice.cost {
-        proof demands_set_a_floor(order, items, demands, least, choice.cost)
+          and cost_of(order, best) - cost_of(order, least) == basket.cost {
+        proof demands_set_a_floor(order, items, demands, least, basket.cost)
         return Best { trays, is_cheapest: true }
       }
     }
@@ -255,16 +256,16 @@ fn better_of(order: Order, best: [Trays], guess: [Trays]) -> List<Trays> {
   proved require are_fine(order, best)
   claim are_fine(order, result) and food_with(order, result) <= food_with(order, best)
 
-  if choice_of(order, guess).beats(choice_of(order, best)) and is_enough(order, guess) {
+  if basket_of(order, guess).beats(basket_of(order, best)) and is_enough(order, guess) {
     guess
   } else {
     best
   }
 }
 
-fn choice_of(order: Order, trays: [Trays]) -> covering.Choice {
+fn basket_of(order: Order, trays: [Trays]) -> covering.Basket {
   counts = trays.map(it => Int(it))
-  covering.Choice { cost: cost_of(order, trays), count: counts.sum(), trays: counts }
+  covering.Basket { cost: cost_of(order, trays), count: counts.sum(), trays: counts }
 }
 
 fn items_for(order: Order) -> List<Item> {

@@ -15,14 +15,14 @@ pub data Item { rank: Int, price: Cents, per_tray: TraySize, room: Trays }
 // It has a Bool for each item.
 pub data Demand { items: List<Bool>, portions: Int }
 
-// The trays are in the order of the items' ranks.
-pub data Choice { cost: Int, count: Int, trays: List<Int> }
+// So many trays of each item, in the order of the items' ranks, and what they come to.
+pub data Basket { cost: Int, count: Int, trays: List<Int> }
 
 // A search that's complete has missed nothing within its budget.
-pub data Found { best: Choice?, is_complete: Bool, steps: Int }
+pub data Found { best: Basket?, is_complete: Bool, steps: Int }
 
 // Ties go to the fewest trays, and then to the most of the dish that's higher on the menu.
-pub fn Choice.beats(self, other: Choice) -> Bool {
+pub fn Basket.beats(self, other: Basket) -> Bool {
   if @cost != other.cost { return @cost < other.cost }
   if @count != other.count { return @count < other.count }
   @trays > other.trays
@@ -65,7 +65,7 @@ pub spec fn is_by_rate(items: [Item]) -> Bool {
 }
 
 // A part order. No way of finishing it comes to less than `floor`.
-data Partial { choice: Choice, floor: Int }
+data Partial { basket: Basket, floor: Int }
 
 // Each is kept under the portions that each row still lacks.
 type Partials = Map<List<Int>, Partial>
@@ -82,11 +82,11 @@ pub fn search(items: [Item], demands: [Demand], budget: Int, effort: Int) -> Fou
     }
   }
 
-  nothing = Choice { cost: 0, count: 0, trays: List.filled(items.size, 0) }
+  nothing = Basket { cost: 0, count: 0, trays: List.filled(items.size, 0) }
   var rows = demands.map(demand => demand.items)
   var partials = Map<List<Int>, Partial>()
   wanted = demands.map(demand => demand.portions)
-  partials[wanted] = Partial { choice: nothing, floor: 0 }
+  partials[wanted] = Partial { basket: nothing, floor: 0 }
   prove every trays: List<Int> {
     if meets_all(items, demands, trays) { meets(items, items.size, rows, wanted, trays, 0) }
   }
@@ -116,18 +116,18 @@ pub fn search(items: [Item], demands: [Demand], budget: Int, effort: Int) -> Fou
   Found { best: best_finished(partials), is_complete, steps }
 }
 
-fn best_finished(partials: Partials) -> Choice? {
+fn best_finished(partials: Partials) -> Basket? {
   claim every lacking, partial in partials {
     if every portions in lacking { portions <= 0 } {
-      result is some(best) and best.cost <= partial.choice.cost
+      result is some(best) and best.cost <= partial.basket.cost
     }
   }
 
-  var best: Choice? = none
+  var best: Basket? = none
   for lacking, partial in partials {
     if lacking.any(portions => portions > 0) { continue }
-    if best is some(other) and not partial.choice.beats(other) { continue }
-    best = partial.choice
+    if best is some(other) and not partial.basket.beats(other) { continue }
+    best = partial.basket
   }
 
   best
@@ -189,29 +189,29 @@ fn Stage.extend_all(
   proved require next.is_empty() and every lacking, _ in partials { lacking.size == @moves.size }
   claim every lacking, _ in next { lacking.size == @rows.size }
   claim every lacking, partial in partials {
-    if result { @is_extended(lacking, partial.choice.cost, budget, next) }
+    if result { @is_extended(lacking, partial.basket.cost, budget, next) }
   }
 
   queue = partials.keys().sorted_by(lacking => partials[lacking].floor)
   for at, lacking in queue {
     invariant every it, _ in next { it.size == @rows.size }
     invariant every done in queue[..at] {
-      @is_extended(done, partials[done].choice.cost, budget, next)
+      @is_extended(done, partials[done].basket.cost, budget, next)
     }
 
     spec before = next
-    if not @extend(lacking, partials[lacking].choice, budget, edit tries, edit next) {
+    if not @extend(lacking, partials[lacking].basket, budget, edit tries, edit next) {
       return false
     }
 
     prove every done in queue[..at] {
-      @is_extended(done, partials[done].choice.cost, budget, next)
+      @is_extended(done, partials[done].basket.cost, budget, next)
     } by {
       stays_extended(
         self,
         @items[@last].room + 1,
         done,
-        partials[done].choice.cost,
+        partials[done].basket.cost,
         budget,
         before,
         next,
@@ -226,7 +226,7 @@ fn Stage.extend_all(
 fn Stage.extend(
   self,
   lacking: [Int],
-  choice: Choice,
+  basket: Basket,
   budget: Int,
   edit tries: Int,
   edit next: Partials,
@@ -234,44 +234,44 @@ fn Stage.extend(
   proved require lacking.size == @moves.size and every it, _ in next { it.size == @rows.size }
   claim every it, _ in next { it.size == @rows.size }
   claim is_no_worse(next, old next)
-  claim if result { @is_extended(lacking, choice.cost, budget, next) }
+  claim if result { @is_extended(lacking, basket.cost, budget, next) }
 
   item = @items[@last]
   with_most = @after(lacking, item.room)
   var added = 0
   while added <= item.room {
     // No way of finishing this part order with fewer trays of the item has been lost.
-    invariant @is_extended_below(added, lacking, choice.cost, budget, next)
+    invariant @is_extended_below(added, lacking, basket.cost, budget, next)
 
     if tries <= 0 { return false }
     tries -= 1
     left = @after(lacking, added)
     outlook = @outlook_for(left)
-    cost = choice.cost + added * item.price
+    cost = basket.cost + added * item.price
 
     // This item is the dearest that's left, so more of it can only raise the floor.
     floor = cost + outlook.floor
     if floor > budget {
-      proof the_rest_are_too_dear(self, added, lacking, left, outlook, choice.cost, budget, next)
+      proof the_rest_are_too_dear(self, added, lacking, left, outlook, basket.cost, budget, next)
       return true
     }
 
     if outlook.unmet > 0 {
-      proof fewer_fall_short(self, added, lacking, left, outlook, choice.cost, budget, next)
+      proof fewer_fall_short(self, added, lacking, left, outlook, basket.cost, budget, next)
       added += outlook.unmet.ceil_div(item.per_tray)
       continue
     }
 
     is_enough = left == with_most
-    var longer = Choice { cost, count: choice.count + added, trays: choice.trays }
+    var longer = Basket { cost, count: basket.count + added, trays: basket.trays }
     longer.trays[item.rank] = added
     spec before = next
     spec kept = left
-    keep_best(edit next, left, Partial { choice: longer, floor })
-    proof stays_extended(self, added, lacking, choice.cost, budget, before, next)
-    proof stands_for_more(self, added, added, lacking, kept, choice.cost, budget, next)
+    keep_best(edit next, left, Partial { basket: longer, floor })
+    proof stays_extended(self, added, lacking, basket.cost, budget, before, next)
+    proof stands_for_more(self, added, added, lacking, kept, basket.cost, budget, next)
     if is_enough {
-      proof stands_for_more(self, added, item.room, lacking, kept, choice.cost, budget, next)
+      proof stands_for_more(self, added, item.room, lacking, kept, basket.cost, budget, next)
       return true
     }
 
@@ -283,10 +283,10 @@ fn Stage.extend(
 
 fn keep_best(edit kept: Partials, take lacking: List<Int>, take partial: Partial) {
   claim is_no_worse(kept, old kept)
-  claim kept.get(old lacking) is some(it) and it.choice.cost <= (old partial).choice.cost
+  claim kept.get(old lacking) is some(it) and it.basket.cost <= (old partial).basket.cost
   claim every it, _ in kept { it == old lacking or (old kept).has(it) }
 
-  if kept.get(lacking) is some(other) and not partial.choice.beats(other.choice) { return }
+  if kept.get(lacking) is some(other) and not partial.basket.beats(other.basket) { return }
   kept[lacking] = partial
 }
 

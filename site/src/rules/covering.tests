@@ -3,7 +3,7 @@ import random
 const plenty = 1_000_000_000
 
 // Tries every number of trays of every item.
-fn best_by_trying_all(items: [Item], demands: [Demand]) -> Choice? {
+fn best_by_trying_all(items: [Item], demands: [Demand]) -> Basket? {
   var all: List<List<Int>> = [[]]
   for item in items {
     all = all.flat_map(counts => List.filled_by(item.room + 1, trays => counts + [trays]))
@@ -15,7 +15,7 @@ fn best_by_trying_all(items: [Item], demands: [Demand]) -> Choice? {
       places.filter(at => demand.items[at]).sum(at => counts[at] * items[at].per_tray)
         >= demand.portions
     }))
-    .map(counts => Choice {
+    .map(counts => Basket {
       cost: places.sum(at => counts[at] * items[at].price),
       count: counts.sum(),
       trays: places.sorted_by(at => items[at].rank).map(at => counts[at]),
@@ -43,9 +43,9 @@ test "it finds what trying every order finds, ties included" (seed: u32) {
   best = best_by_trying_all(items, demands)
   found = search(items, demands, plenty, plenty)
   expect found.is_complete and found.best == best
-  if best is some(choice) {
-    expect search(items, demands, choice.cost, plenty).best == best
-    expect items.is_empty() or search(items, demands, choice.cost - 1, plenty).best is none
+  if best is some(basket) {
+    expect search(items, demands, basket.cost, plenty).best == best
+    expect items.is_empty() or search(items, demands, basket.cost - 1, plenty).best is none
   }
 }
 

@@ -30,13 +30,13 @@ spec fn leads_to(
 ) -> Bool {
   any lacking, partial in kept {
     meets(items, count, rows, lacking, trays, 0)
-      and partial.choice.cost + price_of(items, count, trays) <= total
+      and partial.basket.cost + price_of(items, count, trays) <= total
   }
 }
 
 spec fn is_no_worse(later: Partials, earlier: Partials) -> Bool {
   every lacking, partial in earlier {
-    later.get(lacking) is some(it) and it.choice.cost <= partial.choice.cost
+    later.get(lacking) is some(it) and it.basket.cost <= partial.basket.cost
   }
 }
 
@@ -346,7 +346,7 @@ proof fn stands_for_more(
   require stage.is_left(lacking, most, left)
     and stage.is_extended_below(added, lacking, cost, budget, next)
   require next.get(left) is some(it)
-    and it.choice.cost <= cost + added * stage.items[stage.last].price
+    and it.basket.cost <= cost + added * stage.items[stage.last].price
   claim stage.is_extended_below(most + 1, lacking, cost, budget, next)
 
   prove every trays: List<Int> {

@@ -79,7 +79,7 @@ pub fn best_serving(parties: [Party], offers: [Offer]) -> Serving {
     }
 
     spec before = plan
-    serve_first_choices(edit plan, party, dishes)
+    serve_first_helping(edit plan, party, dishes)
     feed_by_swaps(edit plan, edit gone, party)
     prove every p in 0..parties.size { served[p] == chooses_before(parties, p, party) }
     proof earlier_turns_stand(before, plan, party)
@@ -101,7 +101,7 @@ fn turns(parties: [Party]) -> List<Int> {
   positions(parties.size).sorted_by(at => (-parties[at].needs.size, not parties[at].eats_last, at))
 }
 
-fn serve_first_choices(edit plan: Serving, party: Int, dishes: [Int]) {
+fn serve_first_helping(edit plan: Serving, party: Int, dishes: [Int]) {
   proved require 0 <= party < plan.parties.size
   proved require every dish in dishes { 0 <= dish < plan.offers.size }
   claim feeds_only(old plan, plan, party)

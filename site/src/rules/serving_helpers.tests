@@ -60,14 +60,14 @@ pub fn most_stranded(parties: [Party], offers: [Offer]) -> List<Int> {
     seen.add((waiting, left))
     for at, it in parties {
       if waiting[at] == 0 { continue }
-      var has_choice = false
+      var can_eat = false
       for dish, food in offers {
         if left[dish] == 0 or not it.needs.all(need => food.marks.has(need)) { continue }
-        has_choice = true
+        can_eat = true
         states.push((one_less(waiting, at), one_less(left, dish)))
       }
 
-      if not has_choice { most[at] = max(most[at], waiting[at]) }
+      if not can_eat { most[at] = max(most[at], waiting[at]) }
     }
   }
 

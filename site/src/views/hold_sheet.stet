@@ -71,7 +71,7 @@ pub view HoldList() {
 
   if hungry > 0 {
     <p class="alert danger">
-      <span>"This order leaves {words.people(hungry)} without lunch: " <WhoIsShort/> "."</span>
+      <span>"This order leaves {words.people(hungry)} without lunch: " <GoingWithout/> "."</span>
     </p>
   }
   <Labels title="For those who eat last" holds={@for_latecomers}/>
@@ -85,7 +85,7 @@ pub view HoldList() {
   }
 }
 
-view WhoIsShort() {
+view GoingWithout() {
   for i, at in positions(desk.plan.parties.size).filter(at => desk.plan.hungry[at] > 0) key at {
     party = desk.plan.parties[at]
     if i > 0 { ", " }

@@ -35,7 +35,7 @@ pub view Verdict() {
     if @headcount == 0 {
       <p>"Add the groups from the call sheet, and then some trays."</p>
     } else {
-      if @hungry == 0 { <AllFed/> } else { <WhoIsShort/> }
+      if @hungry == 0 { <AllFed/> } else { <ShortageNotes/> }
       // Taking a suggestion can move this under the pointer, in the middle of a double click.
       <button on.click={if event.click_count < 2 { work_out.open() }}>
         <Icon name={icons.calculator}/>"Work out the trays"
@@ -61,7 +61,7 @@ view AllFed() {
 }
 
 // However many are short, this list scrolls by itself and leaves the fixes in sight.
-view WhoIsShort() {
+view ShortageNotes() {
   all = shortages(desk.plan)
   unsuited = all.filter(it => it.dishes.is_empty()).flat_map(it => it.parties)
 

@@ -43,7 +43,7 @@ view Working(on.close) {
 
   fn accept(proposal: Proposal) {
     // A refusal brings the newer order to the desk, which starts the work again.
-    desk.accept(proposal) catch Outdated(_) { return }
+    desk.apply_proposal(proposal) catch Outdated(_) { return }
     on.close()
   }
 
