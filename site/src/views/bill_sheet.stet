@@ -1,36 +1,33 @@
 // The production's itemized bill.
-import extra/data_table
 import ../desk
 import ../rules/order { Percent }
+import ./dish_table { DishTable }
 import ./name { Name }
 import ./words { dollars }
 
-// A printed table can't be turned to its next page.
-pub const every_row = data_table.Query { page_size: 0xffff_ffff }
-
 pub view BillItems() {
-  live columns = [
-    data_table.column("name", "Dish", sortable: false, cell_class: "wrap"),
-    data_table.column("trays", "Trays", sortable: false),
-    data_table.column("price", "Each", sortable: false),
-    data_table.column("amount", "Amount", sortable: false),
-  ]
-  live table = data_table.table(desk.charges.lines, line => "{line.dish_id}", @columns, every_row)
-
   charges = desk.charges
 
-  <data_table.Table table={@table} label="Items" empty="Nothing is ordered yet." cards={false}>
-    view cell(line, field) {
+  <DishTable
+    label="Items"
+    rows={charges.lines}
+    id_of={line => line.dish_id}
+    headings={[("trays", "Trays"), ("price", "Each"), ("amount", "Amount")]}
+    empty="Nothing is ordered yet."
+  >
+    view name(line) {
+      <span>
+        <Name text={line.name}/> " " <small class="muted">"(serves {line.per_tray})"</small>
+      </span>
+    }
+    view figure(line, field, plain) {
       match field {
-        "name" => <span>
-          <Name text={line.name}/> " " <small class="muted">"(serves {line.per_tray})"</small>
-        </span>
-        "trays" => "{line.trays}"
         "price" => "{dollars(line.price)}"
-        else => "{dollars(line.amount)}"
+        "amount" => "{dollars(line.amount)}"
+        else => "{plain}"
       }
     }
-  </data_table.Table>
+  </DishTable>
   <dl class="sums">
     <div><dt>"Food"</dt><dd>{dollars(charges.food)}</dd></div>
     <div>

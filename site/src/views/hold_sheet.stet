@@ -1,12 +1,11 @@
 // What the servers keep off the buffet.
 import fields
-import extra/data_table
 import ../desk
 import ../rules/crew { Party }
 import ../rules/diets
 import ../rules/hold_back
 import ../rules/matching { positions }
-import ./bill_sheet { every_row }
+import ./dish_table { DishTable }
 import ./name { Name }
 import ./words
 
@@ -118,29 +117,18 @@ view Labels(title: Str, holds: [Hold]) {
 }
 
 view DishCounts() {
-  live columns = [
-    data_table.column("name", "Dish", sortable: false, cell_class: "wrap"),
-    data_table.column("ordered", "Portions", sortable: false),
-    data_table.column("held", "Hold", sortable: false),
-    data_table.column("put_out", "Put out", sortable: false),
-  ]
-  live table = data_table.table(dish_counts(), count => "{count.id}", @columns, every_row)
-
-  <data_table.Table
-    table={@table}
+  <DishTable
     label="Portions by dish"
+    rows={dish_counts()}
+    id_of={count => count.id}
+    headings={[("ordered", "Portions"), ("held", "Hold"), ("put_out", "Put out")]}
     empty="Nothing is ordered yet."
-    cards={false}
   >
-    view cell(count, field) {
+    view name(count) {
       // The marks go under the name, since a column of their own would crowd out the counts.
-      if field == "name" {
-        <span>
-          <Name text={count.name}/> " " <small class="muted marks">"({count.marks})"</small>
-        </span>
-      } else {
-        "{@table.cell_text(count, field)}"
-      }
+      <span>
+        <Name text={count.name}/> " " <small class="muted marks">"({count.marks})"</small>
+      </span>
     }
-  </data_table.Table>
+  </DishTable>
 }

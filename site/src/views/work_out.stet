@@ -1,14 +1,13 @@
 // Works out the trays, and shows the answer to accept or cancel.
 import fields
 import worker
-import extra/data_table
 import ../desk
 import ../rules/bill { bill_for }
 import ../rules/cheapest { Answer, Obstacles, Proposal, Short }
 import ../rules/diets
 import ../rules/matching { positions }
 import ../rules/order { Dish, Outdated }
-import ./bill_sheet { every_row }
+import ./dish_table { DishTable }
 import ./forms { FormDialog }
 import ./name { Name }
 import ./words { dollars }
@@ -94,13 +93,6 @@ fn rows_of(proposal: Proposal) -> List<Row> {
 }
 
 view Changes(proposal: Proposal, is_cheapest: Bool) {
-  live columns = [
-    data_table.column("name", "Dish", sortable: false, cell_class: "wrap"),
-    data_table.column("now", "Now", sortable: false),
-    data_table.column("proposed", "Proposed", sortable: false),
-  ]
-  live table = data_table.table(rows_of(proposal), row => "{row.id}", @columns, every_row)
-
   (now, total) = (bill_for(proposal.before).total, bill_for(proposal.after).total)
   difference = if total == now {
     "the same as now"
@@ -117,17 +109,21 @@ view Changes(proposal: Proposal, is_cheapest: Bool) {
       "These trays feed everyone within your limits. {stopped_early}"
     }
   </p>
-  <data_table.Table table={@table} label="Trays, now and as proposed" cards={false}>
-    view cell(row, field) {
-      if field == "name" {
-        <Name text={row.name}/>
-      } else if field == "proposed" and row.proposed != row.now {
-        <strong>"{row.proposed}"</strong>
+  <DishTable
+    label="Trays, now and as proposed"
+    rows={rows_of(proposal)}
+    id_of={row => row.id}
+    headings={[("now", "Now"), ("proposed", "Proposed")]}
+  >
+    view name(row) { <Name text={row.name}/> }
+    view figure(row, field, plain) {
+      if field == "proposed" and row.proposed != row.now {
+        <strong>{plain}</strong>
       } else {
-        "{@table.cell_text(row, field)}"
+        "{plain}"
       }
     }
-  </data_table.Table>
+  </DishTable>
   <p>
     "The total with tax and delivery would be "
     <strong>{dollars(total)}</strong>
