@@ -7,6 +7,7 @@ import ../rules/hold_back
 import ../rules/matching { positions }
 import ./dish_table { DishTable }
 import ./name { Name }
+import ./some_of { SomeOf }
 import ./words
 
 // The portions that are boxed for one party, with its share of each dish.
@@ -86,9 +87,8 @@ pub view HoldList() {
 
 view GoingWithout() {
   for i, at in positions(desk.plan.parties.size).filter(at => desk.plan.hungry[at] > 0) key at {
-    party = desk.plan.parties[at]
     if i > 0 { ", " }
-    "{desk.plan.hungry[at]} of " <Name text={party.name}/> " ({diets.describe(party.needs)})"
+    <SomeOf party={desk.plan.parties[at]} count={desk.plan.hungry[at]}/>
   }
 }
 

@@ -4,12 +4,12 @@ import worker
 import ../desk
 import ../rules/bill { bill_for }
 import ../rules/cheapest { Answer, Obstacles, Proposal, Short }
-import ../rules/diets
 import ../rules/matching { positions }
 import ../rules/order { Dish, Outdated }
 import ./dish_table { DishTable }
 import ./forms { FormDialog }
 import ./name { Name }
+import ./some_of { SomeOf }
 import ./words { dollars }
 
 pub var is_open = false
@@ -149,7 +149,7 @@ view Who(short: [Short]) {
   joints = words.joints(short.size)
 
   for i, it in short.sorted_by(it => -it.count) key i {
-    "{joints[i]}{it.count} of " <Name text={it.party.name}/> " ({diets.describe(it.party.needs)})"
+    {joints[i]} <SomeOf party={it.party} count={it.count}/>
   }
 }
 
