@@ -3,7 +3,7 @@
 import ./bottleneck
 import ./crew
 import ./diets { Need }
-import ./matching { positions }
+import ./lists { positions }
 import ./order { Dish, Order, Trays, TraySize, Usd, max_tray_size, max_trays, new_id }
 import ./serving { Offer, Serving }
 import ./shortage

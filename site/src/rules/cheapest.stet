@@ -9,7 +9,7 @@ import ./covering { Demand, Item }
 import ./crew { Party }
 import ./diets
 import ./guesses { Guesser }
-import ./matching { positions }
+import ./lists { positions }
 import ./order { Dish, Order, Outdated, Trays }
 import ./serving { Serving }
 import ./shortage

@@ -2,7 +2,8 @@
 // these being right, since cheapest.stet checks whatever it takes from them.
 import ./crew { Party }
 import ./diets { Need }
-import ./matching { positions }
+import ./lists { positions }
+import ./matching
 import ./order { Dish, Trays }
 import ./serving { Offer }
 import ./shortage

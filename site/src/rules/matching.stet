@@ -2,6 +2,7 @@
 // helping, and then swaps make room for any of them who are left out, until no chain of swaps can.
 import ./bottleneck { total_among }
 import ./crew { Party }
+import ./lists { positions }
 import ./serving { Offer, Serving }
 
 part matching_proof
@@ -115,12 +116,6 @@ fn serve_first_helping(edit plan: Serving, party: Int, dishes: [Int]) {
       plan.give(party, dish, min(plan.hungry[party], plan.spare[dish]))
     }
   }
-}
-
-pub fn positions(size: Size) -> List<Int> {
-  claim result == range_list(0, size)
-
-  List.filled_by(size, i => i)
 }
 
 // The search has tried every dish that this party can eat.

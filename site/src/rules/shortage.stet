@@ -1,7 +1,7 @@
 // Why people are left short.
 import ./bottleneck
 import ./diets { Need }
-import ./matching { positions }
+import ./lists { positions }
 import ./serving { Serving }
 
 part shortage_proof

@@ -1,4 +1,5 @@
 import ./serving_helpers { SmallLunch, offer, party, tight_lunches }
+import ./matching
 
 test "separate shortages are told apart, and a diet with no dish has its own" {
   plan = matching.best_serving(

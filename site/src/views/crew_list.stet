@@ -3,7 +3,7 @@ import icons { Icon }
 import ../desk
 import ../rules/crew { Group, Party }
 import ../rules/diets
-import ../rules/matching { positions }
+import ../rules/lists { positions }
 import ./colors
 import ./group_form
 import ./name { Name }

@@ -4,7 +4,7 @@ import ../desk
 import ../rules/crew { Party }
 import ../rules/diets
 import ../rules/hold_back
-import ../rules/matching { positions }
+import ../rules/lists { positions }
 import ./dish_table { DishTable }
 import ./name { Name }
 import ./some_of { SomeOf }

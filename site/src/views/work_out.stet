@@ -4,7 +4,7 @@ import worker
 import ../desk
 import ../rules/bill { bill_for }
 import ../rules/cheapest { Answer, Obstacles, Proposal, Short }
-import ../rules/matching { positions }
+import ../rules/lists { positions }
 import ../rules/order { Dish, Outdated }
 import ./dish_table { DishTable }
 import ./forms { FormDialog }
