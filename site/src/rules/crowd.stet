@@ -21,18 +21,23 @@ pub spec fn is_suited(needs: [Need], menu: [Offer]) -> Bool {
   any offer in menu { diets.suits(offer.marks, needs) }
 }
 
-// One party for each diet.
+// One party for each diet, in the order that the diets first come in the line.
 pub fn crowd_of(line: [Party]) -> List<Party> {
   claim are_alike(result, line)
   claim terminates
 
   var crowd = List<Party>()
+  var places = Map<List<Need>, Size>()
   for done, party in line {
     invariant are_alike(crowd, line[..done])
+    invariant every needs, at in places { at < crowd.size and crowd[at].needs == needs }
 
-    match crowd.find_where(it => it.needs == party.needs) {
+    match places.get(party.needs) {
       some(at) => crowd[at].count += party.count
-      none => crowd.push(party)
+      none => {
+        places[party.needs] = crowd.size
+        crowd.push(party)
+      }
     }
   }
 

@@ -1,7 +1,8 @@
 // Quick guesses at a cheap order, and at which dishes could run short together. Nothing rests on
 // these being right, since cheapest.stet checks whatever it takes from them.
 import ./crew { Party }
-import ./diets { Need }
+import ./crowd { crowd_of }
+import ./diets
 import ./lists { positions }
 import ./matching
 import ./order { Dish, Trays }
@@ -25,12 +26,7 @@ pub type Guesser {
 }
 
 pub fn Guesser.new(parties: [Party], dishes: [Dish]) -> Guesser {
-  var by_diet = Map<List<Need>, Party>()
-  for party in parties {
-    by_diet.get_or_insert(party.needs, Party { ..party, count: 0 }).count += party.count
-  }
-
-  crowd = by_diet.values()
+  crowd = crowd_of(parties)
   scarce = if dishes.size <= few_dishes {
     List.filled_by(
       1 << dishes.size,
