@@ -58,19 +58,12 @@ proof fn bottleneck_carries_over(
     who[party] or bottleneck.total_among(other.hungry, who) + hungry <= other.hungry.sum()
   }
 
-  one_count_differs(
+  bottleneck.one_count_differs(
     plan.offers.map(offer => offer.portions),
     other.offers.map(offer => offer.portions),
     food,
     dish,
   )
-}
-
-proof fn one_count_differs(a: [Size], b: [Size], chosen: [Bool], at: Int) {
-  require a.size == chosen.size and b.size == chosen.size and 0 <= at < chosen.size
-  require every i in 0..chosen.size { i == at or a[i] == b[i] }
-  claim bottleneck.total_among(a, chosen) - bottleneck.total_among(b, chosen)
-    == if chosen[at] { a[at] - b[at] } else { 0 }
 }
 
 proof fn each_portion_feeds_one(now: Serving, then: Serving, most: Serving, dish: Int) {
@@ -161,7 +154,7 @@ proof fn bottleneck_was_there(now: Serving, more: Serving, dish: Int, who: [Bool
 
   bottleneck.shortfall_goes_hungry(more, who, food)
   prove bottleneck.total_among(now.hungry, who) <= now.hungry.sum()
-  one_count_differs(
+  bottleneck.one_count_differs(
     more.offers.map(offer => offer.portions),
     now.offers.map(offer => offer.portions),
     food,
@@ -173,7 +166,7 @@ proof fn bottleneck_was_there(now: Serving, more: Serving, dish: Int, who: [Bool
       if food[d] and not who[p] { now.shares[p][d] == 0 }
     }
   } by {
-    bottleneck.outsider_adds_to_hunger(now, who, food, p, d)
+    bottleneck.missed_portions_add_to_hunger(now, who, food, d)
   }
 }
 

@@ -10,6 +10,14 @@ pub spec fn total_among(counts: [Size], chosen: [Bool]) -> Int {
   range_list(0, counts.size).sum(at => if chosen[at] { counts[at] } else { 0 })
 }
 
+// If two lists differ in only one count, their totals differ by as much, or else leave it out.
+pub proof fn one_count_differs(a: [Size], b: [Size], chosen: [Bool], at: Int) {
+  require a.size == chosen.size and b.size == chosen.size and 0 <= at < chosen.size
+  require every i in 0..chosen.size { i == at or a[i] == b[i] }
+  claim total_among(a, chosen) - total_among(b, chosen)
+    == if chosen[at] { a[at] - b[at] } else { 0 }
+}
+
 // How many more people there are than portions.
 pub spec fn shortfall(plan: Serving, who: [Bool], food: [Bool]) -> Int {
   require who.size == plan.parties.size and food.size == plan.offers.size
@@ -60,54 +68,46 @@ pub proof fn shortfall_goes_hungry(plan: Serving, who: [Bool], food: [Bool]) {
     total_among(plan.hungry, who) == shortfall(plan, who, food)
   }
 
-  parties = range_list(0, who.size)
-  dishes = range_list(0, food.size)
-  sum_by_rows_or_columns(
-    parties,
-    dishes,
-    (p, d) => eaten(plan, who, p, d),
-    p => eaten_by(plan, who, p),
-    d => eaten_of(plan, who, d),
-  )
-  rows_add_up(plan, who)
+  eaten_adds_up(plan, who)
   columns_add_up(plan, who, food)
 }
 
-// For each portion of their food that someone else has, one more of them goes hungry.
-pub proof fn outsider_adds_to_hunger(
-  plan: Serving,
-  who: [Bool],
-  food: [Bool],
-  party: Int,
-  dish: Int,
-) {
-  require rely_on(plan, who, food)
-  require 0 <= party < who.size and 0 <= dish < food.size and not who[party] and food[dish]
-  claim total_among(plan.hungry, who) >= shortfall(plan, who, food) + plan.shares[party][dish]
+// For each portion of their food that's left over, or that someone else has, one more of them goes
+// hungry.
+pub proof fn missed_portions_add_to_hunger(plan: Serving, who: [Bool], food: [Bool], dish: Int) {
+  require rely_on(plan, who, food) and 0 <= dish < food.size and food[dish]
 
-  sum_by_rows_or_columns(
-    range_list(0, who.size),
-    range_list(0, food.size),
-    (p, d) => eaten(plan, who, p, d),
-    p => eaten_by(plan, who, p),
-    d => eaten_of(plan, who, d),
-  )
-  rows_add_up(plan, who)
-  share = plan.shares[party][dish]
-  prove every n in 0..=who.size {
-    range_list(0, n).sum(p => eaten(plan, who, p, dish)) + (if party < n { share } else { 0 })
-      <= serving.column_total(plan.shares[..n], dish)
-  }
+  spec beyond_shortfall = total_among(plan.hungry, who) - shortfall(plan, who, food)
+  claim beyond_shortfall >= plan.spare[dish]
+  claim every party in 0..who.size { who[party] or beyond_shortfall >= plan.shares[party][dish] }
 
-  prove eaten_of(plan, who, dish) + share <= plan.offers[dish].portions
+  // Each portion of this dish that they don't eat counts, since they can't eat extra of another.
+  missed = plan.offers[dish].portions - eaten_of(plan, who, dish)
+  eaten_adds_up(plan, who)
   prove every d, offer in plan.offers {
     eaten_of(plan, who, d) <= if food[d] { offer.portions } else { 0 }
   } by {
     column_adds_up(plan, who, food, d)
   }
 
-  prove range_list(0, food.size).sum(d => eaten_of(plan, who, d)) + share
+  prove range_list(0, food.size).sum(d => eaten_of(plan, who, d)) + missed
     <= total_among(plan.offers.map(offer => offer.portions), food)
+
+  // Those include the ones that are spare, and any other party's share.
+  prove every n in 0..=who.size {
+    range_list(0, n).sum(p => eaten(plan, who, p, dish))
+      <= serving.column_total(plan.shares[..n], dish)
+  }
+
+  prove every party in 0..who.size {
+    if not who[party] { missed >= plan.shares[party][dish] }
+  } by {
+    share = plan.shares[party][dish]
+    prove every n in 0..=who.size {
+      range_list(0, n).sum(p => eaten(plan, who, p, dish)) + (if party < n { share } else { 0 })
+        <= serving.column_total(plan.shares[..n], dish)
+    }
+  }
 }
 
 // Any way of serving that leaves the same people hungry has the same bottleneck.
@@ -122,47 +122,14 @@ pub proof fn same_hunger_is_explained(plan: Serving, other: Serving) {
   } by {
     shortfall_goes_hungry(plan, who, food)
     prove every dish in 0..food.size {
-      if food[dish] { other.spare[dish] == 0 }
-    } by {
-      spare_adds_to_hunger(other, who, food, dish)
-    }
-
-    prove every dish in 0..food.size {
-      every party in 0..who.size {
-        if food[dish] and not who[party] { other.shares[party][dish] == 0 }
+      if food[dish] {
+        other.spare[dish] == 0
+          and every party in 0..who.size { who[party] or other.shares[party][dish] == 0 }
       }
     } by {
-      outsider_adds_to_hunger(other, who, food, party, dish)
+      missed_portions_add_to_hunger(other, who, food, dish)
     }
   }
-}
-
-// For each portion of their food that's left over, one more of them goes hungry.
-proof fn spare_adds_to_hunger(plan: Serving, who: [Bool], food: [Bool], dish: Int) {
-  require rely_on(plan, who, food) and 0 <= dish < food.size and food[dish]
-  claim total_among(plan.hungry, who) >= shortfall(plan, who, food) + plan.spare[dish]
-
-  sum_by_rows_or_columns(
-    range_list(0, who.size),
-    range_list(0, food.size),
-    (p, d) => eaten(plan, who, p, d),
-    p => eaten_by(plan, who, p),
-    d => eaten_of(plan, who, d),
-  )
-  rows_add_up(plan, who)
-  prove every n in 0..=who.size {
-    range_list(0, n).sum(p => eaten(plan, who, p, dish))
-      <= serving.column_total(plan.shares[..n], dish)
-  }
-
-  prove every d, offer in plan.offers {
-    eaten_of(plan, who, d) <= if food[d] { offer.portions } else { 0 }
-  } by {
-    column_adds_up(plan, who, food, d)
-  }
-
-  prove range_list(0, food.size).sum(d => eaten_of(plan, who, d)) + plan.spare[dish]
-    <= total_among(plan.offers.map(offer => offer.portions), food)
 }
 
 spec fn eaten(plan: Serving, who: [Bool], party: Int, dish: Int) -> Int {
@@ -179,14 +146,25 @@ spec fn eaten_of(plan: Serving, who: [Bool], dish: Int) -> Int {
   range_list(0, plan.parties.size).sum(party => eaten(plan, who, party, dish))
 }
 
-proof fn rows_add_up(plan: Serving, who: [Bool]) {
+// All that they've eaten, added up dish by dish, is as many portions as there are of them fed.
+proof fn eaten_adds_up(plan: Serving, who: [Bool]) {
   require who.size == plan.parties.size
-  claim range_list(0, who.size).sum(party => eaten_by(plan, who, party))
+  claim range_list(0, plan.offers.size).sum(dish => eaten_of(plan, who, dish))
     == total_among(plan.parties.map(party => party.count), who) - total_among(plan.hungry, who)
 
+  sum_by_rows_or_columns(
+    range_list(0, who.size),
+    range_list(0, plan.offers.size),
+    (p, d) => eaten(plan, who, p, d),
+    p => eaten_by(plan, who, p),
+    d => eaten_of(plan, who, d),
+  )
   prove every party in 0..who.size {
     eaten_by(plan, who, party) == if who[party] { plan.shares[party].sum() } else { 0 }
   }
+
+  prove range_list(0, who.size).sum(party => eaten_by(plan, who, party))
+    == total_among(plan.parties.map(party => party.count), who) - total_among(plan.hungry, who)
 }
 
 proof fn columns_add_up(plan: Serving, who: [Bool], food: [Bool]) {

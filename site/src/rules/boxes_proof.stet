@@ -161,24 +161,8 @@ proof fn gaps_grow(
       }
     }
   } by {
-    one_count_falls(before.hungry, after.hungry, who, party, count)
-    one_count_falls(before.spare, after.spare, food, dish, count)
-  }
-}
-
-proof fn one_count_falls(before: [Size], after: [Size], chosen: [Bool], at: Int, count: Int) {
-  require after.size == before.size and chosen.size == before.size and 0 <= at < before.size
-  require every i, it in before {
-    after[i] == it - if i == at { count } else { 0 }
-  }
-
-  claim total_among(after, chosen)
-    == total_among(before, chosen) - if chosen[at] { count } else { 0 }
-
-  prove every n in 0..=before.size {
-    range_list(0, n).sum(i => if chosen[i] { after[i] } else { 0 })
-      == range_list(0, n).sum(i => if chosen[i] { before[i] } else { 0 })
-        - if at < n and chosen[at] { count } else { 0 }
+    bottleneck.one_count_differs(before.hungry, after.hungry, who, party)
+    bottleneck.one_count_differs(before.spare, after.spare, food, dish)
   }
 }
 
@@ -215,7 +199,7 @@ proof fn none_has_more(
       }
     } by {
       gap_is_shortfall(plan, before, rest, who, food)
-      bottleneck.outsider_adds_to_hunger(rest, who, food, party, dish)
+      bottleneck.missed_portions_add_to_hunger(rest, who, food, dish)
       prove total_among(rest.hungry, who) == 0
     }
   }
