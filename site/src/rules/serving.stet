@@ -2,7 +2,7 @@
 import ./crew { Party }
 import ./diets { Need }
 
-part serving_proof
+part serving_boxes_proof, serving_queue_proof
 
 // All that's been ordered of one dish.
 pub data Offer { portions: Size, marks: List<Need> }
