@@ -86,8 +86,6 @@ pub proof fn missed_portions_add_to_hunger(plan: Serving, who: [Bool], food: [Bo
   eaten_adds_up(plan, who)
   prove every d, offer in plan.offers {
     eaten_of(plan, who, d) <= if food[d] { offer.portions } else { 0 }
-  } by {
-    column_adds_up(plan, who, food, d)
   }
 
   prove range_list(0, food.size).sum(d => eaten_of(plan, who, d)) + missed
@@ -101,12 +99,6 @@ pub proof fn missed_portions_add_to_hunger(plan: Serving, who: [Bool], food: [Bo
 
   prove every party in 0..who.size {
     if not who[party] { missed >= plan.shares[party][dish] }
-  } by {
-    share = plan.shares[party][dish]
-    prove every n in 0..=who.size {
-      range_list(0, n).sum(p => eaten(plan, who, p, dish)) + (if party < n { share } else { 0 })
-        <= serving.column_total(plan.shares[..n], dish)
-    }
   }
 }
 

@@ -226,11 +226,7 @@ fn improved(order: Order, start: [Trays], max_steps: Int) -> Best {
       if effort < first_effort { return Best { trays: best, is_cheapest: false } }
     }
 
-    for food in newly_scarce {
-      invariant every it in demands { is_needed(order, items, it) }
-
-      demands.push(demand_for(order, parties, items, food))
-    }
+    for food in newly_scarce { demands.push(demand_for(order, parties, items, food)) }
 
     budget = cost_of(order, best) - cost_of(order, least)
     found = covering.search(items, demands, budget, effort)

@@ -157,8 +157,7 @@ fn Stage.new(items: [Item], last: Size, old_rows: [List<Bool>]) -> Stage {
 
   var rows = List<List<Bool>>(), moves = List<Size>()
   var places = Map<List<Bool>, Size>()
-  for at, row in old_rows {
-    invariant moves.size == at and every it in rows { it.size == last }
+  for row in old_rows {
     invariant every it, place in places { place < rows.size and rows[place] == it }
 
     shorter = row[..last].list()
@@ -194,7 +193,6 @@ fn Stage.extend_all(
 
   queue = partials.keys().sorted_by(lacking => partials[lacking].floor)
   for at, lacking in queue {
-    invariant every it, _ in next { it.size == @rows.size }
     invariant every done in queue[..at] {
       @is_extended(done, partials[done].basket.cost, budget, next)
     }
@@ -319,6 +317,8 @@ fn Stage.outlook_for(self, lacking: [Int]) -> Outlook {
   var total = 0, rate = 0
   for at in 0..@last {
     invariant left.size == lacking.size and (unmet == 0 or (unmet > 0 and left.has(unmet)))
+
+    // What's left of each row is what the items so far couldn't supply, even at their most.
     invariant unmet == 0 or @is_beyond(at, lacking, left)
 
     // The total so far charges every later portion at just the rate that has been reached.

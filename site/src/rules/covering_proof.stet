@@ -243,6 +243,7 @@ proof fn the_rest_meet_what_is_left(
   require extra >= 0 and extra >= (trays[stage.last] - added) * stage.items[stage.last].per_tray
   claim meets(stage.items, stage.last, stage.rows, left, trays, extra)
 
+  // An old row supplies what its new row does, and the last item's portions if it has that.
   prove every at, row in stage.old_rows {
     supply(stage.items, stage.last + 1, row, trays)
       == supply(stage.items, stage.last, stage.rows[stage.moves[at]], trays)

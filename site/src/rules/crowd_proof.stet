@@ -11,8 +11,10 @@ pub proof fn leave_as_much(a: Serving, b: Serving) {
 
   // Nothing suits anyone from an empty menu, so the lines are as long, and as many eat in each.
   prove unsuited(a.parties, []) == a.parties.sum(party => party.count)
-  prove unsuited(b.parties, []) == b.parties.sum(party => party.count)
   serving.balances(a)
+
+  // The same goes for the other line.
+  prove unsuited(b.parties, []) == b.parties.sum(party => party.count)
   serving.balances(b)
 }
 

@@ -59,6 +59,7 @@ pub fn parties_to_hold(plan: Serving) -> List<Bool> {
       }
     }
 
+    // Those who've been held were at risk when their turn came.
     invariant every p in 0..at {
       if held[p] and not latecomers[p] { not is_safe_with(plan, held_so_far(plan, held, p), p) }
     }
