@@ -1,5 +1,5 @@
 import test_tabs { css, open_tab }
-import ./page_helpers { open_order, set_field, store_order }
+import ./page_helpers { bill_total, open_order, set_field, store_order, trays_on, work_out_trays }
 import ./rules/crew { Group, Subgroup }
 import ./rules/diets { Need }
 import ./rules/order { Dish, Order, new_id }
@@ -22,6 +22,35 @@ test "the first visit shows the sample, and what each party is matched to" {
     "1 × vegetarian → 1 Spinach lasagna",
   ]
   expect (tab.count(css(".group .figure")), tab.count(css(".group .hungry"))) == (58, 1)
+}
+
+test "the example in README.md runs as it's shown" {
+  set_time_limit(120s)
+  tab = open_tab("/")
+  expect tab.texts(css(".slate dd"))[1..] == ["58", "66", "$930.86"]
+  expect tab.texts(css(".verdict h2, .shortage li, .shortage p")) == [
+    "1 person left short",
+    "Hair and makeup: 1 short (vegan)",
+    "7 people rely on the 6 portions of Chickpea curry.",
+  ]
+
+  expect tab.is_visible("Feeds everyone, for $54.00")
+  tab.click(css(".suggestion", showing: "Add 1 tray of Chickpea curry"))
+  expect tab.texts(css(".verdict h2, .verdict p"))[..2]
+    == ["Everyone eats", "There's a suitable portion for each person, with 14 left over."]
+
+  expect tab.texts(css("[role=tab][aria-selected=true], .outcome"))
+    == ["Vegetarians vegetarian", "No lunch for 10 of 10", "Lunch for 10 of 10"]
+
+  tab.set_printing(true)
+  expect tab.texts(css("#bill dd")) == ["$863.00", "$81.99", "$45.00", "$989.99"]
+  expect tab.texts(css("#hold-back h4"))
+    == ["For those who eat last: 6 portions", "For diets that could run out: 21 portions"]
+  tab.set_printing(false)
+
+  _ = work_out_trays(tab)
+  tab.click("Accept")
+  expect trays_on(tab) == "0, 1, 3, 2" and bill_total(tab) == "$641.23"
 }
 
 test "the trays are drawn portion by portion, in the colors of the groups" {
